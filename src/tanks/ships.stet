@@ -1,0 +1,190 @@
+// A ship's tanks, and the rules by which each operation changes them.
+pub module
+
+import ./operations { Amount, Name, Operation, Supply }
+import ./water { Kg, Mix, is_part_of, is_share_of }
+
+pub type Tank { pub readonly capacity: Amount, pub readonly contents: Mix = Mix {} }
+  // A Kg can't be negative, so this keeps every tank between empty and full.
+  claim @contents.coastal + @contents.exchanged + @contents.fresh <= @capacity
+
+pub fn Tank.level(self) -> Kg { @contents.total() }
+
+pub fn Tank.room(self) -> Kg { @capacity - @level() }
+
+fn Tank.holding(self, contents: Mix) -> Tank {
+  proved require contents.total() <= @capacity
+
+  Tank { capacity: @capacity, contents }
+}
+
+// The tanks are in the order that they were added.
+pub type Ship { pub readonly tanks: Map<Name, Tank> = Map() }
+
+pub fn Ship.new() -> Ship { Ship {} }
+
+pub type Refusal =
+  | unknown_tank(Name)
+  | duplicate_tank(Name)
+  | same_tank(Name)
+  | empty_tank(Name)
+  | too_little_water(tank: Name, level: Kg)
+  | too_little_room(tank: Name, room: Kg)
+
+pub fn Ship.tank(self, name: Name) -> Tank fails Refusal {
+  @tanks.get(name) else fail Refusal.unknown_tank(name)
+}
+
+fn Ship.tank_with_water(self, name: Name, amount: Amount) -> Tank {
+  tank = @tank(name)
+  if amount > tank.level() { fail Refusal.too_little_water(name, tank.level()) }
+  tank
+}
+
+fn Ship.tank_with_room(self, name: Name, amount: Amount) -> Tank {
+  tank = @tank(name)
+  if amount > tank.room() { fail Refusal.too_little_room(name, tank.room()) }
+  tank
+}
+
+// Carries out the operation, and returns the water that it took up, moved or put overboard.
+pub fn Ship.apply(edit self, operation: Operation) -> Mix fails Refusal {
+  claim if fails { identical(self, old self) }
+
+  // Only the tanks that it names can change.
+  claim every name: Name {
+    operation.tanks().has(name) or @tanks.get(name) == (old @tanks).get(name)
+  }
+
+  match operation {
+    :add_tank(tank, capacity) => {
+      @add_tank(tank, capacity)
+      Mix {}
+    }
+    :uptake(tank, amount, supply, _) => @take_up(tank, amount, supply)
+    :transfer(source, destination, amount) => @transfer(source, destination, amount)
+    :exchange(tank, amount, _, _) => @exchange(tank, amount)
+    :discharge(tank, amount, _) => @discharge(tank, amount)
+  }
+}
+
+// Whether the tank is the same size as it was, and has lost `lost` and gained `gained`, by origin.
+spec fn has_changed(was: Ship, now: Ship, name: Name, lost: Mix, gained: Mix) -> Bool {
+  was.tanks.get(name) is some(before)
+    and now.tanks.get(name) is some(after)
+    and after.capacity == before.capacity
+    and after.contents.coastal == before.contents.coastal - lost.coastal + gained.coastal
+    and after.contents.exchanged == before.contents.exchanged - lost.exchanged + gained.exchanged
+    and after.contents.fresh == before.contents.fresh - lost.fresh + gained.fresh
+}
+
+spec fn has_water(ship: Ship, name: Name, amount: Int) -> Bool {
+  ship.tanks.get(name) is some(tank) and amount <= tank.contents.total()
+}
+
+spec fn has_room(ship: Ship, name: Name, amount: Int) -> Bool {
+  ship.tanks.get(name) is some(tank) and tank.contents.total() + amount <= tank.capacity
+}
+
+fn Ship.add_tank(edit self, name: Name, capacity: Amount) {
+  claim succeeds == not (old @tanks).has(name)
+  claim if succeeds { @tanks.get(name) == Tank { capacity } }
+
+  if @tanks.has(name) { fail Refusal.duplicate_tank(name) }
+  @tanks[name] = Tank { capacity }
+}
+
+fn Ship.take_up(edit self, name: Name, amount: Amount, supply: Supply) -> Mix {
+  claim succeeds == has_room(old self, name, amount)
+  claim if succeeds {
+    has_changed(old self, self, name, lost: Mix {}, gained: result)
+  }
+
+  claim if succeeds { result.total() == amount and result.exchanged == 0 }
+  claim if succeeds and supply is :coastal { result.coastal == amount }
+
+  tank = @tank_with_room(name, amount)
+  taken = match supply {
+    :coastal => Mix { coastal: amount }
+    :generator => Mix { fresh: amount }
+  }
+
+  @tanks[name] = tank.holding(tank.contents.plus(taken))
+  taken
+}
+
+fn Ship.transfer(edit self, source: Name, destination: Name, amount: Amount) -> Mix {
+  claim succeeds
+    == (source != destination
+      and has_water(old self, source, amount)
+      and has_room(old self, destination, amount))
+
+  // What leaves the source arrives in the destination, and is the source's mix in proportion.
+  claim if succeeds {
+    has_changed(old self, self, source, lost: result, gained: Mix {})
+      and has_changed(old self, self, destination, lost: Mix {}, gained: result)
+      and (old @tanks).get(source) is some(tank)
+      and is_share_of(result, tank.contents, amount)
+  }
+
+  // The ship as a whole has as much of each origin as before.
+  claim @tanks.values().sum(tank => tank.contents.coastal)
+    == (old @tanks).values().sum(tank => tank.contents.coastal)
+  claim @tanks.values().sum(tank => tank.contents.exchanged)
+    == (old @tanks).values().sum(tank => tank.contents.exchanged)
+  claim @tanks.values().sum(tank => tank.contents.fresh)
+    == (old @tanks).values().sum(tank => tank.contents.fresh)
+
+  if source == destination { fail Refusal.same_tank(source) }
+  giver = @tank_with_water(source, amount)
+  receiver = @tank_with_room(destination, amount)
+  moved = giver.contents.share(amount)
+  @tanks[source] = giver.holding(giver.contents.minus(moved))
+  @tanks[destination] = receiver.holding(receiver.contents.plus(moved))
+  moved
+}
+
+// Replaces a share of the tank's water, or all of it, with the same mass of water from the open
+// sea.
+fn Ship.exchange(edit self, name: Name, part: Amount?) -> Mix {
+  claim succeeds == has_water(old self, name, part else 1)
+  claim if succeeds {
+    result.total() <= water.max_kg
+      and has_changed(old self, self, name, lost: result, gained: Mix { exchanged: result.total() })
+      and (old @tanks).get(name) is some(tank)
+      and is_share_of(result, tank.contents, part else tank.contents.total())
+  }
+
+  amount = part else Amount.of(@tank(name).level()) else fail Refusal.empty_tank(name)
+  tank = @tank_with_water(name, amount)
+  replaced = tank.contents.share(amount)
+  @tanks[name] =
+    tank.holding(tank.contents.minus(replaced).plus(Mix { exchanged: replaced.total() }))
+  replaced
+}
+
+// The water that a discharge would release. `discharge` takes exactly this out of the tank.
+pub fn Ship.plan_discharge(self, name: Name, amount: Amount) -> Mix fails Refusal {
+  claim succeeds == has_water(self, name, amount)
+  claim if succeeds {
+    @tanks.get(name) is some(tank)
+      and result.total() == amount
+      and is_part_of(result, tank.contents)
+      and (result.coastal > 0) == (tank.contents.coastal > 0)
+  }
+
+  @tank_with_water(name, amount).contents.outflow(amount)
+}
+
+fn Ship.discharge(edit self, name: Name, amount: Amount) -> Mix {
+  claim succeeds == has_water(old self, name, amount)
+  claim if succeeds {
+    result == (old self).plan_discharge(name, amount)
+      and has_changed(old self, self, name, lost: result, gained: Mix {})
+  }
+
+  released = @plan_discharge(name, amount)
+  tank = @tank(name)
+  @tanks[name] = tank.holding(tank.contents.minus(released))
+  released
+}
