@@ -113,18 +113,29 @@ fn Ship.take_up(edit self, name: Name, amount: Amount, supply: Supply) -> Mix {
   taken
 }
 
+// Whether `moved` left the source and arrived in the destination, and was the source's mix in
+// proportion.
+pub spec fn is_transfer(
+  was: Ship,
+  now: Ship,
+  source: Name,
+  destination: Name,
+  amount: Int,
+  moved: Mix,
+) -> Bool {
+  has_changed(was, now, source, lost: moved, gained: Mix {})
+    and has_changed(was, now, destination, lost: Mix {}, gained: moved)
+    and was.tanks.get(source) is some(tank)
+    and is_share_of(moved, tank.contents, amount)
+}
+
 fn Ship.transfer(edit self, source: Name, destination: Name, amount: Amount) -> Mix {
   claim succeeds
     == (source != destination
       and has_water(old self, source, amount)
       and has_room(old self, destination, amount))
-
-  // What leaves the source arrives in the destination, and is the source's mix in proportion.
   claim if succeeds {
-    has_changed(old self, self, source, lost: result, gained: Mix {})
-      and has_changed(old self, self, destination, lost: Mix {}, gained: result)
-      and (old @tanks).get(source) is some(tank)
-      and is_share_of(result, tank.contents, amount)
+    is_transfer(old self, self, source, destination, amount, result)
   }
 
   // The ship as a whole has as much of each origin as before.

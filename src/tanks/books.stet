@@ -1,0 +1,55 @@
+// The record book: a numbered line for each operation, and the tanks as those lines leave them.
+pub module
+
+import ./operations { Name, Operation }
+import ./ships { Refusal, Ship }
+import ./water { Mix }
+
+pub data Entry {
+  operation: Operation,
+  entered_at: Moment,            // by the ship's clock
+  performed_at: Moment? = none,  // if the officer gave a time
+}
+
+pub data Sounding { tank: Name, contents: Mix }
+
+pub data Line {
+  number: Size,
+  entry: Entry,
+  water: Mix,                 // what was taken up, moved or put overboard
+  soundings: List<Sounding>,  // what the tanks that it names held afterwards
+}
+
+pub type Book { pub readonly ship: Ship, pub readonly lines: List<Line> }
+  claim every index, line in @lines { line.number == index + 1 }
+  // Lines are only ever added.
+  claim every method { @lines.starts_with(old @lines) }
+
+pub fn Book.new() -> Book { Book { ship: Ship.new(), lines: [] } }
+
+pub fn Book.next_number(self) -> Int { @lines.size + 1 }
+
+// Carries out the entry's operation, and adds its line to the book.
+pub fn Book.record(edit self, entry: Entry) -> Line fails Refusal {
+  claim if fails { identical(self, old self) }
+  claim if succeeds { @lines == old @lines + [result] and result.entry == entry }
+
+  // The line says what really happened to the tanks.
+  claim if succeeds and entry.operation is :transfer(source, destination, amount) {
+    ships.is_transfer(old @ship, @ship, source, destination, amount, result.water)
+  }
+
+  claim if succeeds and entry.operation is :discharge(tank, amount, _) {
+    result.water == (old @ship).plan_discharge(tank, amount)
+  }
+
+  water = @ship.apply(entry.operation)
+  soundings = entry.operation.tanks().map(name => {
+    tank = @ship.tanks.get(name) else panic("an accepted operation names only the ship's tanks")
+    Sounding { tank: name, contents: tank.contents }
+  })
+
+  line = Line { number: @next_number(), entry, water, soundings }
+  @lines.push(line)
+  line
+}
