@@ -1,0 +1,71 @@
+// Keeps the book in a folder, as a write-ahead log. Each call opens the log and closes it again, so
+// nothing is locked while the command prints.
+pub module
+
+import io
+import server/wal
+import tanks/books { Book, Entry, Line }
+import tanks/ships { Refusal }
+import ./records
+
+const log_name = "ballast"
+
+pub type Failure =
+  | no_book
+  | refused(Refusal)
+  | unavailable(reason: Text)            // Nothing was recorded.
+  | in_doubt(number: Int, reason: Text)  // The disk failed, and the entry may be on it.
+
+unique type OpenBook { book: Book, log: wal.BlockingLog, lock: io.Lock }
+
+// Waits for any other command, and replays the log.
+fn open(folder: Path, may_create: Bool) -> OpenBook fails Failure {
+  lock = lock_folder(folder, may_create) catch io.Error(e) { fail Failure.unavailable("{e}") }
+  var book = Book.new()
+  log = wal.open_blocking(folder, log_name, saved => records.replay(edit book, saved)) catch e {
+    fail Failure.unavailable(e.operator_message())
+  }
+
+  if not log.is_ok() {
+    fail Failure.unavailable("there's no room on the disk to recover it after a crash")
+  }
+
+  // A crash during the very first entry leaves an empty log.
+  if book.lines.is_empty() and not may_create { fail Failure.no_book }
+  OpenBook { book, log, lock }
+}
+
+fn lock_folder(folder: Path, may_create: Bool) -> io.Lock {
+  if may_create {
+    io.make_folders(folder)
+  } else if not io.exists("{folder}/{log_name}.0") and not io.exists("{folder}/{log_name}.1") {
+    fail Failure.no_book
+  }
+
+  io.lock("{folder}/")
+}
+
+// This opens the log as a writer does, and so finishes any recovery. `wal.read` could return an
+// entry that a killed command never synced, which the next power cut would take back.
+pub fn read(folder: Path) -> Book fails Failure { open(folder, may_create: false).book }
+
+// Adds the entry to the book, and returns its line once that's safe on disk. Only a new tank can
+// start a book, so that a mistyped folder is noticed.
+pub fn record(folder: Path, entry: Entry) -> Line fails Failure {
+  claim if succeeds {
+    result.entry == entry
+      and any wal.BlockingLog.append(_, saved) returned _ { saved == records.encode_line(result) }
+  }
+
+  claim if fails Failure.refused(_) { wal.BlockingLog.append never called }
+  claim wal.BlockingLog.append.calls.size <= 1
+
+  var opened = open(folder, may_create: entry.operation is :add_tank(_, _))
+  line = opened.book.record(entry) catch refusal { fail Failure.refused(refusal) }
+  opened.log.append(records.encode_line(line)) catch e {
+    if e.had_no_effect() or opened.log.repair() { fail Failure.unavailable(e.operator_message()) }
+    fail Failure.in_doubt(line.number, e.operator_message())
+  }
+
+  line
+}

@@ -1,0 +1,32 @@
+// The log's records as bytes, and how replaying them rebuilds the book.
+import bytes { Bytes }
+import tanks/books { Book, Line }
+
+type Record = line(Line)
+
+Record is Bytes { is_saved = true }
+
+internal fn encode_line(line: Line) -> List<u8> { bytes.encode(Record.line(line)) }
+
+// Applies one record. Returns false if it can't be read or doesn't follow from the book so far, and
+// the book mustn't be used after that.
+internal fn replay(edit book: Book, saved: [u8]) -> Bool {
+  record = bytes.try_decode<Record>(saved) else return false
+  match record {
+    // The operation is carried out again, and has to give the figures that were confirmed. So a
+    // later change to the rules can't quietly rewrite the book.
+    :line(line) => {
+      again = book.record(line.entry) catch _ { return false }
+      again == line
+    }
+  }
+}
+
+// For any book and entry, replaying the entry's record gives the same book as recording it did.
+internal fn replay_repeats_recording(before: Book, entry: books.Entry) -> Bool {
+  claim result
+
+  var live = copy before, replayed = copy before
+  line = live.record(entry) catch _ { return true }
+  replay(edit replayed, encode_line(line)) and replayed == live
+}
