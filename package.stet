@@ -6,3 +6,4 @@ limits src/main.stet
 
 folder src/tanks restricted
 folder src/log trusted
+folder src/command trusted

@@ -1,0 +1,116 @@
+// The words and tables that the command prints.
+pub module
+
+import time
+import unicode
+import tanks/books { Line }
+import tanks/operations { Degrees, Operation }
+import tanks/ships { Refusal, Ship }
+import tanks/water { Mix }
+
+fn kg(amount: Int) -> Text { "{amount.with_commas()} kg" }
+
+fn by_origin(mix: Mix) -> Text {
+  coastal = mix.coastal.with_commas()
+  exchanged = mix.exchanged.with_commas()
+  fresh = mix.fresh.with_commas()
+  "{kg(mix.total())} ({coastal} coastal, {exchanged} exchanged, {fresh} fresh)"
+}
+
+// This rounds down, so only a full tank shows 100%. A trace shows as more than nothing.
+fn percent(part: Int, whole: Int) -> Text {
+  if part == 0 { return "0.0%" }
+  tenths = part.mul_div(1000, whole, :floor) else panic("a part is no more than its whole")
+  if tenths == 0 { "<0.1%" } else { "{tenths / 10}.{tenths % 10}%" }
+}
+
+fn utc(moment: Moment) -> Text {
+  clock = time.time_of_day(moment)
+  "{time.date(moment)} {clock.hour.zero_pad(2)}:{clock.minute.zero_pad(2)} UTC"
+}
+
+fn degrees(angle: Degrees, positive: Str, negative: Str) -> Text {
+  "{angle.abs().text().without_trailing_zeros()} {if angle < 0 { negative } else { positive }}"
+}
+
+fn heading(operation: Operation) -> Text {
+  match operation {
+    :add_tank(tank, capacity) => "New tank {tank}, with a capacity of {kg(capacity)}"
+    :uptake(tank, amount, :coastal, place) => "Uptake of {kg(amount)} into {tank} at {place}"
+    :uptake(tank, amount, :generator, place) => {
+      "Uptake of {kg(amount)} from the generator into {tank} at {place}"
+    }
+    :transfer(source, destination, amount) =>
+      "Transfer of {kg(amount)} from {source} to {destination}"
+    :exchange(tank, part, position, depth) => {
+      amount = if part is some(amount) { kg(amount) } else { "all the water" }
+      latitude = degrees(position.latitude, "N", "S")
+      longitude = degrees(position.longitude, "E", "W")
+      "Exchange of {amount} in {tank} at {latitude} {longitude}, depth {depth.with_commas()} m"
+    }
+    :discharge(tank, amount, place) => "Discharge of {kg(amount)} from {tank} at {place}"
+  }
+}
+
+// What happened to the line's water. A new tank has none.
+fn water_verb(operation: Operation) -> Str? {
+  match operation {
+    :add_tank(_, _) => none
+    :uptake(_, _, _, _) => "took up"
+    :transfer(_, _, _) => "moved"
+    :exchange(_, _, _, _) => "replaced"
+    :discharge(_, _, _) => "released"
+  }
+}
+
+// One entry of the book, with the figures that an inspector needs to check it against the last.
+pub fn entry(line: Line) -> Text {
+  operation = line.entry.operation
+  date = utc(line.entry.performed_at else line.entry.entered_at)
+  var text = "{line.number}. {date}  {heading(operation)}\n"
+  if line.entry.performed_at is not none { text += "    entered {utc(line.entry.entered_at)}\n" }
+  if water_verb(operation) is some(verb) { text += "    {verb} {by_origin(line.water)}\n" }
+  for sounding in line.soundings {
+    text += "    {sounding.tank} holds {by_origin(sounding.contents)}\n"
+  }
+
+  if operation is :discharge(_, _, _) and line.water.coastal > 0 {
+    text += "    WARNING: this released coastal water that was never exchanged\n"
+  }
+
+  text
+}
+
+pub fn book(lines: [Line]) -> Text { lines.map(line => entry(line)).join("") }
+
+pub fn soundings(ship: Ship) -> Text {
+  var rows: List<List<Text>> = [["Tank", "Holds", "Capacity", "Full"]]
+  for name, tank in ship.tanks {
+    rows.push([name, kg(tank.level()), kg(tank.capacity), percent(tank.level(), tank.capacity)])
+  }
+
+  unicode.format_table(rows, [:left, :right, :right, :right])
+}
+
+pub fn origins(mix: Mix) -> Text {
+  parts = [("coastal", mix.coastal), ("exchanged", mix.exchanged), ("fresh", mix.fresh)]
+
+  var rows: List<List<Text>> = [["Origin", "Holds", "Share"]]
+  for (origin, amount) in parts {
+    rows.push([origin, kg(amount), percent(amount, mix.total())])
+  }
+
+  rows.push(["total", kg(mix.total())])
+  unicode.format_table(rows, [:left, :right, :right])
+}
+
+pub fn refusal(reason: Refusal) -> Text {
+  match reason {
+    :unknown_tank(tank) => "there's no tank {tank}"
+    :duplicate_tank(tank) => "there's already a tank {tank}"
+    :same_tank(tank) => "{tank} can't be both the source and the destination"
+    :empty_tank(tank) => "{tank} is empty"
+    :too_little_water(tank, level) => "{tank} holds only {kg(level)}"
+    :too_little_room(tank, room) => "{tank} has room for only {kg(room)}"
+  }
+}
