@@ -1,0 +1,61 @@
+// The command line.
+pub module
+
+import cli
+import tanks/operations { Amount, Name }
+
+type Tonnes = Decimal(3)
+
+// An amount always has its unit, since tonnes that were read as kilograms would go unnoticed.
+pub data Mass { kg: Amount }
+
+Mass is Shown {
+  fn text(self) -> Text { "{@kg}kg" }
+}
+
+pub Mass is FromText {
+  misfit = "must be a whole number of kilograms above zero, such as 1500kg or 1.5t"
+
+  fn read(text: Str) -> Mass? {
+    kg = if text.strip_suffix("kg") is some(digits) {
+      try digits.to_int()
+    } else {
+      (try Tonnes.read(try text.strip_suffix("t"))).units
+    }
+
+    Mass { kg: try Amount.of(kg) }
+  }
+}
+
+// The options of every command that adds an entry.
+pub data Stamp {
+  at: Moment?,  // when it was done, as in 2027-01-07T08:00:00Z, if that isn't now
+}
+
+pub data Uptake {
+  place: Name,      // where the ship is
+  generator: Bool,  // it's fresh water from the generator, and not coastal water
+}
+
+pub type Command =
+  // add an empty tank, and start the book if it's new
+  | add_tank(tank: Name, capacity: Mass, Stamp)
+  | uptake(tank: Name, amount: Mass, Uptake, Stamp)  // record an uptake
+  | soundings                                        // print what each tank holds
+  | book                                             // print the record book
+
+// Keeps a ballast water record book in the folder BOOK. Write amounts as 1500kg or 1.5t.
+pub data Arguments { folder: cli.File, command: Command }
+
+pub Arguments is cli.Cli { folder as "BOOK", command as "COMMAND" }
+pub Stamp is cli.Cli { at as "--at TIME" }
+pub Uptake is cli.Cli { place as "--place NAME" }
+
+test "an amount is whole kilograms, with a unit" {
+  expect Mass.read(each("1500kg", "1.5t", "1.500t")) == Mass { kg: 1500 }
+  expect Mass.read("0.001t") == Mass { kg: 1 }
+  expect Mass.read("1000000000000000t") == Mass { kg: 1_000_000_000_000_000_000 }
+  expect Mass.read(each("1500", "t", "kg", "", "0kg", "0t", "-1t", "1.5kg", "1.0005t", "1,5t"))
+    is none
+  expect Mass.read(each("1000000000000000001kg", "99999999999999999999t")) is none
+}

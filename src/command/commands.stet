@@ -1,0 +1,77 @@
+// Carries out a command, and prints its answer.
+pub module
+
+import io
+import system
+import log/journal
+import tanks/books { Entry }
+import tanks/operations { Operation }
+import ./arguments { Command, Stamp }
+import ./reports
+
+// How a command ends. A wrong command line exits with 2, before it gets here.
+table Exit    | code: u8 {
+  done        | 0
+  refused     | 1
+  unavailable | 3
+  in_doubt    | 4
+}
+
+// Returns the exit code.
+pub fn run(folder: Path, command: Command) -> u8 {
+  exit = carry_out(folder, command) catch failure { explain(failure) }
+  exit.code
+}
+
+fn carry_out(folder: Path, command: Command) -> Exit {
+  match command {
+    :add_tank(tank, capacity, stamp) => enter(folder, :add_tank(tank, capacity.kg), stamp)
+    :uptake(tank, amount, options, stamp) => {
+      supply: operations.Supply = if options.generator { :generator } else { :coastal }
+      enter(folder, :uptake(tank, amount.kg, supply, options.place), stamp)
+    }
+    :soundings => print(reports.soundings(journal.read(folder).ship))
+    :book => print(reports.book(journal.read(folder).lines))
+  }
+}
+
+fn enter(folder: Path, operation: Operation, stamp: Stamp) -> Exit {
+  // Nothing is confirmed before it's on disk.
+  claim before io.write_stdout(_) { journal.record returned _ }
+
+  line =
+    journal.record(folder, Entry { operation, entered_at: Clock.now(), performed_at: stamp.at })
+  io.write_stdout("Confirmed entry {reports.entry(line)}") catch e {
+    return complain(:in_doubt, "entry {line.number} is in the book, but couldn't be printed: {e}")
+  }
+
+  :done
+}
+
+fn print(text: Str) -> Exit {
+  io.write_stdout(text) catch e {
+    return complain(:unavailable, "the output is incomplete: {e}")
+  }
+
+  :done
+}
+
+fn explain(failure: journal.Failure) -> Exit {
+  match failure {
+    :no_book => complain(:refused, "there's no record book in that folder. add-tank starts one")
+    :refused(reason) => complain(:refused, "refused: {reports.refusal(reason)}")
+    :unavailable(reason) =>
+      complain(:unavailable, "the book can't be used, so nothing was done: {reason}")
+    :in_doubt(number, reason) => {
+      complain(
+        :in_doubt,
+        "the disk failed, so check whether entry {number} is in the book: {reason}",
+      )
+    }
+  }
+}
+
+fn complain(exit: Exit, message: Str) -> Exit {
+  _ = io.report(exit.code, "ballast: {system.unquoted_line(message)}")
+  exit
+}
