@@ -43,10 +43,57 @@ test "an uptake is confirmed, and shows in the book and the soundings" with scen
   })
 }
 
-table Refused | command: Str                        | message: Str {
-  same_name   | "add-tank 1P 1t"                    | "there's already a tank 1P"
-  no_tank     | "uptake 2P 1t --place Santos"       | "there's no tank 2P"
-  overfilled  | "uptake 1P 200001kg --place Santos" | "1P has room for only 200,000 kg"
+// The lines of a confirmation, without the entry's number and date.
+fn confirmed(command: Str) -> List<Text> {
+  result = ballast(command)
+  expect result.exit_code == 0 and result.stdout.starts_with("Confirmed entry ")
+  (_, some(rest)) = result.stdout.cut_text(" UTC  ") else panic("an entry has a date")
+  rest.lines().map(line => Text(line.trim()))
+}
+
+test "a voyage with a transfer, two exchanges and a discharge" with scenarios {
+  with_ship(() => {
+    expect confirmed("transfer 1P 1S 100t") == [
+      "Transfer of 100,000 kg from 1P to 1S",
+      "moved 99,999 kg (66,666 coastal, 0 exchanged, 33,333 fresh)",
+      "1P holds 200,001 kg (133,334 coastal, 0 exchanged, 66,667 fresh)",
+      "1S holds 99,999 kg (66,666 coastal, 0 exchanged, 33,333 fresh)",
+    ]
+    expect confirmed("exchange 1P --lat -10.5 --lon 30.25 --depth 4200") == [
+      "Exchange of all the water in 1P at 10.5 S 30.25 E, depth 4,200 m",
+      "replaced 200,001 kg (133,334 coastal, 0 exchanged, 66,667 fresh)",
+      "1P holds 200,001 kg (0 coastal, 200,001 exchanged, 0 fresh)",
+    ]
+    expect confirmed("exchange 1S --lat 90 --lon -180 --depth 300 --amount 30t") == [
+      "Exchange of 30,000 kg in 1S at 90 N 180 W, depth 300 m",
+      "replaced 30,000 kg (20,000 coastal, 0 exchanged, 10,000 fresh)",
+      "1S holds 99,999 kg (46,666 coastal, 30,000 exchanged, 23,333 fresh)",
+    ]
+    expect confirmed("discharge 1P 200t --place Hull") == [
+      "Discharge of 200,000 kg from 1P at Hull",
+      "released 200,000 kg (0 coastal, 200,000 exchanged, 0 fresh)",
+      "1P holds 1 kg (0 coastal, 1 exchanged, 0 fresh)",
+    ]
+    expect ballast("mix 1S").stdout == """
+      Origin         Holds  Share
+      coastal    46,666 kg  46.6%
+      exchanged  30,000 kg  30.0%
+      fresh      23,333 kg  23.3%
+      total      99,999 kg
+
+      """
+  })
+}
+
+table Refused | command: Str                              | message: Str {
+  same_name   | "add-tank 1P 1t"                          | "there's already a tank 1P"
+  no_tank     | "uptake 2P 1t --place Santos"             | "there's no tank 2P"
+  overfilled  | "uptake 1P 200001kg --place Santos"       | "1P has room for only 200,000 kg"
+  to_itself   | "transfer 1P 1P 1t"                       | "1P can't be both the source and the destination"
+  overflow    | "transfer 1P 1S 201t"                     | "1S has room for only 200,000 kg"
+  dry         | "exchange 1S --lat 0 --lon 0 --depth 300" | "1S is empty"
+  overdrawn   | "discharge 1P 301t --place Hull"          | "1P holds only 300,000 kg"
+  no_mix      | "mix 2P"                                  | "there's no tank 2P"
 }
 
 test "a refused entry says why, and isn't in the book" with scenarios {
@@ -65,6 +112,11 @@ const wrong_commands: List<Text> = [
   "uptake 1P 1t --place Santos --place Hull",
   "uptake 1P 1t --place 'Santos\n6. A forged line'",
   "uptake 1P 1t --place Santos --at yesterday",
+  "exchange 1P --lat 90.000001 --lon 0 --depth 300",
+  "exchange 1P --lat 0 --lon -181 --depth 300",
+  "exchange 1P --lat 0 --lon 0 --depth 0",
+  "exchange 1P --lat 0 --lon 0",
+  "discharge 1P 1t",
   "add-tank '' 1t",
   "add-tank 2P 0t",
 ]

@@ -2,7 +2,7 @@
 pub module
 
 import cli
-import tanks/operations { Amount, Name }
+import tanks/operations { Amount, Latitude, Longitude, Metres, Name }
 
 type Tonnes = Decimal(3)
 
@@ -37,12 +37,28 @@ pub data Uptake {
   generator: Bool,  // it's fresh water from the generator, and not coastal water
 }
 
+pub data Exchange {
+  lat: Latitude,   // north is positive
+  lon: Longitude,  // east is positive
+  depth: Metres,   // the depth of the sea
+  amount: Mass?,   // how much was exchanged, if not all of the tank's water
+}
+
+pub data Discharge {
+  place: Name,  // where the water goes ashore
+}
+
 pub type Command =
   // add an empty tank, and start the book if it's new
   | add_tank(tank: Name, capacity: Mass, Stamp)
   | uptake(tank: Name, amount: Mass, Uptake, Stamp)  // record an uptake
-  | soundings                                        // print what each tank holds
-  | book                                             // print the record book
+  // record a transfer between two tanks
+  | transfer(source: Name, destination: Name, amount: Mass, Stamp)
+  | exchange(tank: Name, Exchange, Stamp)                  // record an exchange at sea
+  | discharge(tank: Name, amount: Mass, Discharge, Stamp)  // record a discharge ashore
+  | soundings                                              // print what each tank holds
+  | mix(tank: Name)                                        // print a tank's water by origin
+  | book                                                   // print the record book
 
 // Keeps a ballast water record book in the folder BOOK. Write amounts as 1500kg or 1.5t.
 pub data Arguments { folder: cli.File, command: Command }
@@ -50,6 +66,15 @@ pub data Arguments { folder: cli.File, command: Command }
 pub Arguments is cli.Cli { folder as "BOOK", command as "COMMAND" }
 pub Stamp is cli.Cli { at as "--at TIME" }
 pub Uptake is cli.Cli { place as "--place NAME" }
+
+pub Exchange is cli.Cli {
+  lat as "--lat DEGREES",
+  lon as "--lon DEGREES",
+  depth as "--depth METRES",
+  amount as "--amount AMOUNT"
+}
+
+pub Discharge is cli.Cli { place as "--place NAME" }
 
 test "an amount is whole kilograms, with a unit" {
   expect Mass.read(each("1500kg", "1.5t", "1.500t")) == Mass { kg: 1500 }

@@ -5,7 +5,8 @@ import io
 import system
 import log/journal
 import tanks/books { Entry }
-import tanks/operations { Operation }
+import tanks/operations { Operation, Position, Supply }
+import tanks/ships
 import ./arguments { Command, Stamp }
 import ./reports
 
@@ -19,7 +20,13 @@ table Exit    | code: u8 {
 
 // Returns the exit code.
 pub fn run(folder: Path, command: Command) -> u8 {
-  exit = carry_out(folder, command) catch failure { explain(failure) }
+  exit = carry_out(folder, command) catch e {
+    match e {
+      journal.Failure(failure) => explain(failure)
+      ships.Refusal(reason) => explain(:refused(reason))
+    }
+  }
+
   exit.code
 }
 
@@ -27,9 +34,18 @@ fn carry_out(folder: Path, command: Command) -> Exit {
   match command {
     :add_tank(tank, capacity, stamp) => enter(folder, :add_tank(tank, capacity.kg), stamp)
     :uptake(tank, amount, options, stamp) => {
-      supply: operations.Supply = if options.generator { :generator } else { :coastal }
+      supply: Supply = if options.generator { :generator } else { :coastal }
       enter(folder, :uptake(tank, amount.kg, supply, options.place), stamp)
     }
+    :transfer(source, destination, amount, stamp) =>
+      enter(folder, :transfer(source, destination, amount.kg), stamp)
+    :exchange(tank, options, stamp) => {
+      position = Position { latitude: options.lat, longitude: options.lon }
+      enter(folder, :exchange(tank, options.amount?.kg, position, options.depth), stamp)
+    }
+    :discharge(tank, amount, options, stamp) =>
+      enter(folder, :discharge(tank, amount.kg, options.place), stamp)
+    :mix(tank) => print(reports.origins(journal.read(folder).ship.tank(tank).contents))
     :soundings => print(reports.soundings(journal.read(folder).ship))
     :book => print(reports.book(journal.read(folder).lines))
   }
