@@ -85,6 +85,46 @@ test "a voyage with a transfer, two exchanges and a discharge" with scenarios {
   })
 }
 
+test "a planned discharge is flagged until all the coastal water has been exchanged"
+    with scenarios {
+  with_ship(() => {
+    before = ballast("book")
+    expect ballast("check-discharge 1P 30t") == CommandResult {
+      exit_code: 5,
+      stdout: """
+        YES: it would release 20,000 kg of coastal water that was never exchanged
+            1P would release 30,000 kg (20,000 coastal, 0 exchanged, 10,000 fresh)
+
+        """,
+    }
+
+    expect ballast("book") == before
+
+    _ = confirmed("exchange 1P --lat 0 --lon 0 --depth 4200 --amount 299999kg")
+    expect ballast("check-discharge 1P 1kg").exit_code == 5
+
+    _ = confirmed("exchange 1P --lat 0 --lon 0 --depth 4200")
+    expect ballast("check-discharge 1P 30t") == CommandResult {
+      stdout: """
+        NO: it would release no coastal water that was never exchanged
+            1P would release 30,000 kg (0 coastal, 30,000 exchanged, 0 fresh)
+
+        """,
+    }
+  })
+}
+
+test "coastal water that's transferred into an exchanged tank is flagged there" with scenarios {
+  with_ship(() => {
+    _ = confirmed("exchange 1P --lat 0 --lon 0 --depth 4200")
+    _ = confirmed("uptake 1S 1t --place Santos")
+    _ = confirmed("transfer 1S 1P 1kg")
+    expect ballast("check-discharge 1P 1t").exit_code == 5
+    expect confirmed("discharge 1P 1t --place Hull").last()
+      == "WARNING: this released coastal water that was never exchanged"
+  })
+}
+
 table Refused | command: Str                              | message: Str {
   same_name   | "add-tank 1P 1t"                          | "there's already a tank 1P"
   no_tank     | "uptake 2P 1t --place Santos"             | "there's no tank 2P"
@@ -93,6 +133,7 @@ table Refused | command: Str                              | message: Str {
   overflow    | "transfer 1P 1S 201t"                     | "1S has room for only 200,000 kg"
   dry         | "exchange 1S --lat 0 --lon 0 --depth 300" | "1S is empty"
   overdrawn   | "discharge 1P 301t --place Hull"          | "1P holds only 300,000 kg"
+  bad_plan    | "check-discharge 1P 301t"                 | "1P holds only 300,000 kg"
   no_mix      | "mix 2P"                                  | "there's no tank 2P"
 }
 

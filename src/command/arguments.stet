@@ -56,9 +56,11 @@ pub type Command =
   | transfer(source: Name, destination: Name, amount: Mass, Stamp)
   | exchange(tank: Name, Exchange, Stamp)                  // record an exchange at sea
   | discharge(tank: Name, amount: Mass, Discharge, Stamp)  // record a discharge ashore
-  | soundings                                              // print what each tank holds
-  | mix(tank: Name)                                        // print a tank's water by origin
-  | book                                                   // print the record book
+  // say whether a discharge would release coastal water that was never exchanged
+  | check_discharge(tank: Name, amount: Mass)
+  | soundings        // print what each tank holds
+  | mix(tank: Name)  // print a tank's water by origin
+  | book             // print the record book
 
 // Keeps a ballast water record book in the folder BOOK. Write amounts as 1500kg or 1.5t.
 pub data Arguments { folder: cli.File, command: Command }

@@ -5,8 +5,8 @@ import io
 import system
 import log/journal
 import tanks/books { Entry }
-import tanks/operations { Operation, Position, Supply }
-import tanks/ships
+import tanks/operations { Amount, Name, Operation, Position, Supply }
+import tanks/ships { Ship }
 import ./arguments { Command, Stamp }
 import ./reports
 
@@ -16,6 +16,7 @@ table Exit    | code: u8 {
   refused     | 1
   unavailable | 3
   in_doubt    | 4
+  coastal     | 5  // The planned discharge would release coastal water.
 }
 
 // Returns the exit code.
@@ -45,6 +46,7 @@ fn carry_out(folder: Path, command: Command) -> Exit {
     }
     :discharge(tank, amount, options, stamp) =>
       enter(folder, :discharge(tank, amount.kg, options.place), stamp)
+    :check_discharge(tank, amount) => check_discharge(journal.read(folder).ship, tank, amount.kg)
     :mix(tank) => print(reports.origins(journal.read(folder).ship.tank(tank).contents))
     :soundings => print(reports.soundings(journal.read(folder).ship))
     :book => print(reports.book(journal.read(folder).lines))
@@ -62,6 +64,17 @@ fn enter(folder: Path, operation: Operation, stamp: Stamp) -> Exit {
   }
 
   :done
+}
+
+fn check_discharge(ship: Ship, name: Name, amount: Amount) -> Exit {
+  // It never passes a tank that has any coastal water in it, and never flags one that has none.
+  claim if succeeds and ship.tanks.get(name) is some(tank) {
+    if tank.contents.coastal > 0 { result is not :done } else { result is not :coastal }
+  }
+
+  released = ship.plan_discharge(name, amount)
+  exit = print(reports.planned_discharge(name, released))
+  if exit is :done and released.coastal > 0 { :coastal } else { exit }
 }
 
 fn print(text: Str) -> Exit {

@@ -104,6 +104,16 @@ pub fn origins(mix: Mix) -> Text {
   unicode.format_table(rows, [:left, :right, :right])
 }
 
+pub fn planned_discharge(tank: Str, released: Mix) -> Text {
+  answer = if released.coastal > 0 {
+    "YES: it would release {kg(released.coastal)} of coastal water that was never exchanged"
+  } else {
+    "NO: it would release no coastal water that was never exchanged"
+  }
+
+  "{answer}\n    {tank} would release {by_origin(released)}\n"
+}
+
 pub fn refusal(reason: Refusal) -> Text {
   match reason {
     :unknown_tank(tank) => "there's no tank {tank}"
