@@ -4,7 +4,8 @@
 
 1. **When is an entry confirmed?** Here it's the moment that the whole entry is safe on disk, and the
    command prints `Confirmed` straight afterwards. Power can fail between the two, and no program
-   can close that gap. The entry is then in the book although the officer saw no message.
+   can close that gap. The entry is then in the book although the officer saw no message. So after a
+   crash, read the book before entering it again, or number entries with `--entry`.
 2. **Does every exchange count?** The spec asks for a position and a depth, and sets no minimum.
    They're recorded as given, for the inspector to judge, and the water counts as exchanged.
 3. **How is a mistaken entry corrected?** The spec has no corrections, so there are none.

@@ -125,6 +125,29 @@ test "coastal water that's transferred into an exchanged tank is flagged there" 
   })
 }
 
+test "a numbered entry can be given again, and is recorded once" with scenarios {
+  with_ship(() => {
+    command = "transfer 1P 1S 30t --entry 5"
+    line = ballast(command).stdout.strip_prefix("Confirmed ").map(rest => Text(rest))
+      else panic("it wasn't confirmed")
+    _ = confirmed("transfer 1P 1S 30t")
+    before = ballast("book")
+    scenarios.wait(1h)
+    expect ballast(command) == CommandResult { stdout: "Already confirmed {line}" }
+
+    for mistake in [
+      "transfer 1P 1S 31t --entry 5",
+      "transfer 1P 1S 30t --entry 5 --at 2027-01-07T08:00:00Z",
+      "transfer 1P 1S 30t --entry 4",
+      "transfer 1P 1S 30t --entry 8",
+    ] {
+      expect ballast(mistake) == refusal("--entry doesn't match the book, whose next entry is 7")
+    }
+
+    expect ballast("book") == before
+  })
+}
+
 table Refused | command: Str                              | message: Str {
   same_name   | "add-tank 1P 1t"                          | "there's already a tank 1P"
   no_tank     | "uptake 2P 1t --place Santos"             | "there's no tank 2P"

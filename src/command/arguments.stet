@@ -27,9 +27,12 @@ pub Mass is FromText {
   }
 }
 
+pub type EntryNumber = Int where it >= 1
+
 // The options of every command that adds an entry.
 pub data Stamp {
-  at: Moment?,  // when it was done, as in 2027-01-07T08:00:00Z, if that isn't now
+  at: Moment?,          // when it was done, as in 2027-01-07T08:00:00Z, if that isn't now
+  entry: EntryNumber?,  // the number that it should get, which makes the command safe to repeat
 }
 
 pub data Uptake {
@@ -66,7 +69,7 @@ pub type Command =
 pub data Arguments { folder: cli.File, command: Command }
 
 pub Arguments is cli.Cli { folder as "BOOK", command as "COMMAND" }
-pub Stamp is cli.Cli { at as "--at TIME" }
+pub Stamp is cli.Cli { at as "--at TIME", entry as "--entry NUMBER" }
 pub Uptake is cli.Cli { place as "--place NAME" }
 
 pub Exchange is cli.Cli {

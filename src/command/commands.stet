@@ -57,9 +57,13 @@ fn enter(folder: Path, operation: Operation, stamp: Stamp) -> Exit {
   // Nothing is confirmed before it's on disk.
   claim before io.write_stdout(_) { journal.record returned _ }
 
-  line =
-    journal.record(folder, Entry { operation, entered_at: Clock.now(), performed_at: stamp.at })
-  io.write_stdout("Confirmed entry {reports.entry(line)}") catch e {
+  entry = Entry { operation, entered_at: Clock.now(), performed_at: stamp.at }
+  (line, verb) = match journal.record(folder, entry, stamp.entry) {
+    :added(line) => (line, "Confirmed")
+    :found(line) => (line, "Already confirmed")
+  }
+
+  io.write_stdout("{verb} entry {reports.entry(line)}") catch e {
     return complain(:in_doubt, "entry {line.number} is in the book, but couldn't be printed: {e}")
   }
 
@@ -89,6 +93,8 @@ fn explain(failure: journal.Failure) -> Exit {
   match failure {
     :no_book => complain(:refused, "there's no record book in that folder. add-tank starts one")
     :refused(reason) => complain(:refused, "refused: {reports.refusal(reason)}")
+    :wrong_number(next) =>
+      complain(:refused, "refused: --entry doesn't match the book, whose next entry is {next}")
     :unavailable(reason) =>
       complain(:unavailable, "the book can't be used, so nothing was done: {reason}")
     :in_doubt(number, reason) => {

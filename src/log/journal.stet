@@ -13,6 +13,7 @@ const log_name = "ballast"
 pub type Failure =
   | no_book
   | refused(Refusal)
+  | wrong_number(next: Int)
   | unavailable(reason: Text)            // Nothing was recorded.
   | in_doubt(number: Int, reason: Text)  // The disk failed, and the entry may be on it.
 
@@ -49,23 +50,37 @@ fn lock_folder(folder: Path, may_create: Bool) -> io.Lock {
 // entry that a killed command never synced, which the next power cut would take back.
 pub fn read(folder: Path) -> Book fails Failure { open(folder, may_create: false).book }
 
+pub type Receipt =
+  | added(Line)
+  | found(Line)  // An earlier run had recorded it.
+
 // Adds the entry to the book, and returns its line once that's safe on disk. Only a new tank can
 // start a book, so that a mistyped folder is noticed.
-pub fn record(folder: Path, entry: Entry) -> Line fails Failure {
-  claim if succeeds {
-    result.entry == entry
-      and any wal.BlockingLog.append(_, saved) returned _ { saved == records.encode_line(result) }
+//
+// With a `number`, the entry can only go on that line. So an officer who doesn't know whether a
+// crash came before or after the entry was saved can give it again.
+pub fn record(folder: Path, entry: Entry, number: Int? = none) -> Receipt fails Failure {
+  claim if succeeds and result is :added(line) {
+    line.entry == entry
+      and any wal.BlockingLog.append(_, saved) returned _ { saved == records.encode_line(line) }
   }
 
+  claim if succeeds and result is :found(_) { wal.BlockingLog.append never called }
   claim if fails Failure.refused(_) { wal.BlockingLog.append never called }
+  claim if fails Failure.wrong_number(_) { wal.BlockingLog.append never called }
   claim wal.BlockingLog.append.calls.size <= 1
 
   var opened = open(folder, may_create: entry.operation is :add_tank(_, _))
+  next = opened.book.next_number()
+  if number is some(wanted) and wanted != next {
+    return :found(opened.book.find_repeat(wanted, entry) else fail Failure.wrong_number(next))
+  }
+
   line = opened.book.record(entry) catch refusal { fail Failure.refused(refusal) }
   opened.log.append(records.encode_line(line)) catch e {
     if e.had_no_effect() or opened.log.repair() { fail Failure.unavailable(e.operator_message()) }
     fail Failure.in_doubt(line.number, e.operator_message())
   }
 
-  line
+  :added(line)
 }

@@ -5,7 +5,9 @@ import tanks/water { Mix }
 with Fs, Disk, FileInfo, FileControl = FakeDisk.new()
 
 fn enter(operation: Operation) -> Line {
-  record("book", Entry { operation, entered_at: Moment.epoch() })
+  :added(line) = record("book", Entry { operation, entered_at: Moment.epoch() })
+    else panic("an entry with no number is always new")
+  line
 }
 
 test "confirmed entries outlast a power cut, and a refused one leaves no line" {

@@ -29,6 +29,13 @@ pub fn Book.new() -> Book { Book { ship: Ship.new(), lines: [] } }
 
 pub fn Book.next_number(self) -> Int { @lines.size + 1 }
 
+// The line with this number, if it says the same as the entry, whenever it was entered.
+pub fn Book.find_repeat(self, number: Int, entry: Entry) -> Line? {
+  if not (1 <= number <= @lines.size) { return none }
+  line = @lines[number - 1]
+  if line.entry == Entry { ..entry, entered_at: line.entry.entered_at } { line } else { none }
+}
+
 // Carries out the entry's operation, and adds its line to the book.
 pub fn Book.record(edit self, entry: Entry) -> Line fails Refusal {
   claim if fails { identical(self, old self) }
