@@ -1,5 +1,5 @@
 // These tests run the real main on a simulated machine.
-import server/scenarios { CommandResult, run_command }
+import server/scenarios { CommandResult, check_all_or_nothing, check_concurrent, run_command }
 
 fn ballast(command: Str) -> CommandResult { run_command("book {command}") }
 
@@ -7,7 +7,14 @@ fn refusal(message: Str) -> CommandResult {
   CommandResult { exit_code: 1, stderr: "ballast: refused: {message}\n" }
 }
 
-fn with_no_book(scene: fn()) { scenarios.run(main, autostart: false, scene) }
+// The ship's clock stands still unless a test moves it. Otherwise a command that's run again after
+// a fault would rightly give its entry a later date than a run with no fault does.
+fn with_no_book(scene: fn()) {
+  scenarios.run(main, autostart: false, () => {
+    scenarios.main_host().set_clock_speed(0)
+    scene()
+  })
+}
 
 // Tank 1P holds 200 t of coastal water and 100 t of fresh, and 1S is empty. That's four entries.
 fn with_ship(scene: fn()) {
@@ -132,7 +139,7 @@ test "a numbered entry can be given again, and is recorded once" with scenarios 
       else panic("it wasn't confirmed")
     _ = confirmed("transfer 1P 1S 30t")
     before = ballast("book")
-    scenarios.wait(1h)
+    scenarios.move_clock(1h)
     expect ballast(command) == CommandResult { stdout: "Already confirmed {line}" }
 
     for mistake in [
@@ -200,4 +207,91 @@ test "a mistyped folder isn't taken for an empty book" with scenarios {
       stderr: "ballast: there's no record book in that folder. add-tank starts one\n",
     }
   })
+}
+
+const reads: List<Text> = ["book book", "book soundings"]
+
+table Change | command: Str {
+  add_tank   | "add-tank 2P 100t"
+  uptake     | "uptake 1S 10t --place Santos"
+  transfer   | "transfer 1P 1S 100t"
+  exchange   | "exchange 1P --lat 10 --lon -30 --depth 4200"
+  discharge  | "discharge 1P 100t --place Hull"
+}
+
+test "whatever fails, an entry is whole or absent, and kept once confirmed" with scenarios {
+  set_time_limit(120s)
+  change = each(Change.all)
+  with_ship(() => check_all_or_nothing("book {change.command} --entry 5", reads: reads))
+}
+
+test "whatever fails, the first entry is whole or absent" with scenarios {
+  set_time_limit(120s)
+  with_no_book(() => check_all_or_nothing("book add-tank 1P 500t --entry 1", reads: reads))
+}
+
+test "whatever fails, the book agrees with what the officer was told" with scenarios {
+  set_time_limit(120s)
+  with_ship(() => {
+    before = ballast("book").stdout
+    (told, seen) = simulate(() => (ballast("transfer 1P 1S 100t"), ballast("book")))
+    scenarios.power_loss()
+    after = ballast("book")
+    expect after.exit_code == 0 and after.stdout.starts_with(before)
+    if told.stdout.strip_prefix("Confirmed entry ") is some(line) {
+      expect after.stdout == before + line
+    }
+
+    if told.exit_code is 1 | 3 { expect after.stdout == before }
+
+    // An inspector never sees a line that the next power cut takes back.
+    if seen.exit_code == 0 { expect after.stdout == seen.stdout }
+  })
+}
+
+test "an entry that the disk refused isn't confirmed, and isn't in the book" with scenarios {
+  with_ship(() => {
+    before = ballast("book")
+    scenarios.set_disk_fault(each(:full, :error))
+    told = ballast("transfer 1P 1S 100t")
+    expect told.exit_code == 3 and told.stdout == ""
+    scenarios.set_disk_fault(:ok)
+    expect ballast("book") == before
+  })
+}
+
+test "the book can be read while the disk is full" with scenarios {
+  with_ship(() => {
+    before = ballast("book")
+    scenarios.set_disk_fault(:full, optional: true)
+    expect ballast("book") == before
+  })
+}
+
+test "an entry whose confirmation can't be printed is reported" with scenarios {
+  with_ship(() => {
+    process = scenarios.start_command("book transfer 1P 1S 100t")
+    process.close_output()
+    expect process.wait_for_exit(1m) == 4
+    expect process.stderr().contains("entry 5 is in the book")
+    expect ballast("book").stdout.contains("Transfer of 100,000 kg")
+  })
+}
+
+// 1S has room for only one of the first two.
+table Rival | command: Str {
+  transfer  | "book transfer 1P 1S 150t"
+  uptake    | "book uptake 1S 150t --place Santos"
+  soundings | "book soundings"
+}
+
+test "two commands at once act as if one ran after the other" with scenarios {
+  set_time_limit(120s)
+  first = each(Rival.all)
+  second = each(Rival.all)
+  with_ship(() => check_concurrent(first.command, second.command, reads: reads))
+}
+
+test "two commands can start the book at once" with scenarios {
+  with_no_book(() => check_concurrent("book add-tank 1P 1t", "book add-tank 1S 1t", reads: reads))
 }
