@@ -230,6 +230,45 @@ test "whatever fails, the first entry is whole or absent" with scenarios {
   with_no_book(() => check_all_or_nothing("book add-tank 1P 500t --entry 1", reads: reads))
 }
 
+// Whether the log has moved to its second file, as the first checkpoint makes it do.
+fn has_checkpoint() -> Bool {
+  scenarios.read_file_bytes("book/ballast.1") is some(saved) and saved.contains("Santos")
+}
+
+fn make_checkpoint_due() { _ = confirmed("uptake 1S 1t --place {"x".repeat(17_000)}") }
+
+test "a checkpoint leaves the printed book as it was" with scenarios {
+  with_ship(() => {
+    make_checkpoint_due()
+    before = ballast("book").stdout
+    expect not has_checkpoint()
+    told = ballast("transfer 1P 1S 100t").stdout
+    expect has_checkpoint()
+    expect ballast("book").stdout == before + told.trim_prefix("Confirmed entry ")
+  })
+}
+
+test "whatever fails during a checkpoint, no entry is lost" with scenarios {
+  set_time_limit(120s)
+  with_ship(() => {
+    make_checkpoint_due()
+    check_all_or_nothing("book transfer 1P 1S 100t --entry 6", reads: reads)
+  })
+}
+
+test "a damaged log is reported, and isn't read as a shorter book" with scenarios {
+  with_ship(() => {
+    _ = confirmed("discharge 1P 1t --place Hull")
+    var saved = scenarios.read_file_bytes("book/ballast.0") else panic("the log is there")
+    at = saved.find_bytes(each("Santos", "Hull")) else panic("the log has each place")
+    saved[at] = 'X'
+    scenarios.write_file("book/ballast.0", saved)
+    result = ballast(each("book", "add-tank 2P 1t"))
+    expect result.exit_code == 3 and result.stdout == "" and result.stderr.contains("damaged")
+    expect scenarios.read_file_bytes("book/ballast.0") == saved
+  })
+}
+
 test "whatever fails, the book agrees with what the officer was told" with scenarios {
   set_time_limit(120s)
   with_ship(() => {

@@ -10,6 +10,9 @@ import ./records
 
 const log_name = "ballast"
 
+// The least that the log grows between checkpoints, which is room for about 150 entries.
+const checkpoint_bytes = 16_384
+
 pub type Failure =
   | no_book
   | refused(Refusal)
@@ -75,6 +78,10 @@ pub fn record(folder: Path, entry: Entry, number: Int? = none) -> Receipt fails 
   if number is some(wanted) and wanted != next {
     return :found(opened.book.find_repeat(wanted, entry) else fail Failure.wrong_number(next))
   }
+
+  // A checkpoint goes before the entry, so that it can't hold up the confirmation.
+  opened.log.set_checkpoint_size(checkpoint_bytes)
+  opened.log.checkpoint_if_due(put => put(records.encode_checkpoint(opened.book)))
 
   line = opened.book.record(entry) catch refusal { fail Failure.refused(refusal) }
   opened.log.append(records.encode_line(line)) catch e {

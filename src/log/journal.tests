@@ -24,3 +24,26 @@ test "only a new tank starts a book" {
   expect enter(:uptake("A", 1, :coastal, "Santos")) fails :no_book
   expect Fs.files.is_empty()
 }
+
+test "checkpoints keep every line, and every tank's contents" {
+  var expected = Book.new()
+  operations: List<Operation> = [:add_tank("A", 1_000_000), :add_tank("B", 1_000_000)]
+  place = "a long name ".repeat(100) + "for a port"
+  round: List<Operation> = [
+    :uptake("A", 700, :coastal, place),
+    :uptake("A", 300, :generator, place),
+    :transfer("A", "B", 101),
+  ]
+
+  var active_files = Set<Text>()
+  for operation in operations + List.filled(30, round).flat_map(each_round => each_round) {
+    line = enter(operation)
+    expect line == expected.record(line.entry)
+    _ = active_files.add(Fs.files.keys().max_by(name => Fs.files[name].size) else "")
+  }
+
+  // A checkpoint moves the log to its other file.
+  expect active_files.size == 2
+  Disk.restart(0)
+  expect read("book") == expected
+}

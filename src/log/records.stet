@@ -2,11 +2,16 @@
 import bytes { Bytes }
 import tanks/books { Book, Line }
 
-type Record = line(Line)
+type Record =
+  | line(Line)
+  // This takes the place of all earlier records, so it has every line as well as the tanks.
+  | checkpoint(Book)
 
 Record is Bytes { is_saved = true }
 
 internal fn encode_line(line: Line) -> List<u8> { bytes.encode(Record.line(line)) }
+
+internal fn encode_checkpoint(book: Book) -> List<u8> { bytes.encode(Record.checkpoint(book)) }
 
 // Applies one record. Returns false if it can't be read or doesn't follow from the book so far, and
 // the book mustn't be used after that.
@@ -19,6 +24,11 @@ internal fn replay(edit book: Book, saved: [u8]) -> Bool {
       again = book.record(line.entry) catch _ { return false }
       again == line
     }
+    :checkpoint(checkpointed) => {
+      if not book.lines.is_empty() { return false }
+      book = checkpointed
+      true
+    }
   }
 }
 
@@ -29,4 +39,12 @@ internal fn replay_repeats_recording(before: Book, entry: books.Entry) -> Bool {
   var live = copy before, replayed = copy before
   line = live.record(entry) catch _ { return true }
   replay(edit replayed, encode_line(line)) and replayed == live
+}
+
+// For any book, replaying its checkpoint gives the same book.
+internal fn checkpoint_restores_book(book: Book) -> Bool {
+  claim result
+
+  var replayed = Book.new()
+  replay(edit replayed, encode_checkpoint(book)) and replayed == book
 }

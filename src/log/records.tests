@@ -37,3 +37,9 @@ test "bytes that aren't a record stop the replay" {
   var book = Book.new()
   expect not replay(edit book, each("", "junk"))
 }
+
+test "a checkpoint restores the book, and only at the start of a log" {
+  var book = Book.new()
+  expect replay(edit book, encode_checkpoint(sample_book())) and book == sample_book()
+  expect not replay(edit book, encode_checkpoint(sample_book()))
+}

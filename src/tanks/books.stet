@@ -1,6 +1,7 @@
 // The record book: a numbered line for each operation, and the tanks as those lines leave them.
 pub module
 
+import bytes { Bytes }
 import ./operations { Name, Operation }
 import ./ships { Refusal, Ship }
 import ./water { Mix }
@@ -24,6 +25,8 @@ pub type Book { pub readonly ship: Ship, pub readonly lines: List<Line> }
   claim every index, line in @lines { line.number == index + 1 }
   // Lines are only ever added.
   claim every method { @lines.starts_with(old @lines) }
+
+pub Book is Bytes
 
 pub fn Book.new() -> Book { Book { ship: Ship.new(), lines: [] } }
 

@@ -1,12 +1,15 @@
 // A ship's tanks, and the rules by which each operation changes them.
 pub module
 
+import bytes { Bytes }
 import ./operations { Amount, Name, Operation, Supply }
 import ./water { Kg, Mix, is_part_of, is_share_of }
 
 pub type Tank { pub readonly capacity: Amount, pub readonly contents: Mix = Mix {} }
   // A Kg can't be negative, so this keeps every tank between empty and full.
   claim @contents.coastal + @contents.exchanged + @contents.fresh <= @capacity
+
+pub Tank is Bytes
 
 pub fn Tank.level(self) -> Kg { @contents.total() }
 
@@ -20,6 +23,8 @@ fn Tank.holding(self, contents: Mix) -> Tank {
 
 // The tanks are in the order that they were added.
 pub type Ship { pub readonly tanks: Map<Name, Tank> = Map() }
+
+pub Ship is Bytes
 
 pub fn Ship.new() -> Ship { Ship {} }
 
