@@ -73,8 +73,10 @@ fn enter(folder: Path, operation: Operation, stamp: Stamp) -> Exit {
 fn check_discharge(ship: Ship, name: Name, amount: Amount) -> Exit {
   // It never passes a tank that has any coastal water in it, and never flags one that has none.
   claim if succeeds and ship.tanks.get(name) is some(tank) {
-    if tank.contents.coastal > 0 { result is not :done } else { result is not :coastal }
+    result is :unavailable or result == if tank.contents.coastal > 0 { :coastal } else { :done }
   }
+
+  claim if succeeds and result is :unavailable { io.write_stdout failed _ }
 
   released = ship.plan_discharge(name, amount)
   exit = print(reports.planned_discharge(name, released))

@@ -1,6 +1,6 @@
 // The log's records as bytes, and how replaying them rebuilds the book.
 import bytes { Bytes }
-import tanks/books { Book, Line }
+import tanks/books { Book, Entry, Line }
 
 type Record =
   | line(Line)
@@ -33,12 +33,13 @@ internal fn replay(edit book: Book, saved: [u8]) -> Bool {
 }
 
 // For any book and entry, replaying the entry's record gives the same book as recording it did.
-internal fn replay_repeats_recording(before: Book, entry: books.Entry) -> Bool {
+internal fn replay_repeats_recording(before: Book, entry: Entry) -> ProofOnly<Bool> {
   claim result
 
   var live = copy before, replayed = copy before
-  line = live.record(entry) catch _ { return true }
-  replay(edit replayed, encode_line(line)) and replayed == live
+  line = live.record(entry) catch _ { return proof_only(true) }
+  is_accepted = replay(edit replayed, encode_line(line))
+  proof_only(is_accepted and identical(replayed, live))
 }
 
 // For any book, replaying its checkpoint gives the same book.

@@ -1,4 +1,3 @@
-import tanks/books { Entry }
 import tanks/operations { Operation }
 import tanks/water { Mix }
 

@@ -44,7 +44,19 @@ pub fn Book.record(edit self, entry: Entry) -> Line fails Refusal {
   claim if fails { identical(self, old self) }
   claim if succeeds { @lines == old @lines + [result] and result.entry == entry }
 
+  // A transfer is accepted whenever the source has the water and the destination has the room.
+  claim if entry.operation is :transfer(source, destination, amount) {
+    succeeds == ships.can_transfer(old @ship, source, destination, amount)
+  }
+
   // The line says what really happened to the tanks.
+  claim if succeeds {
+    result.soundings.map(sounding => sounding.tank) == entry.operation.tanks()
+      and every sounding in result.soundings {
+        @ship.tanks.get(sounding.tank) is some(tank) and tank.contents == sounding.contents
+      }
+  }
+
   claim if succeeds and entry.operation is :transfer(source, destination, amount) {
     ships.is_transfer(old @ship, @ship, source, destination, amount, result.water)
   }

@@ -118,6 +118,10 @@ fn Ship.take_up(edit self, name: Name, amount: Amount, supply: Supply) -> Mix {
   taken
 }
 
+pub spec fn can_transfer(ship: Ship, source: Name, destination: Name, amount: Int) -> Bool {
+  source != destination and has_water(ship, source, amount) and has_room(ship, destination, amount)
+}
+
 // Whether `moved` left the source and arrived in the destination, and was the source's mix in
 // proportion.
 pub spec fn is_transfer(
@@ -135,10 +139,7 @@ pub spec fn is_transfer(
 }
 
 fn Ship.transfer(edit self, source: Name, destination: Name, amount: Amount) -> Mix {
-  claim succeeds
-    == (source != destination
-      and has_water(old self, source, amount)
-      and has_room(old self, destination, amount))
+  claim succeeds == can_transfer(old self, source, destination, amount)
   claim if succeeds {
     is_transfer(old self, self, source, destination, amount, result)
   }
