@@ -299,7 +299,7 @@ test "an entry that the disk refused isn't confirmed, and isn't in the book" wit
   })
 }
 
-test "the book can be read while the disk is full" with scenarios {
+test "a book that needs no recovery can be read while the disk is full" with scenarios {
   with_ship(() => {
     before = ballast("book")
     scenarios.set_disk_fault(:full, optional: true)

@@ -10,7 +10,7 @@ import ./records
 
 const log_name = "ballast"
 
-// The least that the log grows between checkpoints, which is room for about 150 entries.
+// A checkpoint is due after this much growth, which is about 150 entries, or after a recovery.
 const checkpoint_bytes = 16_384
 
 pub type Failure =
@@ -30,8 +30,10 @@ fn open(folder: Path, may_create: Bool) -> OpenBook fails Failure {
     fail Failure.unavailable(e.operator_message())
   }
 
+  // The log copies itself whenever it can't tell that its end was synced, and not only after a
+  // crash. Until that copy is made, a power cut could still take the last entry back.
   if not log.is_ok() {
-    fail Failure.unavailable("there's no room on the disk to recover it after a crash")
+    fail Failure.unavailable("the disk needs room for a second copy of the log")
   }
 
   // A crash during the very first entry leaves an empty log.

@@ -35,15 +35,38 @@ test "checkpoints keep every line, and every tank's contents" {
     :transfer("A", "B", 101),
   ]
 
-  var active_files = Set<Text>()
   for operation in operations + List.filled(30, round).flat_map(each_round => each_round) {
     line = enter(operation)
     expect line == expected.record(line.entry)
-    _ = active_files.add(Fs.files.keys().max_by(name => Fs.files[name].size) else "")
   }
 
-  // A checkpoint moves the log to its other file.
-  expect active_files.size == 2
+  var record_count = 0
+  wal.read("book", log_name, _ => {
+    record_count += 1
+    true
+  })
+
+  expect record_count < expected.lines.size / 2
+
   Disk.restart(0)
   expect read("book") == expected
+}
+
+test "with the disk full, the book is read whole or not at all" {
+  var lines = [enter(:add_tank("A", 1000))].list(), refusals = 0
+  for _ in 0..60 {
+    lines.push(enter(:uptake("A", 1, :coastal, "Santos")))
+    room = replace(edit Fs.free_bytes, 0)
+    seen = read("book").lines catch failure {
+      expect failure == :unavailable("the disk needs room for a second copy of the log")
+      refusals += 1
+      lines
+    }
+
+    expect seen == lines
+    Fs.free_bytes = room
+  }
+
+  expect 0 < refusals < 10
+  expect read("book").lines == lines
 }
