@@ -187,6 +187,8 @@ const wrong_commands: List<Text> = [
   "exchange 1P --lat 0 --lon -181 --depth 300",
   "exchange 1P --lat 0 --lon 0 --depth 0",
   "exchange 1P --lat 0 --lon 0",
+  "uptake 1P 1t --place Santos --at 9999-12-31T23:59:59-23:00",
+  "uptake 1P 1t --place Santos --at 0000-01-01T00:00:00+23:00",
   "discharge 1P 1t",
   "add-tank '' 1t",
   "add-tank 2P 0t",

@@ -2,6 +2,7 @@
 pub module
 
 import cli
+import time
 import tanks/operations { Amount, Latitude, Longitude, Metres, Name }
 
 type Tonnes = Decimal(3)
@@ -27,11 +28,15 @@ pub Mass is FromText {
   }
 }
 
+// An offset can take a time past the years that the book can print.
+pub type PrintableTime = Moment
+  where time.min_millis <= it.ms() <= time.max_millis, "must be in the years 0 to 9999"
+
 pub type EntryNumber = Int where it >= 1
 
 // The options of every command that adds an entry.
 pub data Stamp {
-  at: Moment?,          // when it was done, as in 2027-01-07T08:00:00Z, if that isn't now
+  at: PrintableTime?,   // when it was done, as in 2027-01-07T08:00:00Z, if that isn't now
   entry: EntryNumber?,  // the number that it should get, which makes the command safe to repeat
 }
 
