@@ -30,3 +30,19 @@ expect_text out '1P    200,000 kg  500,000 kg  40.0%'
 
 expect_exit 0 "$PROGRAM" --help
 expect_text out usage
+
+# The largest amounts that the program takes.
+expect_exit 0 "$PROGRAM" huge add-tank A 1000000000000000t
+expect_exit 0 "$PROGRAM" huge add-tank B 1000000000000000t
+expect_exit 0 "$PROGRAM" huge uptake A 999999999999999999kg --place Santos
+expect_exit 0 "$PROGRAM" huge uptake A 1kg --place Santos --generator
+expect_exit 0 "$PROGRAM" huge transfer A B 1000000000000000t
+expect_exit 0 "$PROGRAM" huge soundings
+expect_text out '100.0%'
+expect_exit 5 "$PROGRAM" huge check-discharge B 1000000000000000t
+expect_exit 0 "$PROGRAM" huge exchange B --lat 0 --lon 0 --depth 9223372036854775807
+expect_exit 0 "$PROGRAM" huge mix B
+expect_text out 'exchanged  1,000,000,000,000,000,000 kg  100.0%'
+expect_exit 0 "$PROGRAM" huge discharge B 1000000000000000t --place Hull
+expect_exit 0 "$PROGRAM" huge book
+expect_text out 'B holds 0 kg'
