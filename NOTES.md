@@ -19,3 +19,26 @@
 4. An entry that was refused, or never confirmed, isn't in the book and changes no tank.
 5. A discharge is never called clean if the tank holds coastal water that was never exchanged.
 6. A line of the book never changes once it's written.
+
+## Other rules that a user would notice
+
+- A transfer can move up to 2 kg less than was asked, or nothing for a tiny amount. It's recorded
+  with both figures. The destination needs room for the whole amount that was asked.
+- Rounding can leave all of a trace of coastal water in the source of a transfer.
+- An exchange keeps the tank's level. It replaces all the water, fresh included, or with `--amount`
+  a share that's rounded as a transfer's is. An empty tank can't be exchanged.
+- A discharge is exactly its amount, in proportion to within a kilogram, with coastal water rounded
+  up. One that releases coastal water is still recorded, with a warning in the book.
+- An uptake is coastal wherever it's made, unless it's from the generator.
+- The book is in the order of entry, and shows times in UTC to the minute. Times aren't checked
+  against each other, since the ship's clock may be wrong after a power cut.
+- A tank starts empty, and can't be renamed, resized or removed. Its name has to be typed exactly.
+- A name can't be blank, start or end with a space, or have control characters.
+- An amount is from 1 kg to 10^18 kg. A depth is in whole metres, and a position has up to six
+  decimal places.
+- A command waits for any other that's using the same book.
+- Reading the book needs write access to its folder, since it finishes any recovery first. Recovery
+  also follows about one ordinary entry in 25, and on a full disk the book can't be read until
+  there's room for a second copy of the log.
+- A log that has lost its end, as in an unfinished copy, looks like a crash and opens as a shorter
+  book. Any partial record is reported on standard error, and kept in ballast.torn.
