@@ -3,9 +3,10 @@
 ## Open questions about the spec
 
 1. **When is an entry confirmed?** Here it's the moment that the whole entry is safe on disk, and the
-   command prints `Confirmed` straight afterwards. Power can fail between the two, and no program
-   can close that gap. The entry is then in the book although the officer saw no message. So after a
-   crash, read the book before entering it again, or number entries with `--entry`.
+   command prints `Confirmed` straight afterwards. A crash can come between writing an entry and
+   printing that, and the next run can't tell whether the message was seen. It keeps an entry that's
+   whole, since dropping it could lose a confirmed one. So the book can have an entry for which the
+   officer saw no message. After a crash, read the book first, or number entries with `--entry`.
 2. **Does every exchange count?** The spec asks for a position and a depth, and sets no minimum.
    They're recorded as given, for the inspector to judge, and the water counts as exchanged.
 3. **How is a mistaken entry corrected?** The spec has no corrections, so there are none.
