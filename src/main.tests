@@ -1,4 +1,5 @@
 // These tests run the real main on a simulated machine.
+import time
 import server/scenarios { CommandResult, check_all_or_nothing, check_concurrent, run_command }
 
 fn ballast(command: Str) -> CommandResult { run_command("book {command}") }
@@ -47,6 +48,32 @@ test "an uptake is confirmed, and shows in the book and the soundings" with scen
 
         """,
     }
+  })
+}
+
+// The simulated clock only moves by whole milliseconds, so it can end up one short.
+fn set_clock(date: Str) {
+  moment = time.parse(date) else panic("the test's dates are valid")
+  scenarios.move_clock(moment - Clock.now())
+}
+
+test "an entry is dated by the ship's clock, even one that has gone back" with scenarios {
+  with_no_book(() => {
+    set_clock("2027-12-31T23:59:59.9Z")
+    expect ballast("add-tank 1P 500t").exit_code == 0
+    set_clock("2028-02-29T00:00:00.1Z")
+    expect ballast("uptake 1P 1t --place Santos --at 2028-02-28T21:15:00-02:00").exit_code == 0
+    set_clock("2000-01-01T00:07:30Z")
+    expect ballast("discharge 1P 1t --place Hull").exit_code == 0
+
+    // The dates don't depend on when the book is read.
+    set_clock("2031-06-15T12:00:00Z")
+    expect ballast("book").stdout.lines().filter(line => line.contains(" UTC")) == [
+      "1. 2027-12-31 23:59 UTC  New tank 1P, with a capacity of 500,000 kg",
+      "2. 2028-02-28 23:15 UTC  Uptake of 1,000 kg into 1P at Santos",
+      "    entered 2028-02-29 00:00 UTC",
+      "3. 2000-01-01 00:07 UTC  Discharge of 1,000 kg from 1P at Hull",
+    ]
   })
 }
 

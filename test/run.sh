@@ -28,6 +28,14 @@ expect_text err '1P has room for only 300,000 kg'
 expect_exit 0 "$PROGRAM" book soundings
 expect_text out '1P    200,000 kg  500,000 kg  40.0%'
 
+# An entry is dated by the real clock, in UTC wherever the ship is.
+earliest=$(date -u '+%F %R')
+expect_exit 0 env TZ=JST-9 "$PROGRAM" book add-tank 1S 500t
+latest=$(date -u '+%F %R')
+dated=$(sed -n 's/^Confirmed entry 3\. \(.*\) UTC .*/\1/p' out)
+printf '%s\n' "$earliest" "$dated" "$latest" | LC_ALL=C sort -c ||
+  { echo "an entry made between $earliest and $latest is dated '$dated'"; exit 1; }
+
 expect_exit 0 "$PROGRAM" --help
 expect_text out usage
 

@@ -57,6 +57,13 @@ fn enter(folder: Path, operation: Operation, stamp: Stamp) -> Exit {
   // Nothing is confirmed before it's on disk.
   claim before io.write_stdout(_) { journal.record returned _ }
 
+  // The entry has the clock's time, and otherwise just what the officer gave.
+  claim before journal.record(_, entry, number) {
+    last Clock.now returned now
+      and entry == Entry { operation, entered_at: now, performed_at: stamp.at }
+      and number == stamp.entry
+  }
+
   entry = Entry { operation, entered_at: Clock.now(), performed_at: stamp.at }
   (line, verb) = match journal.record(folder, entry, stamp.entry) {
     :added(line) => (line, "Confirmed")
