@@ -1,36 +1,9 @@
 // These tests run the real main on a simulated machine.
-import time
-import server/scenarios { CommandResult, check_all_or_nothing, check_concurrent, run_command }
-
-fn ballast(command: Str) -> CommandResult { run_command("book {command}") }
+import server/scenarios { CommandResult, check_all_or_nothing, check_concurrent }
+import ./scenes { ballast, set_clock, with_no_book, with_ship }
 
 fn refusal(message: Str) -> CommandResult {
   CommandResult { exit_code: 1, stderr: "ballast: refused: {message}\n" }
-}
-
-// The ship's clock stands still unless a test moves it. Otherwise a command that's run again after
-// a fault would rightly give its entry a later date than a run with no fault does.
-fn with_no_book(scene: fn()) {
-  scenarios.run(main, autostart: false, () => {
-    scenarios.main_host().set_clock_speed(0)
-    scene()
-  })
-}
-
-// Tank 1P holds 200 t of coastal water and 100 t of fresh, and 1S is empty. That's four entries.
-fn with_ship(scene: fn()) {
-  with_no_book(() => {
-    for command in [
-      "add-tank 1P 500t",
-      "add-tank 1S 200t",
-      "uptake 1P 200t --place Santos",
-      "uptake 1P 100t --place Santos --generator",
-    ] {
-      expect ballast(command).exit_code == 0
-    }
-
-    scene()
-  })
 }
 
 test "an uptake is confirmed, and shows in the book and the soundings" with scenarios {
@@ -49,12 +22,6 @@ test "an uptake is confirmed, and shows in the book and the soundings" with scen
         """,
     }
   })
-}
-
-// The simulated clock only moves by whole milliseconds, so it can end up one short.
-fn set_clock(date: Str) {
-  moment = time.parse(date) else panic("the test's dates are valid")
-  scenarios.move_clock(moment - Clock.now())
 }
 
 test "an entry is dated by the ship's clock, even one that has gone back" with scenarios {

@@ -87,7 +87,13 @@ pub fn record(folder: Path, entry: Entry, number: Int? = none) -> Receipt fails 
 
   line = opened.book.record(entry) catch refusal { fail Failure.refused(refusal) }
   opened.log.append(records.encode_line(line)) catch e {
-    if e.had_no_effect() or opened.log.repair() { fail Failure.unavailable(e.operator_message()) }
+    if e.had_no_effect() { fail Failure.unavailable(e.operator_message()) }
+
+    // The log's own message says that the entry may have been saved, which a repair makes untrue.
+    if opened.log.repair() {
+      fail Failure.unavailable("the disk failed, and the entry was taken back")
+    }
+
     fail Failure.in_doubt(line.number, e.operator_message())
   }
 

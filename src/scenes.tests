@@ -1,0 +1,40 @@
+// Helpers for the tests that run the real main on a simulated machine.
+import time
+import server/scenarios { CommandResult, run_command }
+import ./main
+
+pub fn ballast(command: Str) -> CommandResult { run_command("book {command}") }
+
+// The ship's clock stands still unless a test moves it. Otherwise a command that's run again after
+// a fault would rightly give its entry a later date than a run with no fault does.
+pub fn with_no_book(scene: fn()) {
+  scenarios.run(main.main, autostart: false, () => {
+    scenarios.main_host().set_clock_speed(0)
+    scene()
+  })
+}
+
+// Tank 1P holds 200 t of coastal water and 100 t of fresh, and 1S is empty. That's four entries.
+pub fn with_ship(scene: fn()) {
+  with_no_book(() => {
+    for command in [
+      "add-tank 1P 500t",
+      "add-tank 1S 200t",
+      "uptake 1P 200t --place Santos",
+      "uptake 1P 100t --place Santos --generator",
+    ] {
+      expect ballast(command).exit_code == 0
+    }
+
+    scene()
+  })
+}
+
+// The simulated clock only moves by whole milliseconds, so it can end up one short.
+pub fn set_clock(date: Str) {
+  moment = time.parse(date) else panic("the test's dates are valid")
+  scenarios.move_clock(moment - Clock.now())
+}
+
+// The seed chooses which of the unsynced writes are lost or torn. With 0, all of them are lost.
+pub fn cut_power(seed: Int) { scenarios.main_host().edit_disk(disk => disk.restart(seed)) }
