@@ -21,6 +21,9 @@ table Exit    | code: u8 {
 
 // Returns the exit code.
 pub fn run(folder: Path, command: Command) -> u8 {
+  // The codes that say that nothing was recorded are never given for an entry that may have been.
+  claim if result != 0 and result != 4 { journal.has_left_no_record() }
+
   exit = carry_out(folder, command) catch e {
     match e {
       journal.Failure(failure) => explain(failure)

@@ -59,6 +59,14 @@ pub type Receipt =
   | added(Line)
   | found(Line)  // An earlier run had recorded it.
 
+// Whether no record can have stayed in the log. The log has to vouch for each append that failed,
+// either in its failure or by a repair.
+pub spec fn has_left_no_record() -> Bool {
+  wal.BlockingLog.append never returned _ and after wal.BlockingLog.append(_, _) failed e {
+    e.had_no_effect() or last wal.BlockingLog.repair returned true
+  }
+}
+
 // Adds the entry to the book, and returns its line once that's safe on disk. Only a new tank can
 // start a book, so that a mistyped folder is noticed.
 //
@@ -74,6 +82,16 @@ pub fn record(folder: Path, entry: Entry, number: Int? = none) -> Receipt fails 
   claim if fails Failure.refused(_) { wal.BlockingLog.append never called }
   claim if fails Failure.wrong_number(_) { wal.BlockingLog.append never called }
   claim wal.BlockingLog.append.calls.size <= 1
+
+  // Any failure but a doubt means that the entry isn't in the log.
+  claim if fails failure and failure is not :in_doubt(_, _) { has_left_no_record() }
+
+  // A doubt names the line that was being written.
+  claim if fails Failure.in_doubt(doubted, _) {
+    last Book.record returned line
+      and line.number == doubted
+      and any wal.BlockingLog.append(_, saved) failed _ { saved == records.encode_line(line) }
+  }
 
   var opened = open(folder, may_create: entry.operation is :add_tank(_, _))
   next = opened.book.next_number()
