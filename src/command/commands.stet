@@ -24,6 +24,13 @@ pub fn run(folder: Path, command: Command) -> u8 {
   // The codes that say that nothing was recorded are never given for an entry that may have been.
   claim if result != 0 and result != 4 { journal.has_left_no_record() }
 
+  // A question never adds an entry, and any other command only succeeds once it has one.
+  claim if command is :check_discharge(_, _) | :mix(_) | :soundings | :book {
+    journal.record never called
+  } else {
+    result != 0 or journal.record returned _
+  }
+
   exit = carry_out(folder, command) catch e {
     match e {
       journal.Failure(failure) => explain(failure)

@@ -78,6 +78,20 @@ pub fn record(folder: Path, entry: Entry, number: Int? = none) -> Receipt fails 
       and any wal.BlockingLog.append(_, saved) returned _ { saved == records.encode_line(line) }
   }
 
+  // A numbered entry is only ever on that line, and is only found there if it says the same.
+  claim if succeeds and result is :added(line) { number is none or number == line.number }
+  claim if succeeds and result is :found(line) {
+    number == line.number
+      and line.entry.operation == entry.operation
+      and line.entry.performed_at == entry.performed_at
+      and any open returned opened { opened.book.lines.has(line) }
+  }
+
+  // A checkpoint has the book as it was replayed, and so nothing that hasn't been confirmed.
+  claim before records.encode_checkpoint(book) {
+    any open returned opened { identical(book, opened.book) }
+  }
+
   claim if succeeds and result is :found(_) { wal.BlockingLog.append never called }
   claim if fails Failure.refused(_) { wal.BlockingLog.append never called }
   claim if fails Failure.wrong_number(_) { wal.BlockingLog.append never called }

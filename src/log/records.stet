@@ -16,6 +16,9 @@ internal fn encode_checkpoint(book: Book) -> List<u8> { bytes.encode(Record.chec
 // Applies one record. Returns false if it can't be read or doesn't follow from the book so far, and
 // the book mustn't be used after that.
 internal fn replay(edit book: Book, saved: [u8]) -> Bool {
+  // No record, whatever its bytes, can change or remove a line that has been replayed.
+  claim book.lines.starts_with(old book.lines)
+
   record = bytes.try_decode<Record>(saved) else return false
   match record {
     // The operation is carried out again, and has to give the figures that were confirmed. So a
