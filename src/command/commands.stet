@@ -31,6 +31,13 @@ pub fn run(folder: Path, command: Command) -> u8 {
     result != 0 or journal.record returned _
   }
 
+  // The code for a planned discharge is true of the book that was read.
+  claim if command is :check_discharge(name, _) and result is 0 | 5 {
+    any journal.read(_) returned book {
+      book.ship.tanks.get(name) is some(tank) and (tank.contents.coastal > 0) == (result == 5)
+    }
+  }
+
   exit = carry_out(folder, command) catch e {
     match e {
       journal.Failure(failure) => explain(failure)
@@ -94,6 +101,12 @@ fn check_discharge(ship: Ship, name: Name, amount: Amount) -> Exit {
   }
 
   claim if succeeds and result is :unavailable { io.write_stdout failed _ }
+
+  // So does the printed answer, which is what the officer reads.
+  claim before io.write_stdout(answer) {
+    ship.tanks.get(name) is some(tank)
+      and answer.starts_with(if tank.contents.coastal > 0 { "YES" } else { "NO" })
+  }
 
   released = ship.plan_discharge(name, amount)
   exit = print(reports.planned_discharge(name, released))

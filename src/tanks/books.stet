@@ -57,8 +57,8 @@ pub fn Book.record(edit self, entry: Entry) -> Line fails Refusal {
       }
   }
 
-  claim if succeeds and entry.operation is :transfer(source, destination, amount) {
-    ships.is_transfer(old @ship, @ship, source, destination, amount, result.water)
+  claim if succeeds {
+    ships.accounts_for(old @ship, @ship, entry.operation, result.water)
   }
 
   claim if succeeds and entry.operation is :discharge(tank, amount, _) {

@@ -56,6 +56,14 @@ fn Ship.tank_with_room(self, name: Name, amount: Amount) -> Tank {
 pub fn Ship.apply(edit self, operation: Operation) -> Mix fails Refusal {
   claim if fails { identical(self, old self) }
 
+  claim if succeeds { accounts_for(old self, self, operation, result) }
+
+  // Coastal water can't go missing, or pass as exchanged, without an entry that says so.
+  claim if operation is not :exchange(_, _, _, _) {
+    exchanged_aboard(self) <= exchanged_aboard(old self)
+      and (operation is :discharge(_, _, _) or coastal_aboard(self) >= coastal_aboard(old self))
+  }
+
   // Only the tanks that it names can change.
   claim every name: Name {
     operation.tanks().has(name) or @tanks.get(name) == (old @tanks).get(name)
@@ -81,6 +89,39 @@ spec fn has_changed(was: Ship, now: Ship, name: Name, lost: Mix, gained: Mix) ->
     and after.contents.coastal == before.contents.coastal - lost.coastal + gained.coastal
     and after.contents.exchanged == before.contents.exchanged - lost.exchanged + gained.exchanged
     and after.contents.fresh == before.contents.fresh - lost.fresh + gained.fresh
+}
+
+// Whether the operation's tanks have changed by just the water that's shown for it, as an inspector
+// would check one line against the last.
+pub spec fn accounts_for(was: Ship, now: Ship, operation: Operation, shown: Mix) -> Bool {
+  match operation {
+    :add_tank(name, capacity) => {
+      not was.tanks.has(name)
+        and now.tanks.get(name) is some(tank)
+        and tank.capacity == capacity
+        and tank.contents == Mix {}
+    }
+    :uptake(name, amount, supply, _) => {
+      shown == (if supply is :coastal { Mix { coastal: amount } } else { Mix { fresh: amount } })
+        and has_changed(was, now, name, lost: Mix {}, gained: shown)
+    }
+    :transfer(source, destination, amount) =>
+      is_transfer(was, now, source, destination, amount, shown)
+    :exchange(name, part, _, _) => {
+      shown.total() <= water.max_kg
+        and has_changed(was, now, name, lost: shown, gained: Mix { exchanged: shown.total() })
+        and was.tanks.get(name) is some(tank)
+        and is_share_of(shown, tank.contents, part else tank.contents.total())
+    }
+    :discharge(name, amount, _) =>
+      shown.total() == amount and has_changed(was, now, name, lost: shown, gained: Mix {})
+  }
+}
+
+spec fn coastal_aboard(ship: Ship) -> Int { ship.tanks.values().sum(tank => tank.contents.coastal) }
+
+spec fn exchanged_aboard(ship: Ship) -> Int {
+  ship.tanks.values().sum(tank => tank.contents.exchanged)
 }
 
 spec fn has_water(ship: Ship, name: Name, amount: Int) -> Bool {
