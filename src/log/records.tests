@@ -1,5 +1,10 @@
+import system { FakeDisk }
+import server/wal
 import tanks/operations { Operation }
-import tanks/water { Mix }
+import tanks/water { Mix, max_kg }
+import ./journal
+
+with Fs, Disk, FileInfo, FileControl = FakeDisk.new()
 
 fn entry(operation: Operation) -> Entry { Entry { operation, entered_at: Moment.epoch() } }
 
@@ -41,4 +46,58 @@ test "a checkpoint restores the book, and only at the start of a log" {
   var book = Book.new()
   expect replay(edit book, encode_checkpoint(sample_book())) and book == sample_book()
   expect not replay(edit book, encode_checkpoint(sample_book()))
+}
+
+// These are saved just as a checkpoint's types are, but have none of their rules.
+data ForgedMix { coastal: Int = 0, exchanged: Int = 0, fresh: Int = 0 }
+data ForgedTank { capacity: Int, contents: ForgedMix }
+data ForgedShip { tanks: Map<Text, ForgedTank> }
+data ForgedBook { ship: ForgedShip, lines: List<Line> }
+type ForgedRecord = line(Line) | checkpoint(ForgedBook)
+
+ForgedRecord is Bytes
+
+// Writes a log that has only this checkpoint, with a good checksum, and opens it.
+fn open_checkpoint(tank: ForgedTank, lines: List<Line> = sample_book().lines) -> Book {
+  ship = ForgedShip { tanks: Map.of_pairs([("A", tank)]) }
+  var log = wal.open_blocking("book", "ballast", _ => true)
+  log.append(bytes.encode(ForgedRecord.checkpoint(ForgedBook { ship, lines })))
+  wal.ended(log)
+  journal.read("book")
+}
+
+const sample_tank = ForgedTank { capacity: 1000, contents: ForgedMix { coastal: 100, fresh: 200 } }
+
+// Without this, the forgeries below might be refused just for their layout.
+test "a forged checkpoint opens if it breaks no rule" {
+  brim_full = ForgedTank { capacity: 300, contents: sample_tank.contents }
+  expect open_checkpoint(brim_full).ship.tank("A").room() == 0
+}
+
+test "a checkpoint with a tank that's overfull or below zero isn't opened" {
+  tank = each(
+    ForgedTank { capacity: 299, contents: sample_tank.contents },
+    ForgedTank { capacity: 1000, contents: ForgedMix { coastal: 1001 } },
+    ForgedTank { capacity: 1000, contents: ForgedMix { coastal: 334, exchanged: 334, fresh: 333 } },
+    ForgedTank { capacity: 1000, contents: ForgedMix { coastal: -1, fresh: 200 } },
+    ForgedTank {
+      capacity: max_kg,
+      contents: ForgedMix { coastal: max_kg, exchanged: max_kg, fresh: max_kg },
+    },
+    // These would add up to nothing if the sum wrapped.
+    ForgedTank {
+      capacity: 1000,
+      contents: ForgedMix { coastal: Int.max_value(), exchanged: Int.max_value(), fresh: 2 },
+    },
+  )
+
+  expect open_checkpoint(tank) fails journal.Failure.unavailable(reason)
+    and reason.contains("can't replay its record 1")
+}
+
+test "a checkpoint whose lines are out of order isn't opened" {
+  [tank, coastal, fresh] = sample_book().lines else panic("the sample has three lines")
+  lines: List<Line> = each([tank, fresh], [tank, fresh, coastal], [tank, coastal, coastal])
+  expect open_checkpoint(sample_tank, lines) fails journal.Failure.unavailable(reason)
+    and reason.contains("can't replay its record 1")
 }
