@@ -1,0 +1,62 @@
+// Books that earlier builds wrote, byte for byte. If a test here fails, a ship's book would no
+// longer open, or would say something else. So mend the change, and never make the files again.
+import log/journal
+import server/scenarios { CommandResult }
+import tanks/books { Book }
+import ./scenes { ballast, cut_power, with_no_book }
+
+const saved_files = embed "old_books/"
+const old_books: List<Text> = ["2027-01-07-short", "2027-01-07-checkpointed"]
+
+fn saved(book: Str, file: Str) -> List<u8> {
+  (_, contents) = saved_files.first_where(((name, _)) => name == "{book}/{file}")
+    else panic("each old book has its log, and what was printed for it")
+  copy contents
+}
+
+fn printed(book: Str, file: Str) -> Text { saved(book, file).utf8_lossy() }
+
+fn with_old_book(book: Str, scene: fn()) {
+  with_no_book(() => {
+    for file in ["ballast.0", "ballast.1"] {
+      scenarios.write_file("book/{file}", saved(book, file))
+    }
+
+    scene()
+  })
+}
+
+test "an old book prints as it did" with scenarios {
+  book = each(old_books)
+  with_old_book(book, () => {
+    expect ballast("book") == CommandResult { stdout: printed(book, "book.txt") }
+    expect ballast("soundings") == CommandResult { stdout: printed(book, "soundings.txt") }
+  })
+}
+
+test "an old book takes new entries, and keeps its lines through a checkpoint" with scenarios {
+  book = each(old_books)
+  with_old_book(book, () => {
+    var expected = printed(book, "book.txt")
+
+    // The long name makes a checkpoint due.
+    for command in ["uptake 1S 1t --place {"x".repeat(17_000)}", "transfer 1P 1S 100t"] {
+      told = ballast(command)
+      expect told.exit_code == 0
+      expected += told.stdout.trim_prefix("Confirmed entry ")
+      cut_power(0)
+      expect ballast("book") == CommandResult { stdout: expected }
+    }
+  })
+}
+
+// Opening doesn't carry out the lines in a checkpoint. But on another ship, any of them could come
+// after its last one.
+test "each entry of an old book still gives the figures that were confirmed" with scenarios {
+  with_old_book(each(old_books), () => {
+    opened = scenarios.main_host().run_function(() => journal.read("book"))
+    var again = Book.new()
+    for line in opened.lines { expect again.record(line.entry) == line }
+    expect again == opened
+  })
+}

@@ -1,0 +1,65 @@
+# Saves books that a build has written, with what it prints for them, for old_books.tests to open:
+#
+#     sh make.sh PROGRAM PREFIX
+#
+# Add a pair whenever a release saves something new. Never make an old pair again: ships still have
+# books like it.
+set -eu
+program=$1
+prefix=$2
+
+enter() { "$program" "$book" "$@" > /dev/null; }
+
+# Each kind of entry, with shares that have to be rounded.
+voyage() {
+  enter uptake 1P 200003kg --place Santos --at 2026-12-20T08:00:00-03:00
+  enter uptake 1P 100001kg --place Santos --generator
+  enter exchange 1P --lat -10.5 --lon -30.000001 --depth 4200 --amount 77777kg
+  enter transfer 1P 1S 100t
+  enter discharge 1S 33335kg --place 'São Tomé'
+  enter transfer 1S 1P 12345kg
+  enter exchange 1S --lat 47.25 --lon 8 --depth 300
+  enter discharge 1S 1.5t --place Hull
+}
+
+# Entries that are accepted today, and that a stricter rule might not accept.
+oddities() {
+  enter transfer 1P 1S 1kg                                      # It moves nothing.
+  enter exchange 1P --lat 0 --lon 0 --depth 1 --amount 2kg      # It's shallow, and tiny.
+  enter exchange 1S --lat -90 --lon 180 --depth 9223372036854775807
+  enter discharge 1P 1kg --place Hull --at 0000-01-01T00:00:00Z # It's dated before the others.
+  enter uptake 1S 1kg --place 上海 --at 9999-12-31T23:59:59Z
+  enter add-tank 1p 1kg                                         # Only its case differs from 1P.
+  enter add-tank "$(printf '1P\302\240')" 1kg                   # It ends in a no-break space.
+  enter uptake 1p 1kg --place Santos                            # It fills the tank.
+  enter discharge 1p 1kg --place Santos                         # It empties the tank.
+  enter add-tank 'Huge A' 1000000000000000t
+  enter add-tank 'Huge B' 1000000000000000t
+  enter uptake 'Huge A' 999999999999999999kg --place Santos
+  enter uptake 'Huge A' 1kg --place Santos --generator
+  enter transfer 'Huge A' 'Huge B' 999999999999999999kg
+}
+
+start() {
+  book=$prefix-$1
+  mkdir "$book"
+  enter add-tank 1P 900t
+  enter add-tank 1S 900t
+}
+
+finish() {
+  "$program" "$book" book > "$book/book.txt"
+  "$program" "$book" soundings > "$book/soundings.txt"
+}
+
+start short
+voyage
+finish
+
+# The log moves to its second file at the first checkpoint.
+start checkpointed
+voyage
+oddities
+until grep -q Santos "$book/ballast.1"; do enter transfer 1P 1S 1001kg; done
+voyage
+finish
