@@ -185,6 +185,9 @@ const wrong_commands: List<Text> = [
   "uptake 1P 1t --place Santos --at 0000-01-01T00:00:00+23:00",
   "discharge 1P 1t",
   "add-tank '' 1t",
+  "add-tank '1P\u{a0}' 1t",
+  "uptake 1P 1t --place '\u{3000}'",
+  "discharge 1P 1t --place '\u{a0}Hull'",
   "add-tank 2P 0t",
 ]
 

@@ -50,6 +50,12 @@ test "an old book takes new entries, and keeps its lines through a checkpoint" w
   })
 }
 
+test "an old tank can still be used by a name that a new one couldn't have" with scenarios {
+  with_old_book("2027-01-07-checkpointed", () => {
+    expect ballast("uptake '1P\u{a0}' 1kg --place Santos").exit_code == 0
+  })
+}
+
 // Opening doesn't carry out the lines in a checkpoint. But on another ship, any of them could come
 // after its last one.
 test "each entry of an old book still gives the figures that were confirmed" with scenarios {

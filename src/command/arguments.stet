@@ -3,6 +3,7 @@ pub module
 
 import cli
 import time
+import unicode
 import tanks/operations { Amount, Latitude, Longitude, Metres, Name }
 
 type Tonnes = Decimal(3)
@@ -32,6 +33,10 @@ pub Mass is FromText {
 pub type PrintableTime = Moment
   where time.min_millis <= it.ms() <= time.max_millis, "must be in the years 0 to 9999"
 
+// A Name only rules out ASCII spaces. It can't be made stricter, since books already have names
+// with other spaces, and wouldn't open.
+pub type NewName = Name where it == unicode.trim(it), "can't be blank, or start or end with a space"
+
 pub type EntryNumber = Int where it >= 1
 
 // The options of every command that adds an entry.
@@ -41,7 +46,7 @@ pub data Stamp {
 }
 
 pub data Uptake {
-  place: Name,      // where the ship is
+  place: NewName,   // where the ship is
   generator: Bool,  // it's fresh water from the generator, and not coastal water
 }
 
@@ -53,12 +58,12 @@ pub data Exchange {
 }
 
 pub data Discharge {
-  place: Name,  // where the water goes ashore
+  place: NewName,  // where the water goes ashore
 }
 
 pub type Command =
   // add an empty tank, and start the book if it's new
-  | add_tank(tank: Name, capacity: Mass, Stamp)
+  | add_tank(tank: NewName, capacity: Mass, Stamp)
   | uptake(tank: Name, amount: Mass, Uptake, Stamp)  // record an uptake
   // record a transfer between two tanks
   | transfer(source: Name, destination: Name, amount: Mass, Stamp)
