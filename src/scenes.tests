@@ -1,6 +1,7 @@
 // Helpers for the tests that run the real main on a simulated machine.
 import time
 import server/scenarios { CommandResult, run_command }
+import server/wal
 import ./main
 
 pub fn ballast(command: Str) -> CommandResult { run_command("book {command}") }
@@ -38,3 +39,15 @@ pub fn set_clock(date: Str) {
 
 // The seed chooses which of the unsynced writes are lost or torn. With 0, all of them are lost.
 pub fn cut_power(seed: Int) { scenarios.main_host().edit_disk(disk => disk.restart(seed)) }
+
+// How many of the book's lines are in a checkpoint, if the log has one. A checkpoint is one record
+// for many lines. The files' names don't show it, since a recovery also moves to the other file.
+pub fn lines_in_checkpoint(line_count: Int) -> Int? {
+  var record_count = 0
+  scenarios.main_host().run_function(() => wal.read("book", "ballast", _ => {
+    record_count += 1
+    true
+  }))
+
+  if record_count < line_count { line_count - record_count + 1 } else { none }
+}

@@ -1,0 +1,64 @@
+// A plain model of three tanks, for other tests to compare the program with.
+pub module
+
+import ./operations { Name }
+
+// The tanks are few and small, so that steps often fill, empty and mix them.
+pub type TankIndex = Int where 0 <= it <= 2
+pub type SmallAmount = Int where 1 <= it <= 60
+
+pub type Step =
+  | take_coastal(TankIndex, SmallAmount)
+  | take_fresh(TankIndex, SmallAmount)
+  | transfer(TankIndex, TankIndex, SmallAmount)
+  | exchange(TankIndex, SmallAmount?)
+  | discharge(TankIndex, SmallAmount)
+
+pub const names: List<Name> = ["A", "B", "C"]
+pub const capacity = 100
+
+// A plain model, from SPEC.md and NOTES.md. Each tank is [coastal, exchanged, fresh]. It returns
+// false for a step that has to be refused.
+pub fn model_step(edit tanks: [[Int; 3]; 3], step: Step) -> Bool {
+  before = tanks
+  levels = tanks.map(tank => tank.sum())
+  match step {
+    :take_coastal(tank, amount) => {
+      if levels[tank] + amount > capacity { return false }
+      tanks[tank][0] += amount
+    }
+    :take_fresh(tank, amount) => {
+      if levels[tank] + amount > capacity { return false }
+      tanks[tank][2] += amount
+    }
+    :transfer(source, destination, amount) => {
+      if source == destination or amount > levels[source] { return false }
+      if levels[destination] + amount > capacity { return false }
+      for origin, held in before[source] {
+        tanks[source][origin] -= held * amount / levels[source]
+        tanks[destination][origin] += held * amount / levels[source]
+      }
+    }
+    :exchange(tank, part) => {
+      amount: Int = part else levels[tank]
+      if amount == 0 or amount > levels[tank] { return false }
+      for origin, held in before[tank] {
+        tanks[tank][origin] -= held * amount / levels[tank]
+        tanks[tank][1] += held * amount / levels[tank]
+      }
+    }
+    :discharge(tank, amount) => {
+      if amount > levels[tank] { return false }
+
+      // Lay the water out by origin, and take kilograms at even steps from the coastal end.
+      [coastal, exchanged, _] = before[tank]
+      for taken in 0..amount {
+        at = taken * levels[tank] / amount
+        origin = if at < coastal { 0 } else if at < coastal + exchanged { 1 } else { 2 }
+        tanks[tank][origin] -= 1
+      }
+    }
+  }
+
+  true
+}
