@@ -1,6 +1,6 @@
 // These tests run the real main on a simulated machine.
 import server/scenarios { CommandResult, check_all_or_nothing, check_concurrent }
-import ./scenes { ballast, set_clock, with_no_book, with_ship }
+import ./scenes { ballast, lines_in_checkpoint, set_clock, with_no_book, with_ship }
 
 fn refusal(message: Str) -> CommandResult {
   CommandResult { exit_code: 1, stderr: "ballast: refused: {message}\n" }
@@ -229,20 +229,15 @@ test "whatever fails, the first entry is whole or absent" with scenarios {
   with_no_book(() => check_all_or_nothing("book add-tank 1P 500t --entry 1", reads: reads))
 }
 
-// Whether the log has moved to its second file, as the first checkpoint makes it do.
-fn has_checkpoint() -> Bool {
-  scenarios.read_file_bytes("book/ballast.1") is some(saved) and saved.contains("Santos")
-}
-
 fn make_checkpoint_due() { _ = confirmed("uptake 1S 1t --place {"x".repeat(17_000)}") }
 
 test "a checkpoint leaves the printed book as it was" with scenarios {
   with_ship(() => {
     make_checkpoint_due()
     before = ballast("book").stdout
-    expect not has_checkpoint()
+    expect lines_in_checkpoint(5) is none
     told = ballast("transfer 1P 1S 100t").stdout
-    expect has_checkpoint()
+    expect lines_in_checkpoint(6) == 5
     expect ballast("book").stdout == before + told.trim_prefix("Confirmed entry ")
   })
 }

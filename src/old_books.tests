@@ -3,10 +3,13 @@
 import log/journal
 import server/scenarios { CommandResult }
 import tanks/books { Book }
-import ./scenes { ballast, cut_power, with_no_book }
+import ./scenes { ballast, cut_power, lines_in_checkpoint, with_no_book }
 
 const saved_files = embed "old_books/"
-const old_books: List<Text> = ["2027-01-07-short", "2027-01-07-checkpointed"]
+
+const old_books: List<Text> = [
+  "2027-01-07-short", "2027-01-07-recovered", "2027-01-07-checkpointed",
+]
 
 fn saved(book: Str, file: Str) -> List<u8> {
   (_, contents) = saved_files.first_where(((name, _)) => name == "{book}/{file}")
@@ -34,19 +37,31 @@ test "an old book prints as it did" with scenarios {
   })
 }
 
+fn line_count(book: Str) -> Int { book.lines().count(line => not line.starts_with(" ")) }
+
+test "one old book has a checkpoint, and then more lines" with scenarios {
+  book = "2027-01-07-checkpointed"
+  with_old_book(book, () => {
+    expect line_count(printed(book, "book.txt")) == 33
+    expect lines_in_checkpoint(33) == 25
+  })
+}
+
 test "an old book takes new entries, and keeps its lines through a checkpoint" with scenarios {
   book = each(old_books)
   with_old_book(book, () => {
     var expected = printed(book, "book.txt")
 
-    // The long name makes a checkpoint due.
-    for command in ["uptake 1S 1t --place {"x".repeat(17_000)}", "transfer 1P 1S 100t"] {
+    // The long name makes a checkpoint due, even after the one that the book may have.
+    for command in ["uptake 1S 1t --place {"x".repeat(30_000)}", "transfer 1P 1S 100t"] {
       told = ballast(command)
       expect told.exit_code == 0
       expected += told.stdout.trim_prefix("Confirmed entry ")
-      cut_power(0)
-      expect ballast("book") == CommandResult { stdout: expected }
     }
+
+    cut_power(0)
+    expect ballast("book") == CommandResult { stdout: expected }
+    expect lines_in_checkpoint(line_count(expected)) == line_count(expected) - 1
   })
 }
 

@@ -2,7 +2,7 @@
 #
 #     sh make.sh PROGRAM PREFIX
 #
-# Add a pair whenever a release saves something new. Never make an old pair again: ships still have
+# Add a set whenever a release saves something new. Never make an old set again: ships still have
 # books like it.
 set -eu
 program=$1
@@ -56,10 +56,18 @@ start short
 voyage
 finish
 
-# The log moves to its second file at the first checkpoint.
-start checkpointed
+# A recovery copies the log to its second file. One follows about one entry in 25.
+start recovered
 voyage
 oddities
 until grep -q Santos "$book/ballast.1"; do enter transfer 1P 1S 1001kg; done
+voyage
+finish
+
+# The long name makes a checkpoint due, so the second voyage comes after it.
+start checkpointed
+voyage
+oddities
+enter uptake 1S 1kg --place "$(printf '%17000s' '' | tr ' ' x)"
 voyage
 finish
