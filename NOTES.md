@@ -20,6 +20,10 @@
 4. An entry that was refused, or never confirmed, isn't in the book and changes no tank.
 5. A discharge is never called clean if the tank holds coastal water that was never exchanged.
 6. A line of the book never changes once it's written.
+7. An entry is dated by the ship's clock, as well as by any time that the officer gives.
+8. A command never says that it did nothing if it may have added its entry.
+9. A book that an earlier build wrote still opens, with the same lines and tanks. Replay carries out
+   each entry again, so a new or stricter rule can only apply to new entries.
 
 ## Other rules that a user would notice
 
@@ -34,7 +38,8 @@
 - The book is in the order of entry, and shows times in UTC to the minute. Times aren't checked
   against each other, since the ship's clock may be wrong after a power cut.
 - A tank starts empty, and can't be renamed, resized or removed. Its name has to be typed exactly.
-- A name can't be blank, start or end with a space, or have control characters.
+- A new name can't be blank, start or end with any kind of space, or have control characters. Names
+  that only look alike are different names.
 - An amount is from 1 kg to 10^18 kg. A depth is in whole metres, and a position has up to six
   decimal places.
 - A command waits for any other that's using the same book.
