@@ -38,3 +38,50 @@ test "a wrong bit in the last entry is reported, wherever in the log that entry 
     }
   })
 }
+
+// Each is at that many thousandths of the way through what has been written to a file.
+type Place = Int where 0 <= it <= 1000
+type Damage = cut_short(Place) | zeroed_from(Place) | wrong_bit(Place) | removed | older_copy
+type Entries = Int where 1 <= it <= 40
+
+fn damage_file(file: Str, damage: Damage, older: [u8]) {
+  var log = read_log(file)
+  last = log.find_last_where(byte => byte != 0) else 0
+  match damage {
+    :cut_short(place) => log.truncate(last * place / 1000)
+    :zeroed_from(place) => for edit byte in log[last * place / 1000..] { byte = 0 }
+    :wrong_bit(place) => log[last * place / 1000] ^= 1
+    :older_copy => log = copy older
+    :removed => {
+      scenarios.remove_file("book/{file}")
+      return
+    }
+  }
+
+  scenarios.write_file("book/{file}", log)
+}
+
+test "whatever happens to the log, the book is whole or can't be used" (
+  entries: Entries,
+  first: Damage?,
+  second: Damage?,
+) with scenarios {
+  set_time_limit(120s)
+  with_ship(() => {
+    older = (read_log("ballast.0"), read_log("ballast.1"))
+    for _ in 0..entries { expect ballast("uptake 1S 1kg --place Hull").exit_code == 0 }
+    whole = ballast("book").stdout
+    if first is some(damage) { damage_file("ballast.0", damage, older.0) }
+    if second is some(damage) { damage_file("ballast.1", damage, older.1) }
+
+    // A second try mustn't find that the first has tidied the damage away.
+    seen = ballast("book")
+    expect (seen.exit_code, seen.stdout) == (0, whole) or (seen.exit_code, seen.stdout) == (3, "")
+    expect ballast("book").stdout == seen.stdout
+    told = ballast("add-tank 2P 1t")
+    expect told.exit_code == seen.exit_code
+    if told.exit_code == 0 {
+      expect told.stdout.starts_with("Confirmed entry {entries + 5}. ")
+    }
+  })
+}
