@@ -24,6 +24,7 @@
 8. A command never says that it did nothing if it may have added its entry.
 9. A book that an earlier build wrote still opens, with the same lines and tanks. Replay carries out
    each entry again, so a new or stricter rule can only apply to new entries.
+10. A log that has fewer entries than ballast.count says were confirmed isn't opened.
 
 ## Other rules that a user would notice
 
@@ -46,5 +47,5 @@
 - Reading the book needs write access to its folder, since it finishes any recovery first. Recovery
   also follows about one ordinary entry in 25, and on a full disk the book can't be read until
   there's room for a second copy of the log.
-- A log that has lost its end, as in an unfinished copy, looks like a crash and opens as a shorter
-  book. Any partial record is reported on standard error, and kept in ballast.torn.
+- A partial record at the end of the log is reported on standard error, and kept in ballast.torn.
+- If the disk takes an entry but not the new count of entries, the command exits with 4.

@@ -85,3 +85,24 @@ test "whatever happens to the log, the book is whole or can't be used" (
     }
   })
 }
+
+test "a book that has lost entries says so, and opens once its count is removed" with scenarios {
+  with_ship(() => {
+    shorter = ballast("book")
+    earlier = read_log("ballast.0")
+    expect ballast("uptake 1S 1t --place Hull").exit_code == 0
+    scenarios.write_file("book/ballast.0", earlier)
+    expect ballast("book").stderr.contains("only 4 of the 5 entries that were confirmed")
+
+    scenarios.remove_file("book/ballast.count")
+    expect ballast("book") == shorter
+  })
+}
+
+test "a damaged count isn't taken for a smaller one" with scenarios {
+  with_ship(() => {
+    scenarios.write_file("book/ballast.count", each("", "4", "-4\n", "four\n"))
+    told = ballast("book")
+    expect told.exit_code == 3 and told.stderr.contains("ballast.count")
+  })
+}

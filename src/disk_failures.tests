@@ -15,9 +15,10 @@ fn transfer_on_bad_disk(working: Int, failing: Int) -> CommandResult {
   told
 }
 
-// The two messages for a failed disk, up to the reason that the disk gave.
+// The messages for a failed disk, up to the reason that the disk gave.
 const nothing_done = "ballast: the book can't be used, so nothing was done: "
 const in_doubt = "ballast: the disk failed, so check whether entry 5 is in the book: "
+const uncounted = "ballast: entry 5 is in the book, but couldn't be counted: "
 
 test "however long the disk fails for, the officer is told the truth" with scenarios {
   set_time_limit(120s)
@@ -28,8 +29,8 @@ test "however long the disk fails for, the officer is told the truth" with scena
     expect ballast(transfer).exit_code == 0
     with_entry = ballast("book")
 
-    var endings = Set<(Int, Bool)>()
-    for working in 0..10 {
+    var endings = Set<(Int, Bool)>(), uncounted_runs = 0
+    for working in 0..16 {
       for failing in 1..=6 {
         scenarios.main_host().edit_disk(disk => { disk = start.at_snapshot() })
         told = transfer_on_bad_disk(working, failing)
@@ -39,13 +40,18 @@ test "however long the disk fails for, the officer is told the truth" with scena
           expect message.starts_with(nothing_done) and not message.contains("may or may not")
         }
 
-        if told.exit_code == 4 { expect message.starts_with(in_doubt) }
-
         // What the officer finds in the book isn't changed by the next power cut.
         seen = ballast("book").stdout
         expect seen == with_entry.stdout or seen == without_entry.stdout
         is_kept = seen == with_entry.stdout
-        endings.add((told.exit_code, is_kept))
+        if message.starts_with(uncounted) {
+          expect told.exit_code == 4 and is_kept
+          uncounted_runs += 1
+        } else {
+          if told.exit_code == 4 { expect message.starts_with(in_doubt) }
+          endings.add((told.exit_code, is_kept))
+        }
+
         cut_power(seed)
         expect ballast("book").stdout == seen
 
@@ -56,17 +62,19 @@ test "however long the disk fails for, the officer is told the truth" with scena
         )
         cut_power(seed)
         expect ballast("book").stdout == with_entry.stdout
+        expect scenarios.read_file("book/ballast.count") == "5\n"
       }
     }
 
     // Only exit code 4 leaves any doubt, and it really can go either way.
     expect endings == Set.of([(0, true), (3, false), (4, true), (4, false)])
+    expect uncounted_runs > 0
   })
 }
 
 test "an entry in doubt that's given again at once survives a power cut" with scenarios {
   set_time_limit(120s)
-  working = each(3..9)
+  working = each(3..15)
   seed = each(0..3)
   with_ship(() => {
     before = ballast("book").stdout

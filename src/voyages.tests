@@ -5,8 +5,8 @@ import server/scenarios
 import tanks/model { Step, capacity, model_step, names }
 import ./scenes { ballast, cut_power, lines_in_checkpoint, set_clock, with_no_book }
 
-// An entry makes about 10 changes to the disk, and 35 with a recovery and a checkpoint.
-type Changes = Int where 0 <= it <= 40
+// An entry makes about 15 changes to the disk, and 40 with a recovery and a checkpoint.
+type Changes = Int where 0 <= it <= 45
 type Failing = Int where 1 <= it <= 6
 type Seed = Int where 0 <= it <= 9
 
@@ -255,7 +255,7 @@ fn draw_step(edit rng: random.Rng) -> Step {
 }
 
 fn draw_mishap(edit rng: random.Rng) -> Mishap {
-  after = rng.below(if rng.below(2) == 0 { 12 } else { 41 })
+  after = rng.below(if rng.below(2) == 0 { 17 } else { 46 })
   match rng.below(3) {
     0 => :killed(after)
     1 => :power_cut(after, rng.below(10))

@@ -135,6 +135,8 @@ fn explain(failure: journal.Failure) -> Exit {
         "the disk failed, so check whether entry {number} is in the book: {reason}",
       )
     }
+    :uncounted(number, reason) =>
+      complain(:in_doubt, "entry {number} is in the book, but couldn't be counted: {reason}")
   }
 }
 

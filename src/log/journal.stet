@@ -6,6 +6,7 @@ import io
 import server/wal
 import tanks/books { Book, Entry, Line }
 import tanks/ships { Refusal }
+import ./counts
 import ./records
 
 const log_name = "ballast"
@@ -17,17 +18,34 @@ pub type Failure =
   | no_book
   | refused(Refusal)
   | wrong_number(next: Int)
-  | unavailable(reason: Text)            // Nothing was recorded.
-  | in_doubt(number: Int, reason: Text)  // The disk failed, and the entry may be on it.
+  | unavailable(reason: Text)             // Nothing was recorded.
+  | in_doubt(number: Int, reason: Text)   // The disk failed, and the entry may be on it.
+  | uncounted(number: Int, reason: Text)  // The entry is on disk, but the count isn't.
 
-unique type OpenBook { book: Book, log: wal.BlockingLog, lock: io.Lock }
+unique type OpenBook { book: Book, count: Int, log: wal.BlockingLog, lock: io.Lock }
 
 // Waits for any other command, and replays the log.
 fn open(folder: Path, may_create: Bool) -> OpenBook fails Failure {
+  // A book that lacks an entry which was counted is never opened.
+  claim if succeeds {
+    last counts.read returned count and result.count == count <= result.book.lines.size
+  }
+
   lock = lock_folder(folder, may_create) catch io.Error(e) { fail Failure.unavailable("{e}") }
+  count = counts.read(folder) catch e {
+    fail Failure.unavailable("its count of entries can't be read: {e}")
+  }
+
   var book = Book.new()
   log = wal.open_blocking(folder, log_name, saved => records.replay(edit book, saved)) catch e {
     fail Failure.unavailable(e.operator_message())
+  }
+
+  if book.lines.size < count {
+    fail Failure.unavailable(
+      "the log is damaged, and has only {book.lines.size} of the {count} entries that were "
+        + "confirmed. Restore a backup, or remove {counts.file_name} to go on without the rest"
+    )
   }
 
   // The log copies itself whenever it can't tell that its end was synced, and not only after a
@@ -38,13 +56,14 @@ fn open(folder: Path, may_create: Bool) -> OpenBook fails Failure {
 
   // A crash during the very first entry leaves an empty log.
   if book.lines.is_empty() and not may_create { fail Failure.no_book }
-  OpenBook { book, log, lock }
+  OpenBook { book, count, log, lock }
 }
 
 fn lock_folder(folder: Path, may_create: Bool) -> io.Lock {
+  files = ["{log_name}.0", "{log_name}.1", Text(counts.file_name)]
   if may_create {
     io.make_folders(folder)
-  } else if not io.exists("{folder}/{log_name}.0") and not io.exists("{folder}/{log_name}.1") {
+  } else if not files.any(file => io.exists("{folder}/{file}")) {
     fail Failure.no_book
   }
 
@@ -78,6 +97,21 @@ pub fn record(folder: Path, entry: Entry, number: Int? = none) -> Receipt fails 
       and any wal.BlockingLog.append(_, saved) returned _ { saved == records.encode_line(line) }
   }
 
+  // A line is only returned once it's counted.
+  claim if succeeds and result is :added(line) | :found(line) {
+    any counts.save(_, count) returned _ { line.number <= count }
+      or any open returned opened { line.number <= opened.count }
+  }
+
+  // The count never goes down, and never runs ahead of the log.
+  claim before counts.save(_, count) {
+    any open returned opened {
+      opened.count < count
+        and (count <= opened.book.lines.size
+          or count == opened.book.lines.size + 1 and wal.BlockingLog.append returned _)
+    }
+  }
+
   // A numbered entry is only ever on that line, and is only found there if it says the same.
   claim if succeeds and result is :added(line) { number is none or number == line.number }
   claim if succeeds and result is :found(line) {
@@ -97,8 +131,10 @@ pub fn record(folder: Path, entry: Entry, number: Int? = none) -> Receipt fails 
   claim if fails Failure.wrong_number(_) { wal.BlockingLog.append never called }
   claim wal.BlockingLog.append.calls.size <= 1
 
-  // Any failure but a doubt means that the entry isn't in the log.
-  claim if fails failure and failure is not :in_doubt(_, _) { has_left_no_record() }
+  // Only these two failures can leave the entry in the log.
+  claim if fails failure and failure is not (:in_doubt(_, _) | :uncounted(_, _)) {
+    has_left_no_record()
+  }
 
   // A doubt names the line that was being written.
   claim if fails Failure.in_doubt(doubted, _) {
@@ -110,7 +146,9 @@ pub fn record(folder: Path, entry: Entry, number: Int? = none) -> Receipt fails 
   var opened = open(folder, may_create: entry.operation is :add_tank(_, _))
   next = opened.book.next_number()
   if number is some(wanted) and wanted != next {
-    return :found(opened.book.find_repeat(wanted, entry) else fail Failure.wrong_number(next))
+    found = opened.book.find_repeat(wanted, entry) else fail Failure.wrong_number(next)
+    if opened.count < found.number { count_up_to(folder, found.number) }
+    return :found(found)
   }
 
   // A checkpoint goes before the entry, so that it can't hold up the confirmation.
@@ -129,5 +167,10 @@ pub fn record(folder: Path, entry: Entry, number: Int? = none) -> Receipt fails 
     fail Failure.in_doubt(line.number, e.operator_message())
   }
 
+  count_up_to(folder, line.number)
   :added(line)
+}
+
+fn count_up_to(folder: Path, number: Int) fails Failure {
+  counts.save(folder, number) catch e { fail Failure.uncounted(number, "{e}") }
 }
