@@ -1,5 +1,6 @@
+import random
 import system { FakeDisk }
-import tanks/operations { Operation }
+import tanks/operations { Name, Operation, Position }
 import tanks/water { Mix }
 
 with Fs, Disk, FileInfo, FileControl = FakeDisk.new()
@@ -69,4 +70,55 @@ test "with the disk full, the book is read whole or not at all" {
 
   expect 0 < refusals < 10
   expect read("book").lines == lines
+}
+
+const tanks: List<Name> = ["A", "B", "C"]
+
+// The amounts are so large that no tank runs dry, and no trace of coastal water is rounded away.
+const load = 1_000_000_000_000
+
+fn draw_operation(edit rng: random.Rng) -> Operation {
+  at = rng.below(3)
+  match rng.below(6) {
+    0 => :uptake(tanks[at], load, :coastal, "Santos")
+    1 => :uptake(tanks[at], load, :generator, "Santos")
+    2 | 3 => :transfer(tanks[at], tanks[(at + 1 + rng.below(2)) % 3], load / 20)
+    else => :exchange(tanks[at], none, Position { latitude: 0, longitude: 0 }, 4200)
+  }
+}
+
+// One operation is done each hour. Some exchanges are only entered at the end, in any order.
+test "a late exchange never makes a tank with coastal water look clean" {
+  set_time_limit(120s)
+  var rng = random.new(each(1..=300)), really = Book.new(), late = List<Entry>()
+  for tank in tanks {
+    _ = really.record(enter(:add_tank(tank, load * 100)).entry)
+    _ = really.record(enter(:uptake(tank, load, :generator, "Santos")).entry)
+  }
+
+  for hour in 1..=12 {
+    entry = Entry { operation: draw_operation(edit rng), entered_at: Moment.epoch() + 1h * hour }
+    _ = really.record(entry)
+    if entry.operation is :exchange(_, _, _, _) and rng.below(3) > 0 {
+      written_up = Entry {
+        ..entry,
+        entered_at: Moment.epoch() + 24h,
+        performed_at: entry.entered_at,
+      }
+
+      late.insert(rng.below(late.size + 1), written_up)
+    } else {
+      _ = record("book", entry)
+    }
+  }
+
+  for entry in late {
+    _ = record("book", entry) catch _ { continue }
+  }
+
+  for tank in tanks {
+    if really.ship.tank(tank).contents.coastal > 0 {
+      expect read("book").ship.tank(tank).contents.coastal > 0
+    }
+  }
 }
