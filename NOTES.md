@@ -36,8 +36,10 @@
 - A discharge is exactly its amount, in proportion to within a kilogram, with coastal water rounded
   up. One that releases coastal water is still recorded, with a warning in the book.
 - An uptake is coastal wherever it's made, unless it's from the generator.
-- The book is in the order of entry, and shows times in UTC to the minute. Times aren't checked
-  against each other, since the ship's clock may be wrong after a power cut.
+- The book is in the order of entry, and shows times in UTC to the minute. Times needn't be in
+  order, since the ship's clock may be wrong after a power cut.
+- An exchange is refused if its `--at` is before an entry that has brought coastal water into the
+  tank since it last had none.
 - A tank starts empty, and can't be renamed, resized or removed. Its name has to be typed exactly.
 - A new name can't be blank, start or end with any kind of space, or have control characters. Names
   that only look alike are different names.

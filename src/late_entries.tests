@@ -1,5 +1,5 @@
 // With --at, an entry can be written up after others that were really done later.
-import server/scenarios
+import server/scenarios { CommandResult }
 import ./scenes { ballast, set_clock, with_no_book }
 
 const at_sea = "--lat 10 --lon -30 --depth 4200"
@@ -22,7 +22,46 @@ fn with_two_uptakes(scene: fn()) {
 test "an exchange that's written up late doesn't clear water that came aboard after it"
     with scenarios {
   with_two_uptakes(() => {
-    _ = ballast("exchange A {at_sea} --at 2027-01-03T12:00:00Z")
+    part = each("", " --amount 10t")
+    expect ballast("exchange A {at_sea} --at 2027-01-03T12:00:00Z{part}") == CommandResult {
+      exit_code: 1,
+      stderr: "ballast: refused: the exchange is dated before entry 4, so it can't have replaced "
+        + "that entry's coastal water\n",
+    }
+
     expect ballast("check-discharge A 10t").exit_code == 5
+  })
+}
+
+test "a late exchange is accepted if its tank's coastal water was all there" with scenarios {
+  with_two_uptakes(() => {
+    for command in [
+      "uptake A 1t --place Hull --generator",
+      "transfer A B 10t",
+      "uptake B 1t --place Hull",
+      "exchange A {at_sea} --at 2027-01-06T12:00:00Z",
+    ] {
+      expect ballast(command).exit_code == 0
+    }
+
+    expect ballast("check-discharge A 10t").exit_code == 0
+  })
+}
+
+test "a late uptake doesn't hide a later one from an exchange" with scenarios {
+  with_two_uptakes(() => {
+    expect ballast("uptake A 1t --place Santos --at 2027-01-02T12:00:00Z").exit_code == 0
+    expect ballast("exchange A {at_sea} --at 2027-01-03T12:00:00Z").exit_code == 1
+  })
+}
+
+test "an uptake that's dated far ahead only holds up --at until the tank is clean" with scenarios {
+  with_two_uptakes(() => {
+    tie = "--at 2027-01-07T08:00:00Z"
+    expect ballast("uptake A 1t --place Hull --at 2099-01-01T00:00:00Z").exit_code == 0
+    expect ballast("exchange A {at_sea} {tie}").exit_code == 1
+    expect ballast("exchange A {at_sea}").exit_code == 0
+    expect ballast("uptake A 1t --place Hull {tie}").exit_code == 0
+    expect ballast("exchange A {at_sea} {tie}").exit_code == 0
   })
 }

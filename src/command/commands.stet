@@ -127,6 +127,13 @@ fn explain(failure: journal.Failure) -> Exit {
     :refused(reason) => complain(:refused, "refused: {reports.refusal(reason)}")
     :wrong_number(next) =>
       complain(:refused, "refused: --entry doesn't match the book, whose next entry is {next}")
+    :exchange_too_early(later) => {
+      complain(
+        :refused,
+        "refused: the exchange is dated before entry {later}, so it can't have replaced that "
+          + "entry's coastal water",
+      )
+    }
     :unavailable(reason) =>
       complain(:unavailable, "the book can't be used, so nothing was done: {reason}")
     :in_doubt(number, reason) => {

@@ -66,7 +66,7 @@ fn water_verb(operation: Operation) -> Str? {
 // One entry of the book, with the figures that an inspector needs to check it against the last.
 pub fn entry(line: Line) -> Text {
   operation = line.entry.operation
-  date = utc(line.entry.performed_at else line.entry.entered_at)
+  date = utc(line.entry.date())
   var text = "{line.number}. {date}  {heading(operation)}\n"
   if line.entry.performed_at is not none { text += "    entered {utc(line.entry.entered_at)}\n" }
   if water_verb(operation) is some(verb) { text += "    {verb} {by_origin(line.water)}\n" }

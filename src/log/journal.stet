@@ -18,6 +18,7 @@ pub type Failure =
   | no_book
   | refused(Refusal)
   | wrong_number(next: Int)
+  | exchange_too_early(later: Int)        // That line brought coastal water in afterwards.
   | unavailable(reason: Text)             // Nothing was recorded.
   | in_doubt(number: Int, reason: Text)   // The disk failed, and the entry may be on it.
   | uncounted(number: Int, reason: Text)  // The entry is on disk, but the count isn't.
@@ -129,6 +130,7 @@ pub fn record(folder: Path, entry: Entry, number: Int? = none) -> Receipt fails 
   claim if succeeds and result is :found(_) { wal.BlockingLog.append never called }
   claim if fails Failure.refused(_) { wal.BlockingLog.append never called }
   claim if fails Failure.wrong_number(_) { wal.BlockingLog.append never called }
+  claim if fails Failure.exchange_too_early(_) { wal.BlockingLog.append never called }
   claim wal.BlockingLog.append.calls.size <= 1
 
   // Only these two failures can leave the entry in the log.
@@ -149,6 +151,10 @@ pub fn record(folder: Path, entry: Entry, number: Int? = none) -> Receipt fails 
     found = opened.book.find_repeat(wanted, entry) else fail Failure.wrong_number(next)
     if opened.count < found.number { count_up_to(folder, found.number) }
     return :found(found)
+  }
+
+  if opened.book.find_later_coastal_water(entry) is some(later) {
+    fail Failure.exchange_too_early(later)
   }
 
   // A checkpoint goes before the entry, so that it can't hold up the confirmation.

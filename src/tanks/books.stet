@@ -12,6 +12,8 @@ pub data Entry {
   performed_at: Moment? = none,  // if the officer gave a time
 }
 
+pub fn Entry.date(self) -> Moment { @performed_at else @entered_at }
+
 pub data Sounding { tank: Name, contents: Mix }
 
 pub data Line {
@@ -19,6 +21,13 @@ pub data Line {
   entry: Entry,
   water: Mix,                 // what was taken up, moved or put overboard
   soundings: List<Sounding>,  // what the tanks that it names held afterwards
+}
+
+fn Line.brought_coastal_water(self, tank: Name) -> Bool {
+  match @entry.operation {
+    :uptake(filled, _, _, _) | :transfer(_, filled, _) => filled == tank and @water.coastal > 0
+    else => false
+  }
 }
 
 pub type Book { pub readonly ship: Ship, pub readonly lines: List<Line> }
@@ -37,6 +46,21 @@ pub fn Book.find_repeat(self, number: Int, entry: Entry) -> Line? {
   if not (1 <= number <= @lines.size) { return none }
   line = @lines[number - 1]
   if line.entry == Entry { ..entry, entered_at: line.entry.entered_at } { line } else { none }
+}
+
+// An exchange replaces what its tank holds now. If it's dated before some of that coastal water
+// came in, this is the number of the line that brought it. `record` doesn't ask, since books
+// already have such exchanges, and wouldn't open.
+pub fn Book.find_later_coastal_water(self, entry: Entry) -> Int? {
+  :exchange(tank, _, _, _) = entry.operation else return none
+  performed_at = try entry.performed_at
+  for line in reverse @lines {
+    sounding = line.soundings.first_where(sounding => sounding.tank == tank) else continue
+    if sounding.contents.coastal == 0 { break }
+    if line.brought_coastal_water(tank) and line.entry.date() > performed_at { return line.number }
+  }
+
+  none
 }
 
 // Carries out the entry's operation, and adds its line to the book.
