@@ -65,3 +65,26 @@ test "an uptake that's dated far ahead only holds up --at until the tank is clea
     expect ballast("exchange A {at_sea} {tie}").exit_code == 0
   })
 }
+
+// Each would have had or left coastal water if it had been entered in time.
+const late_movements: List<Text> = [
+  "transfer A B 10t --at 2027-01-06T12:00:00Z",
+  "discharge A 10t --place Hull --at 2027-01-06T12:00:00Z",
+]
+
+fn warning(number: Int, later: Int) -> Text {
+  "ballast: WARNING: entry {number} is dated before entry {later}, but was worked out after it, so "
+    + "coastal water may be missing from the book\n"
+}
+
+test "water that's moved before an exchange but entered after it gets a warning" with scenarios {
+  command = "{each(late_movements)} --entry 6"
+  with_two_uptakes(() => {
+    expect ballast("exchange A {at_sea}").exit_code == 0
+    told = ballast(command)
+    expect told.exit_code == 0 and told.stderr == warning(6, later: 5)
+
+    // A crash may have kept the officer from seeing it.
+    expect ballast(command).stderr == told.stderr
+  })
+}
