@@ -1,4 +1,5 @@
 // With --at, an entry can be written up after others that were really done later.
+import random
 import server/scenarios { CommandResult }
 import ./scenes { ballast, set_clock, with_no_book }
 
@@ -86,5 +87,61 @@ test "water that's moved before an exchange but entered after it gets a warning"
 
     // A crash may have kept the officer from seeing it.
     expect ballast(command).stderr == told.stderr
+  })
+}
+
+const tanks: List<Text> = ["A", "B", "C", "D"]
+
+// Returns a command, and does it to a model that only knows which tanks have coastal water. The
+// amounts are so large that no tank runs dry, and no trace is rounded away.
+fn draw_command(edit rng: random.Rng, edit has_coastal: [Bool; 4]) -> Text {
+  tank = rng.below(4)
+  match rng.below(3) {
+    0 => {
+      has_coastal[tank] = true
+      "uptake {tanks[tank]} 1000000000t --place Hull"
+    }
+    1 => {
+      other = (tank + 1 + rng.below(3)) % 4
+      has_coastal[other] = has_coastal[other] or has_coastal[tank]
+      "transfer {tanks[tank]} {tanks[other]} 100000000t"
+    }
+    else => {
+      has_coastal[tank] = false
+      "exchange {tanks[tank]} {at_sea}"
+    }
+  }
+}
+
+test "whichever entries are late, each tank's answer is right or the officer was told"
+    with scenarios {
+  set_time_limit(120s)
+  var rng = random.new(each(1..=150)), has_coastal = [false; 4], late = List<Text>()
+  with_no_book(() => {
+    set_clock("2027-01-01T00:00:00Z")
+    for tank in tanks {
+      expect ballast("add-tank {tank} 100000000000t").exit_code == 0
+      expect ballast("uptake {tank} 1000000000t --place Hull --generator").exit_code == 0
+    }
+
+    for day in 2..=9 {
+      date = "2027-01-0{day}T00:00:00Z"
+      set_clock(date)
+      command = draw_command(edit rng, edit has_coastal)
+      if rng.below(5) == 0 {
+        late.insert(rng.below(late.size + 1), "{command} --at {date}")
+      } else {
+        told = ballast(command)
+        expect told.exit_code == 0 and told.stderr == ""
+      }
+    }
+
+    set_clock("2027-01-10T00:00:00Z")
+    if late.all(command => ballast(command).stderr == "") {
+      for index, tank in tanks {
+        expect ballast("check-discharge {tank} 1t").exit_code
+          == if has_coastal[index] { 5 } else { 0 }
+      }
+    }
   })
 }
