@@ -40,6 +40,7 @@
   order, since the ship's clock may be wrong after a power cut.
 - An exchange is refused if its `--at` is before an entry that has brought coastal water into the
   tank since it last had none.
+- The warning for an entry that's out of order goes to standard error, and isn't in the book.
 - A tank starts empty, and can't be renamed, resized or removed. Its name has to be typed exactly.
 - A new name can't be blank, start or end with any kind of space, or have control characters. Names
   that only look alike are different names.

@@ -75,7 +75,7 @@ const late_movements: List<Text> = [
 
 fn warning(number: Int, later: Int) -> Text {
   "ballast: WARNING: entry {number} is dated before entry {later}, but was worked out after it, so "
-    + "coastal water may be missing from the book\n"
+    + "the book may be wrong about coastal water\n"
 }
 
 test "water that's moved before an exchange but entered after it gets a warning" with scenarios {
@@ -87,6 +87,20 @@ test "water that's moved before an exchange but entered after it gets a warning"
 
     // A crash may have kept the officer from seeing it.
     expect ballast(command).stderr == told.stderr
+  })
+}
+
+test "a late entry gets no warning for other tanks, a tie or a tank that was added later"
+    with scenarios {
+  with_two_uptakes(() => {
+    told = ballast(
+      each(
+        "uptake B 1t --place Hull --at 2026-12-01T12:00:00Z",
+        "discharge A 1t --place Hull --at 2027-01-06T12:00:00Z",
+      )
+    )
+    expect told.exit_code == 0 and told.stderr == ""
+    expect ballast("uptake A 1t --place Hull --at 2027-01-06T12:00:00Z").stderr == ""
   })
 }
 

@@ -82,9 +82,13 @@ fn enter(folder: Path, operation: Operation, stamp: Stamp) -> Exit {
   }
 
   entry = Entry { operation, entered_at: Clock.now(), performed_at: stamp.at }
-  (line, verb) = match journal.record(folder, entry, stamp.entry) {
-    :added(line) => (line, "Confirmed")
-    :found(line) => (line, "Already confirmed")
+  (line, later, verb) = match journal.record(folder, entry, stamp.entry) {
+    :added(line, later) => (line, later, "Confirmed")
+    :found(line, later) => (line, later, "Already confirmed")
+  }
+
+  if later is some(number) {
+    io.print_error("ballast: {reports.out_of_order(line.number, number)}")
   }
 
   io.write_stdout("{verb} entry {reports.entry(line)}") catch e {

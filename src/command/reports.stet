@@ -114,6 +114,11 @@ pub fn planned_discharge(tank: Str, released: Mix) -> Text {
   "{answer}\n    {tank} would release {by_origin(released)}\n"
 }
 
+pub fn out_of_order(late: Int, later: Int) -> Text {
+  "WARNING: entry {late} is dated before entry {later}, but was worked out after it, so the book "
+    + "may be wrong about coastal water"
+}
+
 pub fn refusal(reason: Refusal) -> Text {
   match reason {
     :unknown_tank(tank) => "there's no tank {tank}"

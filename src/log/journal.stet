@@ -75,9 +75,10 @@ fn lock_folder(folder: Path, may_create: Bool) -> io.Lock {
 // entry that a killed command never synced, which the next power cut would take back.
 pub fn read(folder: Path) -> Book fails Failure { open(folder, may_create: false).book }
 
+// `later` is a line that was entered before this one, but is dated after it and shares a tank.
 pub type Receipt =
-  | added(Line)
-  | found(Line)  // An earlier run had recorded it.
+  | added(line: Line, later: Int?)
+  | found(line: Line, later: Int?)  // An earlier run had recorded it.
 
 // Whether no record can have stayed in the log. The log has to vouch for each append that failed,
 // either in its failure or by a repair.
@@ -93,13 +94,13 @@ pub spec fn has_left_no_record() -> Bool {
 // With a `number`, the entry can only go on that line. So an officer who doesn't know whether a
 // crash came before or after the entry was saved can give it again.
 pub fn record(folder: Path, entry: Entry, number: Int? = none) -> Receipt fails Failure {
-  claim if succeeds and result is :added(line) {
+  claim if succeeds and result is :added(line, _) {
     line.entry == entry
       and any wal.BlockingLog.append(_, saved) returned _ { saved == records.encode_line(line) }
   }
 
   // A line is only returned once it's counted.
-  claim if succeeds and result is :added(line) | :found(line) {
+  claim if succeeds and result is :added(line, _) | :found(line, _) {
     any counts.save(_, count) returned _ { line.number <= count }
       or any open returned opened { line.number <= opened.count }
   }
@@ -114,8 +115,8 @@ pub fn record(folder: Path, entry: Entry, number: Int? = none) -> Receipt fails 
   }
 
   // A numbered entry is only ever on that line, and is only found there if it says the same.
-  claim if succeeds and result is :added(line) { number is none or number == line.number }
-  claim if succeeds and result is :found(line) {
+  claim if succeeds and result is :added(line, _) { number is none or number == line.number }
+  claim if succeeds and result is :found(line, _) {
     number == line.number
       and line.entry.operation == entry.operation
       and line.entry.performed_at == entry.performed_at
@@ -127,7 +128,7 @@ pub fn record(folder: Path, entry: Entry, number: Int? = none) -> Receipt fails 
     any open returned opened { identical(book, opened.book) }
   }
 
-  claim if succeeds and result is :found(_) { wal.BlockingLog.append never called }
+  claim if succeeds and result is :found(_, _) { wal.BlockingLog.append never called }
   claim if fails Failure.refused(_) { wal.BlockingLog.append never called }
   claim if fails Failure.wrong_number(_) { wal.BlockingLog.append never called }
   claim if fails Failure.exchange_too_early(_) { wal.BlockingLog.append never called }
@@ -150,7 +151,7 @@ pub fn record(folder: Path, entry: Entry, number: Int? = none) -> Receipt fails 
   if number is some(wanted) and wanted != next {
     found = opened.book.find_repeat(wanted, entry) else fail Failure.wrong_number(next)
     if opened.count < found.number { count_up_to(folder, found.number) }
-    return :found(found)
+    return :found(found, opened.book.find_out_of_order(found))
   }
 
   if opened.book.find_later_coastal_water(entry) is some(later) {
@@ -174,7 +175,7 @@ pub fn record(folder: Path, entry: Entry, number: Int? = none) -> Receipt fails 
   }
 
   count_up_to(folder, line.number)
-  :added(line)
+  :added(line, opened.book.find_out_of_order(line))
 }
 
 fn count_up_to(folder: Path, number: Int) fails Failure {

@@ -63,6 +63,19 @@ pub fn Book.find_later_coastal_water(self, entry: Entry) -> Int? {
   none
 }
 
+// The number of the last earlier line that has one of this line's tanks, and is dated after the
+// time that the officer gave. The two were worked out in the wrong order.
+pub fn Book.find_out_of_order(self, late: Line) -> Int? {
+  performed_at = try late.entry.performed_at
+  tanks = late.entry.operation.tanks()
+  @lines.last_where(line => {
+    line.number < late.number
+      and line.entry.date() > performed_at
+      and line.entry.operation is not :add_tank(_, _)
+      and line.soundings.any(sounding => tanks.has(sounding.tank))
+  })?.number
+}
+
 // Carries out the entry's operation, and adds its line to the book.
 pub fn Book.record(edit self, entry: Entry) -> Line fails Refusal {
   claim if fails { identical(self, old self) }
