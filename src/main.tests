@@ -188,6 +188,10 @@ const wrong_commands: List<Text> = [
   "add-tank '1P\u{a0}' 1t",
   "uptake 1P 1t --place '\u{3000}'",
   "discharge 1P 1t --place '\u{a0}Hull'",
+  "discharge 1P 1t --place '\u{200b}'",
+  "add-tank '\u{feff}1P' 1t",
+  "add-tank '1P\u{200b}' 1t",
+  "add-tank '\u{2800}' 1t",
   "add-tank 2P 0t",
 ]
 
