@@ -42,8 +42,8 @@
   tank since it last had none.
 - The warning for an entry that's out of order goes to standard error, and isn't in the book.
 - A tank starts empty, and can't be renamed, resized or removed. Its name has to be typed exactly.
-- A new name can't be blank, start or end with any kind of space, or have control characters. Names
-  that only look alike are different names.
+- A new name can't be blank, start or end with a space or anything invisible, or have control
+  characters. Names that only look alike are different names.
 - An amount is from 1 kg to 10^18 kg. A depth is in whole metres, and a position has up to six
   decimal places.
 - A command waits for any other that's using the same book.

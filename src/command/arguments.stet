@@ -35,7 +35,20 @@ pub type PrintableTime = Moment
 
 // A Name only rules out ASCII spaces. It can't be made stricter, since books already have names
 // with other spaces, and wouldn't open.
-pub type NewName = Name where it == unicode.trim(it), "can't be blank, or start or end with a space"
+pub type NewName = Name
+  where has_visible_ends(it), "can't be blank, or start or end with a space or anything invisible"
+
+// The last letter may have an invisible mark of its own, as some scripts need.
+fn has_visible_ends(text: Str) -> Bool {
+  ends = [text.chars.first(), unicode.graphemes(text).last()?.chars.first()]
+  text == unicode.trim(text) and ends.all(end => end is some(c) and not is_invisible(c))
+}
+
+const braille_blank: Char = '\u{2800}'
+
+fn is_invisible(c: Char) -> Bool {
+  c.is_space() or unicode.is_default_ignorable(c) or c == braille_blank
+}
 
 pub type EntryNumber = Int where it >= 1
 

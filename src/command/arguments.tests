@@ -17,3 +17,6 @@ test "a new name can be in any script, with the joiners that it needs" {
   expect is_new_name(each("No. 1 port", "Sa\u{303}o Tome\u{301}", "上海", "بندر\u{200c}عباس"))
   expect is_new_name(each("കണ്ണൂര്\u{200d}", "葛\u{e0100}"))
 }
+
+// The number sign and the space after it are one grapheme.
+expect not is_new_name("1\u{600}\u{a0}")
