@@ -9,6 +9,7 @@ const saved_files = embed "old_books/"
 
 const old_books: List<Text> = [
   "2027-01-07-short", "2027-01-07-recovered", "2027-01-07-checkpointed",
+  "2027-01-07-counted-short",
 ]
 
 fn saved(book: Str, file: Str) -> List<u8> {
@@ -21,8 +22,10 @@ fn printed(book: Str, file: Str) -> Text { saved(book, file).utf8_lossy() }
 
 fn with_old_book(book: Str, scene: fn()) {
   with_no_book(() => {
-    for file in ["ballast.0", "ballast.1"] {
-      scenarios.write_file("book/{file}", saved(book, file))
+    for (name, contents) in saved_files {
+      if name.strip_prefix("{book}/ballast.") is some(ending) {
+        scenarios.write_file("book/ballast.{ending}", contents)
+      }
     }
 
     scene()

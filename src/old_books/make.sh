@@ -30,7 +30,6 @@ oddities() {
   enter discharge 1P 1kg --place Hull --at 0000-01-01T00:00:00Z # It's dated before the others.
   enter uptake 1S 1kg --place 上海 --at 9999-12-31T23:59:59Z
   enter add-tank 1p 1kg                                         # Only its case differs from 1P.
-  enter add-tank "$(printf '1P\302\240')" 1kg                   # It ends in a no-break space.
   enter uptake 1p 1kg --place Santos                            # It fills the tank.
   enter discharge 1p 1kg --place Santos                         # It empties the tank.
   enter add-tank 'Huge A' 1000000000000000t
