@@ -10,6 +10,21 @@
 2. **Does every exchange count?** The spec asks for a position and a depth, and sets no minimum.
    They're recorded as given, for the inspector to judge, and the water counts as exchanged.
 3. **How is a mistaken entry corrected?** The spec has no corrections, so there are none.
+4. **What should a forgotten operation do to the lines after it?** Nothing, for now. A transfer
+   that's dated before an exchange but entered after it moves exchanged water, so `check-discharge`
+   can say `NO` for a tank that really got coastal water. The officer is warned once, and the book
+   shows both times. A forgotten exchange can't be recorded at its true time once more coastal water
+   has come in. The alternative is a correcting entry that works the tanks out again in date order.
+5. **Must the book be readable where it can't be written?** It isn't on a read-only copy, nor at
+   times on a full disk (see below). The alternative is to print it without finishing the recovery,
+   and risk showing a line that a power cut then takes back.
+6. **Can rounding make a tank clean?** Here it can. With 1 kg of coastal water in 30 t, a discharge
+   of 1 kg takes all of it, with a warning in the book, and the tank then gets `NO`. The alternative
+   is to flag a tank until it's emptied or fully exchanged.
+7. **Should tanks whose names look alike be refused?** They aren't, so `1P` with a Cyrillic letter or
+   an invisible joiner is a second tank. The alternative is to allow only ASCII in new tanks' names.
+8. **Must the book show tampering?** It doesn't. Its checksums catch accidents, but someone who can
+   write the folder can replace it, or forge a checkpoint whose tanks don't follow from its lines.
 
 ## Rules that must always hold
 
@@ -18,7 +33,8 @@
 2. No tank is ever below zero or above its capacity.
 3. A confirmed entry survives any crash, and the tanks then hold exactly what they held before it.
 4. An entry that was refused, or never confirmed, isn't in the book and changes no tank.
-5. A discharge is never called clean if the tank holds coastal water that was never exchanged.
+5. A discharge is never called clean if the tank holds coastal water that was never exchanged, by
+   the entries in the order that they were made (see question 4).
 6. A line of the book never changes once it's written.
 7. An entry is dated by the ship's clock, as well as by any time that the officer gives.
 8. A command never says that it did nothing if it may have added its entry.
