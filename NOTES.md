@@ -21,8 +21,8 @@
 6. **Can rounding make a tank clean?** Here it can. With 1 kg of coastal water in 30 t, a discharge
    of 1 kg takes all of it, with a warning in the book, and the tank then gets `NO`. The alternative
    is to flag a tank until it's emptied or fully exchanged.
-7. **Should tanks whose names look alike be refused?** They aren't, so `1P` with a Cyrillic letter or
-   an invisible joiner is a second tank. The alternative is to allow only ASCII in new tanks' names.
+7. **Should tanks whose names look alike be refused?** They aren't, so `1P` with a Cyrillic letter
+   or an invisible joiner is a second tank. The alternative is to allow only ASCII for new tanks.
 8. **Must the book show tampering?** It doesn't. Its checksums catch accidents, but someone who can
    write the folder can replace it, or forge a checkpoint whose tanks don't follow from its lines.
 
