@@ -159,3 +159,29 @@ test "whichever entries are late, each tank's answer is right or the officer was
     }
   })
 }
+
+// 1P took up coastal water on 1 December in entry 3, and was exchanged on the 3rd in entry 4.
+fn with_exchanged_tank(scene: fn()) {
+  with_no_book(() => {
+    set_clock("2027-01-07T14:23:30Z")
+    for command in [
+      "add-tank 1P 500t",
+      "add-tank 1S 500t",
+      "uptake 1P 200t --place Santos --at 2026-12-01T08:00:00Z",
+      "exchange 1P --lat -10.5 --lon -30 --depth 4200 --at 2026-12-03T08:00:00Z",
+    ] {
+      expect ballast(command).exit_code == 0
+    }
+
+    scene()
+  })
+}
+
+const forgotten_transfer = "transfer 1P 1S 50t --at 2026-12-02T08:00:00Z"
+
+test "a forgotten transfer doesn't make coastal water pass as clean" with scenarios {
+  with_exchanged_tank(() => {
+    is_recorded = ballast(forgotten_transfer).exit_code == 0
+    expect ballast("check-discharge 1S 50t").exit_code == if is_recorded { 5 } else { 1 }
+  })
+}
