@@ -1,7 +1,8 @@
 // With --at, an entry can be written up after others that were really done later.
 import random
 import server/scenarios { CommandResult }
-import ./scenes { ballast, set_clock, with_no_book }
+import tanks/model { Step, Tanks, capacity, draw_step, model_step, names }
+import ./scenes { ballast, check_tanks, command_for, set_clock, with_no_book }
 
 const at_sea = "--lat 10 --lon -30 --depth 4200"
 
@@ -183,5 +184,53 @@ test "a forgotten transfer doesn't make coastal water pass as clean" with scenar
   with_exchanged_tank(() => {
     is_recorded = ballast(forgotten_transfer).exit_code == 0
     expect ballast("check-discharge 1S 50t").exit_code == if is_recorded { 5 } else { 1 }
+  })
+}
+
+data Dated { day: Int, step: Step }
+
+// What the tanks would hold if the steps had been entered day by day, unless one would be refused.
+fn in_date_order(steps: [Dated]) -> Tanks? {
+  var contents: Tanks = [[0; 3]; 3]
+  for dated in steps.sorted_by(dated => dated.day) {
+    if not model_step(edit contents, dated.step) { return none }
+  }
+
+  contents
+}
+
+// The tanks start with mixed water, so that most steps are accepted.
+const loading: List<Dated> = [
+  Dated { day: 1, step: :take_coastal(0, 37) },
+  Dated { day: 1, step: :take_fresh(0, 23) },
+  Dated { day: 1, step: :take_coastal(1, 50) },
+]
+
+test "in whatever order entries are made, the tanks are worked out in the order done"
+    with scenarios {
+  set_time_limit(120s)
+  var rng = random.new(each(1..=40))
+
+  // There are few days, so that steps often tie.
+  diary = List.filled_by(20, _ => Dated { day: 1 + rng.below(9), step: draw_step(edit rng) })
+  with_no_book(() => {
+    set_clock("2027-01-10T00:00:30Z")
+    for name in names {
+      expect ballast("add-tank {name} {capacity}kg").exit_code == 0
+    }
+
+    var recorded = List<Dated>()
+    for dated in loading + diary {
+      told = ballast("{command_for(dated.step, "Hull")} --at 2027-01-0{dated.day}T00:00:00Z")
+      is_possible = in_date_order(recorded + [dated]) is not none
+      if recorded.all(earlier => earlier.day <= dated.day) {
+        expect told.exit_code == if is_possible { 0 } else { 1 }
+      }
+
+      if told.exit_code == 0 { recorded.push(dated) } else { expect told.exit_code == 1 }
+      check_tanks(
+        in_date_order(recorded) else panic("the book has a step that can't have been done")
+      )
+    }
   })
 }

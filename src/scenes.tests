@@ -2,6 +2,7 @@
 import time
 import server/scenarios { CommandResult, run_command }
 import server/wal
+import tanks/model { Step, Tanks, names }
 import ./main
 
 pub fn ballast(command: Str) -> CommandResult { run_command("book {command}") }
@@ -50,4 +51,34 @@ pub fn lines_in_checkpoint(line_count: Int) -> Int? {
   }))
 
   if record_count < line_count { line_count - record_count + 1 } else { none }
+}
+
+pub fn command_for(step: Step, place: Str) -> Text {
+  match step {
+    :take_coastal(tank, kg) => "uptake {names[tank]} {kg}kg --place {place}"
+    :take_fresh(tank, kg) => "uptake {names[tank]} {kg}kg --place {place} --generator"
+    :transfer(source, destination, kg) => "transfer {names[source]} {names[destination]} {kg}kg"
+    :exchange(tank, part) => {
+      amount = if part is some(kg) { " --amount {kg}kg" } else { "" }
+      "exchange {names[tank]} --lat 12 --lon -34 --depth 560{amount}"
+    }
+    :discharge(tank, kg) => "discharge {names[tank]} {kg}kg --place {place}"
+  }
+}
+
+// The kilograms in a table's second column.
+fn amounts_in(table: Str) -> List<Int> {
+  table.lines().filter_map(row => row.words().get(1)?.to_int())
+}
+
+// The tanks are saved apart from the lines, so the book could be right and these wrong.
+pub fn check_tanks(tanks: Tanks) {
+  expect amounts_in(ballast("soundings").stdout) == tanks.map(tank => tank.sum())
+  for index, name in names {
+    [coastal, exchanged, fresh] = tanks[index]
+    level = coastal + exchanged + fresh
+    expect amounts_in(ballast("mix {name}").stdout) == [coastal, exchanged, fresh, level]
+    expect ballast("check-discharge {name} 1kg").exit_code
+      == if level == 0 { 1 } else if coastal > 0 { 5 } else { 0 }
+  }
 }

@@ -2,8 +2,10 @@
 // each turn, the printed book has to be the one that the plain model gives, word for word.
 import random
 import server/scenarios
-import tanks/model { Step, capacity, model_step, names }
-import ./scenes { ballast, cut_power, lines_in_checkpoint, set_clock, with_no_book }
+import tanks/model { Step, Tanks, capacity, draw_step, model_step, names }
+import ./scenes {
+  ballast, check_tanks, command_for, cut_power, lines_in_checkpoint, set_clock, with_no_book,
+}
 
 // An entry makes about 15 changes to the disk, and 40 with a recovery and a checkpoint.
 type Changes = Int where 0 <= it <= 45
@@ -23,20 +25,6 @@ data Turn {
 }
 
 type Turns = List<Turn> where it.size <= 12
-type Tanks = [[Int; 3]; 3]
-
-fn command_for(step: Step, place: Str) -> Text {
-  match step {
-    :take_coastal(tank, kg) => "uptake {names[tank]} {kg}kg --place {place}"
-    :take_fresh(tank, kg) => "uptake {names[tank]} {kg}kg --place {place} --generator"
-    :transfer(source, destination, kg) => "transfer {names[source]} {names[destination]} {kg}kg"
-    :exchange(tank, part) => {
-      amount = if part is some(kg) { " --amount {kg}kg" } else { "" }
-      "exchange {names[tank]} --lat 12 --lon -34 --depth 560{amount}"
-    }
-    :discharge(tank, kg) => "discharge {names[tank]} {kg}kg --place {place}"
-  }
-}
 
 fn in_words(water: [Int]) -> Text {
   "{water.sum()} kg ({water[0]} coastal, {water[1]} exchanged, {water[2]} fresh)"
@@ -189,23 +177,6 @@ fn Voyage.take_turn(edit self, turn: Turn, clock: Str) {
   if turn.is_cut_after { cut_power(0) }
 }
 
-// The kilograms in a table's second column.
-fn amounts_in(table: Str) -> List<Int> {
-  table.lines().filter_map(row => row.words().get(1)?.to_int())
-}
-
-// The tanks are saved apart from the lines, so the book could be right and these wrong.
-fn Voyage.check_tanks(self) {
-  expect amounts_in(ballast("soundings").stdout) == @tanks.map(tank => tank.sum())
-  for index, name in names {
-    [coastal, exchanged, fresh] = @tanks[index]
-    level = coastal + exchanged + fresh
-    expect amounts_in(ballast("mix {name}").stdout) == [coastal, exchanged, fresh, level]
-    expect ballast("check-discharge {name} 1kg").exit_code
-      == if level == 0 { 1 } else if coastal > 0 { 5 } else { 0 }
-  }
-}
-
 // The tanks start with mixed water, so that even a short voyage has steps that are accepted.
 const loading: List<Step> = [:take_coastal(0, 37), :take_fresh(0, 23), :take_coastal(1, 50)]
 
@@ -233,25 +204,13 @@ fn sail(turns: [Turn]) -> Voyage {
 
   cut_power(0)
   expect ballast("book").stdout == voyage.book
-  voyage.check_tanks()
+  check_tanks(voyage.tanks)
   voyage
 }
 
 test "a voyage with crashes matches the plain model" (turns: Turns) with scenarios {
   set_time_limit(120s)
   with_no_book(() => { _ = sail(turns) })
-}
-
-fn draw_step(edit rng: random.Rng) -> Step {
-  tank = rng.below(3)
-  kg = 1 + rng.below(40)
-  match rng.below(7) {
-    0 => :take_coastal(tank, kg)
-    1 => :take_fresh(tank, kg)
-    2 => :exchange(tank, if rng.below(4) == 0 { none } else { kg })
-    3 | 4 => :discharge(tank, kg)
-    else => :transfer(tank, rng.below(3), kg)
-  }
 }
 
 fn draw_mishap(edit rng: random.Rng) -> Mishap {

@@ -1,6 +1,7 @@
 // A plain model of three tanks, for other tests to compare the program with.
 pub module
 
+import random
 import ./operations { Name }
 
 // The tanks are few and small, so that steps often fill, empty and mix them.
@@ -17,9 +18,23 @@ pub type Step =
 pub const names: List<Name> = ["A", "B", "C"]
 pub const capacity = 100
 
-// A plain model, from SPEC.md and NOTES.md. Each tank is [coastal, exchanged, fresh]. It returns
-// false for a step that has to be refused.
-pub fn model_step(edit tanks: [[Int; 3]; 3], step: Step) -> Bool {
+// Each tank is [coastal, exchanged, fresh].
+pub type Tanks = [[Int; 3]; 3]
+
+pub fn draw_step(edit rng: random.Rng) -> Step {
+  tank = rng.below(3)
+  kg = 1 + rng.below(40)
+  match rng.below(7) {
+    0 => :take_coastal(tank, kg)
+    1 => :take_fresh(tank, kg)
+    2 => :exchange(tank, if rng.below(4) == 0 { none } else { kg })
+    3 | 4 => :discharge(tank, kg)
+    else => :transfer(tank, rng.below(3), kg)
+  }
+}
+
+// A plain model, from SPEC.md and NOTES.md. It returns false for a step that has to be refused.
+pub fn model_step(edit tanks: Tanks, step: Step) -> Bool {
   before = tanks
   levels = tanks.map(tank => tank.sum())
   match step {
