@@ -2,7 +2,7 @@
 import random
 import server/scenarios { CommandResult }
 import tanks/model { Step, Tanks, capacity, draw_step, model_step, names }
-import ./scenes { ballast, check_tanks, command_for, set_clock, with_no_book }
+import ./scenes { ballast, check_tanks, command_for, refusal, set_clock, with_no_book }
 
 const at_sea = "--lat 10 --lon -30 --depth 4200"
 
@@ -21,87 +21,68 @@ fn with_two_uptakes(scene: fn()) {
   })
 }
 
+fn refused_as_late(first_after: Int) -> CommandResult {
+  refusal(
+    "entry {first_after} is on the same tank, and counts as done after this one. Check the date"
+  )
+}
+
 test "an exchange that's written up late doesn't clear water that came aboard after it"
     with scenarios {
   with_two_uptakes(() => {
     part = each("", " --amount 10t")
-    expect ballast("exchange A {at_sea} --at 2027-01-03T12:00:00Z{part}") == CommandResult {
-      exit_code: 1,
-      stderr: "ballast: refused: the exchange is dated before entry 4, so it can't have replaced "
-        + "that entry's coastal water\n",
-    }
-
+    expect ballast("exchange A {at_sea} --at 2027-01-03T12:00:00Z{part}") == refused_as_late(4)
     expect ballast("check-discharge A 10t").exit_code == 5
   })
 }
 
-test "a late exchange is accepted if its tank's coastal water was all there" with scenarios {
-  with_two_uptakes(() => {
-    for command in [
-      "uptake A 1t --place Hull --generator",
-      "transfer A B 10t",
-      "uptake B 1t --place Hull",
-      "exchange A {at_sea} --at 2027-01-06T12:00:00Z",
-    ] {
-      expect ballast(command).exit_code == 0
-    }
+test "an entry of any kind is late if one on either of its tanks was done after it" with scenarios {
+  command = each(
+    "uptake A 1t --place Hull",
+    "transfer A B 10t",
+    "transfer B A 10t",
+    "exchange A {at_sea}",
+    "discharge A 10t --place Hull",
+  )
 
-    expect ballast("check-discharge A 10t").exit_code == 0
+  with_two_uptakes(() => {
+    before = ballast("book")
+    expect ballast("{command} --at 2027-01-05T11:59:59Z") == refused_as_late(4)
+    expect ballast("{command} --at 2026-12-31T12:00:00Z") == refused_as_late(3)
+    expect ballast("book") == before
   })
 }
 
-test "a late uptake doesn't hide a later one from an exchange" with scenarios {
+test "the refusal names the entry that was done first, whichever was entered first" with scenarios {
   with_two_uptakes(() => {
-    expect ballast("uptake A 1t --place Santos --at 2027-01-02T12:00:00Z").exit_code == 0
-    expect ballast("exchange A {at_sea} --at 2027-01-03T12:00:00Z").exit_code == 1
+    expect ballast("uptake B 1t --place Hull --at 2027-01-04T12:00:00Z").exit_code == 0
+    expect ballast("transfer A B 10t --at 2027-01-03T12:00:00Z") == refused_as_late(5)
   })
 }
 
-test "an uptake that's dated far ahead only holds up --at until the tank is clean" with scenarios {
+test "an entry isn't late for other tanks, the same minute or a tank that was added later"
+    with scenarios {
+  command = each(
+    "uptake B 1t --place Hull --at 2026-12-01T12:00:00Z",
+    "discharge A 1t --place Hull --at 2027-01-05T12:00:00Z",
+    "add-tank C 1t --at 2026-12-01T12:00:00Z",
+  )
+
   with_two_uptakes(() => {
-    tie = "--at 2027-01-07T08:00:00Z"
-    expect ballast("uptake A 1t --place Hull --at 2099-01-01T00:00:00Z").exit_code == 0
-    expect ballast("exchange A {at_sea} {tie}").exit_code == 1
-    expect ballast("exchange A {at_sea}").exit_code == 0
-    expect ballast("uptake A 1t --place Hull {tie}").exit_code == 0
-    expect ballast("exchange A {at_sea} {tie}").exit_code == 0
-  })
-}
-
-// Each would have had or left coastal water if it had been entered in time.
-const late_movements: List<Text> = [
-  "transfer A B 10t --at 2027-01-06T12:00:00Z",
-  "discharge A 10t --place Hull --at 2027-01-06T12:00:00Z",
-]
-
-fn warning(number: Int, later: Int) -> Text {
-  "ballast: WARNING: entry {number} is dated before entry {later}, but was worked out after it, so "
-    + "the book may be wrong about coastal water\n"
-}
-
-test "water that's moved before an exchange but entered after it gets a warning" with scenarios {
-  command = "{each(late_movements)} --entry 6"
-  with_two_uptakes(() => {
-    expect ballast("exchange A {at_sea}").exit_code == 0
     told = ballast(command)
-    expect told.exit_code == 0 and told.stderr == warning(6, later: 5)
-
-    // A crash may have kept the officer from seeing it.
-    expect ballast(command).stderr == told.stderr
+    expect told.exit_code == 0 and told.stderr == ""
   })
 }
 
-test "a late entry gets no warning for other tanks, a tie or a tank that was added later"
+test "an entry by a clock that has gone back counts as done no earlier than those before it"
     with scenarios {
   with_two_uptakes(() => {
-    told = ballast(
-      each(
-        "uptake B 1t --place Hull --at 2026-12-01T12:00:00Z",
-        "discharge A 1t --place Hull --at 2027-01-06T12:00:00Z",
-      )
-    )
-    expect told.exit_code == 0 and told.stderr == ""
-    expect ballast("uptake A 1t --place Hull --at 2027-01-06T12:00:00Z").stderr == ""
+    set_clock("2000-01-01T00:00:30Z")
+    expect ballast("transfer A B 10t").exit_code == 0
+    expect ballast("exchange B {at_sea}").exit_code == 0
+    set_clock("2027-01-07T12:00:30Z")
+    expect ballast("uptake B 1t --place Hull --at 2027-01-05T11:59:00Z") == refused_as_late(5)
+    expect ballast("uptake B 1t --place Hull --at 2027-01-05T12:00:00Z").exit_code == 0
   })
 }
 

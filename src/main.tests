@@ -1,10 +1,6 @@
 // These tests run the real main on a simulated machine.
 import server/scenarios { CommandResult, check_all_or_nothing, check_concurrent }
-import ./scenes { ballast, lines_in_checkpoint, set_clock, with_no_book, with_ship }
-
-fn refusal(message: Str) -> CommandResult {
-  CommandResult { exit_code: 1, stderr: "ballast: refused: {message}\n" }
-}
+import ./scenes { ballast, lines_in_checkpoint, refusal, set_clock, with_no_book, with_ship }
 
 test "an uptake is confirmed, and shows in the book and the soundings" with scenarios {
   with_ship(() => {

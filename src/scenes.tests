@@ -7,6 +7,10 @@ import ./main
 
 pub fn ballast(command: Str) -> CommandResult { run_command("book {command}") }
 
+pub fn refusal(message: Str) -> CommandResult {
+  CommandResult { exit_code: 1, stderr: "ballast: refused: {message}\n" }
+}
+
 // The ship's clock stands still unless a test moves it. Otherwise a command that's run again after
 // a fault would rightly give its entry a later date than a run with no fault does.
 pub fn with_no_book(scene: fn()) {

@@ -82,13 +82,9 @@ fn enter(folder: Path, operation: Operation, stamp: Stamp) -> Exit {
   }
 
   entry = Entry { operation, entered_at: Clock.now(), performed_at: stamp.at }
-  (line, later, verb) = match journal.record(folder, entry, stamp.entry) {
-    :added(line, later) => (line, later, "Confirmed")
-    :found(line, later) => (line, later, "Already confirmed")
-  }
-
-  if later is some(number) {
-    io.print_error("ballast: {reports.out_of_order(line.number, number)}")
+  (line, verb) = match journal.record(folder, entry, stamp.entry) {
+    :added(line) => (line, "Confirmed")
+    :found(line) => (line, "Already confirmed")
   }
 
   io.write_stdout("{verb} entry {reports.entry(line)}") catch e {
@@ -129,15 +125,9 @@ fn explain(failure: journal.Failure) -> Exit {
   match failure {
     :no_book => complain(:refused, "there's no record book in that folder. add-tank starts one")
     :refused(reason) => complain(:refused, "refused: {reports.refusal(reason)}")
+    :untimely(reason) => complain(:refused, "refused: {reports.untimely(reason)}")
     :wrong_number(next) =>
       complain(:refused, "refused: --entry doesn't match the book, whose next entry is {next}")
-    :exchange_too_early(later) => {
-      complain(
-        :refused,
-        "refused: the exchange is dated before entry {later}, so it can't have replaced that "
-          + "entry's coastal water",
-      )
-    }
     :unavailable(reason) =>
       complain(:unavailable, "the book can't be used, so nothing was done: {reason}")
     :in_doubt(number, reason) => {

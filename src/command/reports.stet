@@ -3,7 +3,7 @@ pub module
 
 import time
 import unicode
-import tanks/books { Line }
+import tanks/books { Line, Untimely }
 import tanks/operations { Degrees, Operation }
 import tanks/ships { Refusal, Ship }
 import tanks/water { Mix }
@@ -114,11 +114,6 @@ pub fn planned_discharge(tank: Str, released: Mix) -> Text {
   "{answer}\n    {tank} would release {by_origin(released)}\n"
 }
 
-pub fn out_of_order(late: Int, later: Int) -> Text {
-  "WARNING: entry {late} is dated before entry {later}, but was worked out after it, so the book "
-    + "may be wrong about coastal water"
-}
-
 pub fn refusal(reason: Refusal) -> Text {
   match reason {
     :unknown_tank(tank) => "there's no tank {tank}"
@@ -127,5 +122,12 @@ pub fn refusal(reason: Refusal) -> Text {
     :empty_tank(tank) => "{tank} is empty"
     :too_little_water(tank, level) => "{tank} holds only {kg(level)}"
     :too_little_room(tank, room) => "{tank} has room for only {kg(room)}"
+  }
+}
+
+pub fn untimely(reason: Untimely) -> Text {
+  match reason {
+    :late(first_after) =>
+      "entry {first_after} is on the same tank, and counts as done after this one. Check the date"
   }
 }

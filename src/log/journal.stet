@@ -4,7 +4,7 @@ pub module
 
 import io
 import server/wal
-import tanks/books { Book, Entry, Line }
+import tanks/books { Book, Entry, Line, Untimely }
 import tanks/ships { Refusal }
 import ./counts
 import ./records
@@ -17,8 +17,8 @@ const checkpoint_bytes = 16_384
 pub type Failure =
   | no_book
   | refused(Refusal)
+  | untimely(Untimely)
   | wrong_number(next: Int)
-  | exchange_too_early(later: Int)        // That line brought coastal water in afterwards.
   | unavailable(reason: Text)             // Nothing was recorded.
   | in_doubt(number: Int, reason: Text)   // The disk failed, and the entry may be on it.
   | uncounted(number: Int, reason: Text)  // The entry is on disk, but the count isn't.
@@ -75,10 +75,9 @@ fn lock_folder(folder: Path, may_create: Bool) -> io.Lock {
 // entry that a killed command never synced, which the next power cut would take back.
 pub fn read(folder: Path) -> Book fails Failure { open(folder, may_create: false).book }
 
-// `later` is a line that was entered before this one, but is dated after it and shares a tank.
 pub type Receipt =
-  | added(line: Line, later: Int?)
-  | found(line: Line, later: Int?)  // An earlier run had recorded it.
+  | added(Line)
+  | found(Line)  // An earlier run had recorded it.
 
 // Whether no record can have stayed in the log. The log has to vouch for each append that failed,
 // either in its failure or by a repair.
@@ -94,13 +93,13 @@ pub spec fn has_left_no_record() -> Bool {
 // With a `number`, the entry can only go on that line. So an officer who doesn't know whether a
 // crash came before or after the entry was saved can give it again.
 pub fn record(folder: Path, entry: Entry, number: Int? = none) -> Receipt fails Failure {
-  claim if succeeds and result is :added(line, _) {
+  claim if succeeds and result is :added(line) {
     line.entry == entry
       and any wal.BlockingLog.append(_, saved) returned _ { saved == records.encode_line(line) }
   }
 
   // A line is only returned once it's counted.
-  claim if succeeds and result is :added(line, _) | :found(line, _) {
+  claim if succeeds and result is :added(line) | :found(line) {
     any counts.save(_, count) returned _ { line.number <= count }
       or any open returned opened { line.number <= opened.count }
   }
@@ -115,8 +114,8 @@ pub fn record(folder: Path, entry: Entry, number: Int? = none) -> Receipt fails 
   }
 
   // A numbered entry is only ever on that line, and is only found there if it says the same.
-  claim if succeeds and result is :added(line, _) { number is none or number == line.number }
-  claim if succeeds and result is :found(line, _) {
+  claim if succeeds and result is :added(line) { number is none or number == line.number }
+  claim if succeeds and result is :found(line) {
     number == line.number
       and line.entry.operation == entry.operation
       and line.entry.performed_at == entry.performed_at
@@ -128,10 +127,10 @@ pub fn record(folder: Path, entry: Entry, number: Int? = none) -> Receipt fails 
     any open returned opened { identical(book, opened.book) }
   }
 
-  claim if succeeds and result is :found(_, _) { wal.BlockingLog.append never called }
+  claim if succeeds and result is :found(_) { wal.BlockingLog.append never called }
   claim if fails Failure.refused(_) { wal.BlockingLog.append never called }
   claim if fails Failure.wrong_number(_) { wal.BlockingLog.append never called }
-  claim if fails Failure.exchange_too_early(_) { wal.BlockingLog.append never called }
+  claim if fails Failure.untimely(_) { wal.BlockingLog.append never called }
   claim wal.BlockingLog.append.calls.size <= 1
 
   // Only these two failures can leave the entry in the log.
@@ -141,7 +140,7 @@ pub fn record(folder: Path, entry: Entry, number: Int? = none) -> Receipt fails 
 
   // A doubt names the line that was being written.
   claim if fails Failure.in_doubt(doubted, _) {
-    last Book.record returned line
+    last Book.enter returned line
       and line.number == doubted
       and any wal.BlockingLog.append(_, saved) failed _ { saved == records.encode_line(line) }
   }
@@ -151,18 +150,20 @@ pub fn record(folder: Path, entry: Entry, number: Int? = none) -> Receipt fails 
   if number is some(wanted) and wanted != next {
     found = opened.book.find_repeat(wanted, entry) else fail Failure.wrong_number(next)
     if opened.count < found.number { count_up_to(folder, found.number) }
-    return :found(found, opened.book.find_out_of_order(found))
-  }
-
-  if opened.book.find_later_coastal_water(entry) is some(later) {
-    fail Failure.exchange_too_early(later)
+    return :found(found)
   }
 
   // A checkpoint goes before the entry, so that it can't hold up the confirmation.
   opened.log.set_checkpoint_size(checkpoint_bytes)
   opened.log.checkpoint_if_due(put => put(records.encode_checkpoint(opened.book)))
 
-  line = opened.book.record(entry) catch refusal { fail Failure.refused(refusal) }
+  line = opened.book.enter(entry) catch e {
+    match e {
+      Refusal(reason) => fail Failure.refused(reason)
+      Untimely(reason) => fail Failure.untimely(reason)
+    }
+  }
+
   opened.log.append(records.encode_line(line)) catch e {
     if e.had_no_effect() { fail Failure.unavailable(e.operator_message()) }
 
@@ -175,7 +176,7 @@ pub fn record(folder: Path, entry: Entry, number: Int? = none) -> Receipt fails 
   }
 
   count_up_to(folder, line.number)
-  :added(line, opened.book.find_out_of_order(line))
+  :added(line)
 }
 
 fn count_up_to(folder: Path, number: Int) fails Failure {

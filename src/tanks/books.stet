@@ -4,6 +4,7 @@ pub module
 import bytes { Bytes }
 import ./operations { Name, Operation }
 import ./ships { Refusal, Ship }
+import ./timeline
 import ./water { Mix }
 
 pub data Entry {
@@ -23,12 +24,8 @@ pub data Line {
   soundings: List<Sounding>,  // what the tanks that it names held afterwards
 }
 
-fn Line.brought_coastal_water(self, tank: Name) -> Bool {
-  match @entry.operation {
-    :uptake(filled, _, _, _) | :transfer(_, filled, _) => filled == tank and @water.coastal > 0
-    else => false
-  }
-}
+// Why a new entry can't have the time that was given for it.
+pub type Untimely = late(first_after: Int)
 
 pub type Book { pub readonly ship: Ship, pub readonly lines: List<Line> }
   claim every index, line in @lines { line.number == index + 1 }
@@ -48,35 +45,14 @@ pub fn Book.find_repeat(self, number: Int, entry: Entry) -> Line? {
   if line.entry == Entry { ..entry, entered_at: line.entry.entered_at } { line } else { none }
 }
 
-// An exchange replaces what its tank holds now. If it's dated before some of that coastal water
-// came in, this is the number of the line that brought it. `record` doesn't ask, since books
-// already have such exchanges, and wouldn't open.
-pub fn Book.find_later_coastal_water(self, entry: Entry) -> Int? {
-  :exchange(tank, _, _, _) = entry.operation else return none
-  performed_at = try entry.performed_at
-  for line in reverse @lines {
-    sounding = line.soundings.first_where(sounding => sounding.tank == tank) else continue
-    if sounding.contents.coastal == 0 { break }
-    if line.brought_coastal_water(tank) and line.entry.date() > performed_at { return line.number }
-  }
-
-  none
+// Adds a new entry, if its time allows. Replay doesn't ask that, since earlier builds took entries
+// at any time, and their books wouldn't open.
+pub fn Book.enter(edit self, entry: Entry) -> Line fails Refusal | Untimely {
+  if timeline.first_after(@lines, entry) is some(number) { fail Untimely.late(number) }
+  @record(entry)
 }
 
-// The number of the last earlier line that has one of this line's tanks, and is dated after the
-// time that the officer gave. The two were worked out in the wrong order.
-pub fn Book.find_out_of_order(self, late: Line) -> Int? {
-  performed_at = try late.entry.performed_at
-  tanks = late.entry.operation.tanks()
-  @lines.last_where(line => {
-    line.number < late.number
-      and line.entry.date() > performed_at
-      and line.entry.operation is not :add_tank(_, _)
-      and line.soundings.any(sounding => tanks.has(sounding.tank))
-  })?.number
-}
-
-// Carries out the entry's operation, and adds its line to the book.
+// Carries out the entry's operation on the tanks as they are now, and adds its line to the book.
 pub fn Book.record(edit self, entry: Entry) -> Line fails Refusal {
   claim if fails { identical(self, old self) }
   claim if succeeds { @lines == old @lines + [result] and result.entry == entry }

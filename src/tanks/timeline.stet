@@ -1,0 +1,42 @@
+// The order in which the book's operations were done, which needn't be the order of its lines.
+import ./books { Entry, Line }
+import ./operations { Name }
+
+// The book shows times to the minute, so nothing finer may decide their order.
+internal fn minute(moment: Moment) -> Moment { moment.round_down(1m) }
+
+// A line, by its index in the book, and when it counts as done.
+internal data Event { index: Size, done_at: Moment }
+
+// The lines in the order done, with ties in the order of entry. New tanks play no part.
+internal fn in_order(lines: [Line]) -> List<Event> {
+  var events = List<Event>(), latest = Map<Name, Moment>()
+  for index, line in lines {
+    if line.entry.operation is :add_tank(_, _) { continue }
+
+    // A line was worked out after the others on its tanks, so it counts as done no earlier. The
+    // clock may have gone back, and earlier builds took any --at.
+    var done_at = minute(line.entry.date())
+    for sounding in line.soundings {
+      if latest.get(sounding.tank) is some(earlier) { done_at = max(done_at, earlier) }
+    }
+
+    for sounding in line.soundings { latest[sounding.tank] = done_at }
+    events.push(Event { index, done_at })
+  }
+
+  events.sort_by_int(event => event.done_at.micros())
+  events
+}
+
+// If a new entry is late, the number of the first line on its tanks that counts as done after it.
+internal fn first_after(lines: [Line], entry: Entry) -> Int? {
+  if entry.operation is :add_tank(_, _) { return none }
+  done_at = minute(try entry.performed_at)
+  tanks = entry.operation.tanks()
+  first = try in_order(lines).first_where(event => {
+    event.done_at > done_at and lines[event.index].soundings.any(held => tanks.has(held.tank))
+  })
+
+  lines[first.index].number
+}
