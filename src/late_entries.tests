@@ -86,6 +86,31 @@ test "an entry by a clock that has gone back counts as done no earlier than thos
   })
 }
 
+test "an entry can't be dated after the minute that the ship's clock shows" with scenarios {
+  command = each("uptake A 1t --place Hull", "add-tank C 1t")
+  with_two_uptakes(() => {
+    before = ballast("book")
+    for time in ["2027-01-07T12:01:00Z", "2027-01-07T11:01:00-01:00", "9999-12-31T23:59:59Z"] {
+      expect ballast("{command} --at {time}")
+        == refusal("--at is after the ship's clock, which says 2027-01-07 12:00 UTC")
+    }
+
+    expect ballast("book") == before
+    expect ballast("{command} --at 2027-01-07T12:00:59Z").exit_code == 0
+  })
+}
+
+test "a numbered entry can be given again after a later one, or once the clock has gone back"
+    with scenarios {
+  command = "transfer A B 10t --at 2027-01-06T12:00:00Z --entry 5"
+  with_two_uptakes(() => {
+    line = Text(ballast(command).stdout.trim_prefix("Confirmed "))
+    expect ballast("exchange A {at_sea}").exit_code == 0
+    set_clock(each("2027-01-08T00:00:30Z", "2000-01-01T00:00:30Z"))
+    expect ballast(command) == CommandResult { stdout: "Already confirmed {line}" }
+  })
+}
+
 const tanks: List<Text> = ["A", "B", "C", "D"]
 
 // Returns a command, and does it to a model that only knows which tanks have coastal water. The

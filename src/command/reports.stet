@@ -127,6 +127,7 @@ pub fn refusal(reason: Refusal) -> Text {
 
 pub fn untimely(reason: Untimely) -> Text {
   match reason {
+    :in_future(clock) => "--at is after the ship's clock, which says {utc(clock)}"
     :late(first_after) =>
       "entry {first_after} is on the same tank, and counts as done after this one. Check the date"
   }

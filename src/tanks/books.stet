@@ -25,7 +25,7 @@ pub data Line {
 }
 
 // Why a new entry can't have the time that was given for it.
-pub type Untimely = late(first_after: Int)
+pub type Untimely = in_future(clock: Moment) | late(first_after: Int)
 
 pub type Book { pub readonly ship: Ship, pub readonly lines: List<Line> }
   claim every index, line in @lines { line.number == index + 1 }
@@ -48,6 +48,7 @@ pub fn Book.find_repeat(self, number: Int, entry: Entry) -> Line? {
 // Adds a new entry, if its time allows. Replay doesn't ask that, since earlier builds took entries
 // at any time, and their books wouldn't open.
 pub fn Book.enter(edit self, entry: Entry) -> Line fails Refusal | Untimely {
+  if timeline.is_in_future(entry) { fail Untimely.in_future(entry.entered_at) }
   if timeline.first_after(@lines, entry) is some(number) { fail Untimely.late(number) }
   @record(entry)
 }

@@ -5,6 +5,8 @@ import ./operations { Name }
 // The book shows times to the minute, so nothing finer may decide their order.
 internal fn minute(moment: Moment) -> Moment { moment.round_down(1m) }
 
+internal fn is_in_future(entry: Entry) -> Bool { minute(entry.date()) > minute(entry.entered_at) }
+
 // A line, by its index in the book, and when it counts as done.
 internal data Event { index: Size, done_at: Moment }
 
