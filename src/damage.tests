@@ -9,9 +9,10 @@ fn read_log(file: Str) -> List<u8> {
 test "a log that has lost its last uptake doesn't pass the tank as clean" with scenarios {
   with_ship(() => {
     expect ballast("uptake 1S 1t --place Santos --generator").exit_code == 0
-    earlier = read_log("ballast.0")
+    earlier = (read_log("ballast.0"), read_log("ballast.1"))
     expect ballast("uptake 1S 1t --place Hull").exit_code == 0
-    scenarios.write_file("book/ballast.0", earlier)
+    scenarios.write_file("book/ballast.0", earlier.0)
+    scenarios.write_file("book/ballast.1", earlier.1)
 
     told = ballast("check-discharge 1S 1t")
     expect told.exit_code == 3 and told.stdout == ""

@@ -252,7 +252,9 @@ test "whatever fails during a checkpoint, no entry is lost" with scenarios {
 
 test "a damaged log is reported, and isn't read as a shorter book" with scenarios {
   with_ship(() => {
-    _ = confirmed("discharge 1P 1t --place Hull")
+    // The name's length leaves room for the log's mark that the entry was synced. damage.tests has
+    // the entries that get none.
+    _ = confirmed("discharge 1P 1t --place 'Kingston upon Hull'")
     var saved = scenarios.read_file_bytes("book/ballast.0") else panic("the log is there")
     at = saved.find_bytes(each("Santos", "Hull")) else panic("the log has each place")
     saved[at] = 'X'

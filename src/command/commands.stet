@@ -75,7 +75,7 @@ fn enter(folder: Path, operation: Operation, stamp: Stamp) -> Exit {
   claim before io.write_stdout(_) { journal.record returned _ }
 
   // The entry has the clock's time, and otherwise just what the officer gave.
-  claim before journal.record(_, entry, number) {
+  claim before journal.record(_, entry, number, _) {
     last Clock.now returned now
       and entry == Entry { operation, entered_at: now, performed_at: stamp.at }
       and number == stamp.entry

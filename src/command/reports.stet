@@ -130,5 +130,6 @@ pub fn untimely(reason: Untimely) -> Text {
     :in_future(clock) => "--at is after the ship's clock, which says {utc(clock)}"
     :late(first_after) =>
       "entry {first_after} is on the same tank, and counts as done after this one. Check the date"
+    :conflicts(number, cause) => "entry {number} would then be impossible: {refusal(cause)}"
   }
 }

@@ -92,7 +92,8 @@ pub spec fn has_left_no_record() -> Bool {
 //
 // With a `number`, the entry can only go on that line. So an officer who doesn't know whether a
 // crash came before or after the entry was saved can give it again.
-pub fn record(folder: Path, entry: Entry, number: Int? = none) -> Receipt fails Failure {
+pub fn record(folder: Path, entry: Entry, number: Int? = none, may_be_late: Bool = false) -> Receipt
+    fails Failure {
   claim if succeeds and result is :added(line) {
     line.entry == entry
       and any wal.BlockingLog.append(_, saved) returned _ { saved == records.encode_line(line) }
@@ -157,7 +158,7 @@ pub fn record(folder: Path, entry: Entry, number: Int? = none) -> Receipt fails 
   opened.log.set_checkpoint_size(checkpoint_bytes)
   opened.log.checkpoint_if_due(put => put(records.encode_checkpoint(opened.book)))
 
-  line = opened.book.enter(entry) catch e {
+  line = opened.book.enter(entry, may_be_late) catch e {
     match e {
       Refusal(reason) => fail Failure.refused(reason)
       Untimely(reason) => fail Failure.untimely(reason)

@@ -91,6 +91,7 @@ fn draw_operation(edit rng: random.Rng) -> Operation {
 test "a late exchange never makes a tank with coastal water look clean" {
   set_time_limit(120s)
   var rng = random.new(each(1..=300)), really = Book.new(), late = List<Entry>()
+  may_be_late = each(false, true)
   for tank in tanks {
     _ = really.record(enter(:add_tank(tank, load * 100)).entry)
     _ = really.record(enter(:uptake(tank, load, :generator, "Santos")).entry)
@@ -113,7 +114,7 @@ test "a late exchange never makes a tank with coastal water look clean" {
   }
 
   for entry in late {
-    _ = record("book", entry) catch _ { continue }
+    _ = record("book", entry, may_be_late: may_be_late) catch _ { continue }
   }
 
   for tank in tanks {

@@ -21,6 +21,8 @@ internal fn replay(edit book: Book, saved: [u8]) -> Bool {
 
   record = bytes.try_decode<Record>(saved) else return false
   match record {
+    // Working the whole book out again for each late line would make it slow to open.
+    :line(line) if line.rework is not none => book.add_late(line)
     // The operation is carried out again, and has to give the figures that were confirmed. So a
     // later change to the rules can't quietly rewrite the book.
     :line(line) => {
@@ -36,11 +38,15 @@ internal fn replay(edit book: Book, saved: [u8]) -> Bool {
 }
 
 // For any book and entry, replaying the entry's record gives the same book as recording it did.
-internal fn replay_repeats_recording(before: Book, entry: Entry) -> ProofOnly<Bool> {
+internal fn replay_repeats_recording(
+  before: Book,
+  entry: Entry,
+  may_be_late: Bool,
+) -> ProofOnly<Bool> {
   claim result
 
   var live = copy before, replayed = copy before
-  line = live.record(entry) catch _ { return proof_only(true) }
+  line = live.enter(entry, may_be_late) catch _ { return proof_only(true) }
   is_accepted = replay(edit replayed, encode_line(line))
   proof_only(is_accepted and identical(replayed, live))
 }

@@ -37,6 +37,22 @@ test "a line that's missing, repeated or altered stops the replay" {
   expect replayed([tank, Line { ..coastal, water: Mix { exchanged: 100 } }]) is none
 }
 
+fn late_book() -> Book {
+  var book = sample_book()
+  late = Entry { ..entry(:uptake("A", 50, :coastal, "Hull")), performed_at: Moment.epoch() - 1h }
+  _ = book.enter(late, may_be_late: true)
+  _ = book.record(entry(:discharge("A", 70, "Hull")))
+  book
+}
+
+test "a late line is replayed with its effects, and only in its turn" {
+  expect replayed(late_book().lines) == late_book()
+  [tank, coastal, fresh, late, _] = late_book().lines else panic("the book has five lines")
+  expect late.rework is not none
+  expect replayed([tank, coastal, late]) is none
+  expect replayed([tank, coastal, fresh, late, late]) is none
+}
+
 test "bytes that aren't a record stop the replay" {
   var book = Book.new()
   expect not replay(edit book, each("", "junk"))

@@ -2,7 +2,8 @@
 pub module
 
 import bytes { Bytes }
-import ./operations { Name, Operation }
+import ./operations { Kind, Name, Operation }
+import ./reworking
 import ./ships { Refusal, Ship }
 import ./timeline
 import ./water { Mix }
@@ -17,15 +18,35 @@ pub fn Entry.date(self) -> Moment { @performed_at else @entered_at }
 
 pub data Sounding { tank: Name, contents: Mix }
 
+internal fn sound(ship: Ship, tanks: [Name]) -> List<Sounding> {
+  tanks.map(name => {
+    tank = ship.tanks.get(name) else panic("an accepted operation names only the ship's tanks")
+    Sounding { tank: name, contents: tank.contents }
+  })
+}
+
 pub data Line {
   number: Size,
   entry: Entry,
-  water: Mix,                 // what was taken up, moved or put overboard
-  soundings: List<Sounding>,  // what the tanks that it names held afterwards
+  water: Mix,                   // what was taken up, moved or put overboard
+  soundings: List<Sounding>,    // what the tanks that it names held afterwards
+  rework: Box<Rework>? = none,  // if it was late, and boxed since few are
 }
 
+// What a late entry did to those that were done after it. Their own lines stay as written.
+pub data Rework {
+  revisions: List<Revision>,  // in the order done
+  soundings: List<Sounding>,  // what the tanks that it or they name held once it was entered
+}
+
+// The new figure for an earlier line whose water has changed.
+pub data Revision { number: Size, kind: Kind, water: Mix }
+
 // Why a new entry can't have the time that was given for it.
-pub type Untimely = in_future(clock: Moment) | late(first_after: Int)
+pub type Untimely =
+  | in_future(clock: Moment)
+  | late(first_after: Int)
+  | conflicts(number: Int, reason: Refusal)  // That line would then be refused.
 
 pub type Book { pub readonly ship: Ship, pub readonly lines: List<Line> }
   claim every index, line in @lines { line.number == index + 1 }
@@ -47,10 +68,30 @@ pub fn Book.find_repeat(self, number: Int, entry: Entry) -> Line? {
 
 // Adds a new entry, if its time allows. Replay doesn't ask that, since earlier builds took entries
 // at any time, and their books wouldn't open.
-pub fn Book.enter(edit self, entry: Entry) -> Line fails Refusal | Untimely {
+pub fn Book.enter(edit self, entry: Entry, may_be_late: Bool) -> Line fails Refusal | Untimely {
   if timeline.is_in_future(entry) { fail Untimely.in_future(entry.entered_at) }
-  if timeline.first_after(@lines, entry) is some(number) { fail Untimely.late(number) }
-  @record(entry)
+  first_after = timeline.first_after(@lines, entry) else return @record(entry)
+  if not may_be_late { fail Untimely.late(first_after) }
+
+  line = reworking.late_line(self, entry)
+  if not @add_late(line) { panic("a late line is worked out for this book") }
+  line
+}
+
+// Adds a late entry's line, and gives the tanks the contents that it shows. Returns false if it
+// isn't one that could come next.
+pub fn Book.add_late(edit self, line: Line) -> Bool {
+  rework = line.rework else return false
+  if line.number != @next_number() { return false }
+
+  var ship = @ship
+  for sounding in rework.soundings {
+    if not ship.set_contents(sounding.tank, sounding.contents) { return false }
+  }
+
+  @ship = ship
+  @lines.push(line)
+  true
 }
 
 // Carries out the entry's operation on the tanks as they are now, and adds its line to the book.
@@ -80,11 +121,7 @@ pub fn Book.record(edit self, entry: Entry) -> Line fails Refusal {
   }
 
   water = @ship.apply(entry.operation)
-  soundings = entry.operation.tanks().map(name => {
-    tank = @ship.tanks.get(name) else panic("an accepted operation names only the ship's tanks")
-    Sounding { tank: name, contents: tank.contents }
-  })
-
+  soundings = sound(@ship, entry.operation.tanks())
   line = Line { number: @next_number(), entry, water, soundings }
   @lines.push(line)
   line

@@ -32,6 +32,18 @@ pub type Operation =
   | exchange(tank: Name, amount: Amount?, position: Position, depth: Metres)
   | discharge(tank: Name, amount: Amount, place: Name)
 
+pub type Kind = add_tank | uptake | transfer | exchange | discharge
+
+pub fn Operation.kind(self) -> Kind {
+  match self {
+    :add_tank(_, _) => :add_tank
+    :uptake(_, _, _, _) => :uptake
+    :transfer(_, _, _) => :transfer
+    :exchange(_, _, _, _) => :exchange
+    :discharge(_, _, _) => :discharge
+  }
+}
+
 // The tanks that the operation names.
 pub fn Operation.tanks(self) -> List<Name> {
   match self {

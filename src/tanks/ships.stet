@@ -28,6 +28,21 @@ pub Ship is Bytes
 
 pub fn Ship.new() -> Ship { Ship {} }
 
+// The same tanks, as they were when they were added.
+internal fn Ship.emptied(self) -> Ship {
+  var ship = Ship.new()
+  for name, tank in @tanks { ship.tanks[name] = Tank { capacity: tank.capacity } }
+  ship
+}
+
+// Gives a tank the contents that were worked out for it. Returns false if it can't hold them.
+internal fn Ship.set_contents(edit self, name: Name, contents: Mix) -> Bool {
+  tank = @tanks.get(name) else return false
+  if contents.total() > tank.capacity { return false }
+  @tanks[name] = tank.holding(contents)
+  true
+}
+
 pub type Refusal =
   | unknown_tank(Name)
   | duplicate_tank(Name)

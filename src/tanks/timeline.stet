@@ -16,14 +16,19 @@ internal fn in_order(lines: [Line]) -> List<Event> {
   for index, line in lines {
     if line.entry.operation is :add_tank(_, _) { continue }
 
-    // A line was worked out after the others on its tanks, so it counts as done no earlier. The
-    // clock may have gone back, and earlier builds took any --at.
+    // Unless a line was late, it was worked out after the others on its tanks, and so counts as
+    // done no earlier. The clock may have gone back, and earlier builds took any --at.
     var done_at = minute(line.entry.date())
-    for sounding in line.soundings {
-      if latest.get(sounding.tank) is some(earlier) { done_at = max(done_at, earlier) }
+    if line.rework is none {
+      for sounding in line.soundings {
+        done_at = max(done_at, latest.get(sounding.tank) else done_at)
+      }
     }
 
-    for sounding in line.soundings { latest[sounding.tank] = done_at }
+    for sounding in line.soundings {
+      latest[sounding.tank] = max(done_at, latest.get(sounding.tank) else done_at)
+    }
+
     events.push(Event { index, done_at })
   }
 

@@ -1,0 +1,53 @@
+// Works a book out again from empty tanks, in the order done, to give a late entry its true place.
+import ./books { Book, Entry, Line, Revision, Rework, Untimely, sound }
+import ./ships { Refusal, Ship }
+import ./timeline { Event }
+import ./water { Mix }
+
+// The line that a late entry would get, with all that it changes.
+internal fn late_line(book: Book, entry: Entry) -> Line fails Refusal | Untimely {
+  events = timeline.in_order(book.lines)
+  place = events.partition_point(event => event.done_at <= timeline.minute(entry.date()))
+
+  var ship = book.ship.emptied()
+  _ = redo(edit ship, book.lines, events[..place])
+  water = ship.apply(entry.operation)
+  soundings = sound(ship, entry.operation.tanks())
+  revisions = redo(edit ship, book.lines, events[place..])
+
+  var named = Set.of(entry.operation.tanks())
+  for revision in revisions {
+    named.extend(book.lines[revision.number - 1].entry.operation.tanks())
+  }
+
+  present = sound(ship, ship.tanks.keys().filter(tank => named.has(tank)))
+  rework = Box.of(Rework { revisions, soundings: present })
+  Line { number: book.next_number(), entry, water, soundings, rework }
+}
+
+// Carries out the events again. Returns those whose water isn't what the book last showed for them.
+fn redo(edit ship: Ship, lines: [Line], events: [Event]) -> List<Revision> fails Untimely {
+  revised = revised_water(lines)
+  var revisions = List<Revision>()
+  for event in events {
+    line = lines[event.index]
+    operation = line.entry.operation
+    water = ship.apply(operation) catch reason { fail Untimely.conflicts(line.number, reason) }
+    if water != (revised.get(line.number) else line.water) {
+      revisions.push(Revision { number: line.number, kind: operation.kind(), water })
+    }
+  }
+
+  revisions
+}
+
+// The newest figure for each line that a late entry has revised, by its number.
+fn revised_water(lines: [Line]) -> Map<Int, Mix> {
+  var revised = Map<Int, Mix>()
+  for line in lines {
+    rework = line.rework else continue
+    for revision in rework.revisions { revised[revision.number] = revision.water }
+  }
+
+  revised
+}
