@@ -21,6 +21,7 @@ None.
 10. A log that has fewer entries than ballast.count says were confirmed isn't opened.
 11. The tanks hold exactly what they would if every operation had been entered in the order that it
     counts as done, and are never below zero or overfull on the way.
+12. After any crash, a late entry is there with all its effects, or with none.
 
 ## Other rules that a user would notice
 
@@ -40,6 +41,9 @@ None.
 - The book is in the order of entry, and shows times in UTC to the minute. An entry without
   `--at` is never late, since the ship's clock may be wrong after a power cut.
 - A refusal for being late names the first later entry in the order done, and not by number.
+- An entry's water has changed if it differs from the newest figure that the book has for it, which
+  may be in an earlier late entry's line. A changed discharge that releases any coastal water gets
+  the warning, even if it had one before.
 - A tank starts empty, and can't be renamed, resized or removed. Its name has to be typed exactly.
 - A new name can't be blank, start or end with a space or anything invisible, or have control
   characters. Names that only look alike are different names.

@@ -23,7 +23,8 @@ fn with_two_uptakes(scene: fn()) {
 
 fn refused_as_late(first_after: Int) -> CommandResult {
   refusal(
-    "entry {first_after} is on the same tank, and counts as done after this one. Check the date"
+    "entry {first_after} is on the same tank, and counts as done after this one. Check the date, "
+      + "and if it's right, add --late"
   )
 }
 
@@ -69,8 +70,8 @@ test "an entry isn't late for other tanks, the same minute or a tank that was ad
   )
 
   with_two_uptakes(() => {
-    told = ballast(command)
-    expect told.exit_code == 0 and told.stderr == ""
+    told = ballast(command + each("", " --late"))
+    expect told.exit_code == 0 and told.stderr == "" and not told.stdout.contains(" now ")
   })
 }
 
@@ -88,10 +89,11 @@ test "an entry by a clock that has gone back counts as done no earlier than thos
 
 test "an entry can't be dated after the minute that the ship's clock shows" with scenarios {
   command = each("uptake A 1t --place Hull", "add-tank C 1t")
+  flag = each("", " --late")
   with_two_uptakes(() => {
     before = ballast("book")
     for time in ["2027-01-07T12:01:00Z", "2027-01-07T11:01:00-01:00", "9999-12-31T23:59:59Z"] {
-      expect ballast("{command} --at {time}")
+      expect ballast("{command} --at {time}{flag}")
         == refusal("--at is after the ship's clock, which says 2027-01-07 12:00 UTC")
     }
 
@@ -107,7 +109,8 @@ test "a numbered entry can be given again after a later one, or once the clock h
     line = Text(ballast(command).stdout.trim_prefix("Confirmed "))
     expect ballast("exchange A {at_sea}").exit_code == 0
     set_clock(each("2027-01-08T00:00:30Z", "2000-01-01T00:00:30Z"))
-    expect ballast(command) == CommandResult { stdout: "Already confirmed {line}" }
+    expect ballast(command + each("", " --late"))
+      == CommandResult { stdout: "Already confirmed {line}" }
   })
 }
 
@@ -134,8 +137,7 @@ fn draw_command(edit rng: random.Rng, edit has_coastal: [Bool; 4]) -> Text {
   }
 }
 
-test "whichever entries are late, each tank's answer is right or the officer was told"
-    with scenarios {
+test "whichever entries are late, each tank's answer is right" with scenarios {
   set_time_limit(120s)
   var rng = random.new(each(1..=150)), has_coastal = [false; 4], late = List<Text>()
   with_no_book(() => {
@@ -150,7 +152,7 @@ test "whichever entries are late, each tank's answer is right or the officer was
       set_clock(date)
       command = draw_command(edit rng, edit has_coastal)
       if rng.below(5) == 0 {
-        late.insert(rng.below(late.size + 1), "{command} --at {date}")
+        late.insert(rng.below(late.size + 1), "{command} --at {date} --late")
       } else {
         told = ballast(command)
         expect told.exit_code == 0 and told.stderr == ""
@@ -158,11 +160,10 @@ test "whichever entries are late, each tank's answer is right or the officer was
     }
 
     set_clock("2027-01-10T00:00:00Z")
-    if late.all(command => ballast(command).stderr == "") {
-      for index, tank in tanks {
-        expect ballast("check-discharge {tank} 1t").exit_code
-          == if has_coastal[index] { 5 } else { 0 }
-      }
+    for command in late { expect ballast(command).exit_code == 0 }
+    for index, tank in tanks {
+      expect ballast("check-discharge {tank} 1t").exit_code
+        == if has_coastal[index] { 5 } else { 0 }
     }
   })
 }
@@ -188,8 +189,62 @@ const forgotten_transfer = "transfer 1P 1S 50t --at 2026-12-02T08:00:00Z"
 
 test "a forgotten transfer doesn't make coastal water pass as clean" with scenarios {
   with_exchanged_tank(() => {
-    is_recorded = ballast(forgotten_transfer).exit_code == 0
-    expect ballast("check-discharge 1S 50t").exit_code == if is_recorded { 5 } else { 1 }
+    expect ballast(forgotten_transfer) == refused_as_late(4)
+    before = ballast("book").stdout
+    line = """
+      5. 2026-12-02 08:00 UTC  Transfer of 50,000 kg from 1P to 1S
+          entered 2027-01-07 14:23 UTC
+          moved 50,000 kg (50,000 coastal, 0 exchanged, 0 fresh)
+          1P holds 150,000 kg (150,000 coastal, 0 exchanged, 0 fresh)
+          1S holds 50,000 kg (50,000 coastal, 0 exchanged, 0 fresh)
+          entry 4 now replaced 150,000 kg (150,000 coastal, 0 exchanged, 0 fresh)
+          1P now holds 150,000 kg (0 coastal, 150,000 exchanged, 0 fresh)
+          1S now holds 50,000 kg (50,000 coastal, 0 exchanged, 0 fresh)
+
+      """
+
+    expect ballast("{forgotten_transfer} --late")
+      == CommandResult { stdout: "Confirmed entry {line}" }
+    expect ballast("discharge 1P 180t --place Santos --at 2026-12-01T12:00:00Z --late")
+      == refusal("entry 5 would then be impossible: 1P holds only 20,000 kg")
+    expect ballast("discharge 1S 1t --place Santos --at 2026-12-01T12:00:00Z --late")
+      == refusal("1S holds only 0 kg")
+    expect ballast("uptake 1S 10t --place Santos --at 2026-12-01T12:00:00Z") == refused_as_late(5)
+    expect ballast("{forgotten_transfer} --entry 5{each("", " --late")}")
+      == CommandResult { stdout: "Already confirmed entry {line}" }
+    expect ballast("book").stdout == before + line
+    expect ballast("check-discharge 1S 50t") == CommandResult {
+      exit_code: 5,
+      stdout: """
+        YES: it would release 50,000 kg of coastal water that was never exchanged
+            1S would release 50,000 kg (50,000 coastal, 0 exchanged, 0 fresh)
+
+        """,
+    }
+  })
+}
+
+test "a discharge that turns out to have released coastal water gets its warning" with scenarios {
+  with_exchanged_tank(() => {
+    expect ballast("discharge 1P 30t --place Hull").exit_code == 0
+    expect ballast("uptake 1P 100t --place Suez --at 2026-12-04T08:00:00Z --late").stdout == """
+      Confirmed entry 6. 2026-12-04 08:00 UTC  Uptake of 100,000 kg into 1P at Suez
+          entered 2027-01-07 14:23 UTC
+          took up 100,000 kg (100,000 coastal, 0 exchanged, 0 fresh)
+          1P holds 300,000 kg (100,000 coastal, 200,000 exchanged, 0 fresh)
+          entry 5 now released 30,000 kg (10,000 coastal, 20,000 exchanged, 0 fresh)
+          WARNING: this released coastal water that was never exchanged
+          1P now holds 270,000 kg (90,000 coastal, 180,000 exchanged, 0 fresh)
+
+      """
+  })
+}
+
+test "a forgotten exchange clears only the water that was there at its time" with scenarios {
+  with_two_uptakes(() => {
+    expect ballast("exchange A {at_sea} --at 2027-01-03T12:00:00Z --late").stdout
+      .ends_with("    A now holds 150,000 kg (50,000 coastal, 100,000 exchanged, 0 fresh)\n")
+    expect ballast("check-discharge A 10t").exit_code == 5
   })
 }
 
@@ -227,9 +282,10 @@ test "in whatever order entries are made, the tanks are worked out in the order 
 
     var recorded = List<Dated>()
     for dated in loading + diary {
-      told = ballast("{command_for(dated.step, "Hull")} --at 2027-01-0{dated.day}T00:00:00Z")
+      flag = if rng.below(4) == 0 { "" } else { " --late" }
+      told = ballast("{command_for(dated.step, "Hull")} --at 2027-01-0{dated.day}T00:00:00Z{flag}")
       is_possible = in_date_order(recorded + [dated]) is not none
-      if recorded.all(earlier => earlier.day <= dated.day) {
+      if flag != "" or recorded.all(earlier => earlier.day <= dated.day) {
         expect told.exit_code == if is_possible { 0 } else { 1 }
       }
 

@@ -173,6 +173,8 @@ const wrong_commands: List<Text> = [
   "uptake 1P 1t --place Santos --place Hull",
   "uptake 1P 1t --place 'Santos\n6. A forged line'",
   "uptake 1P 1t --place Santos --at yesterday",
+  "uptake 1P 1t --place Santos --late",
+  "add-tank 2P 1t --late",
   "exchange 1P --lat 90.000001 --lon 0 --depth 300",
   "exchange 1P --lat 0 --lon -181 --depth 300",
   "exchange 1P --lat 0 --lon 0 --depth 0",

@@ -75,14 +75,15 @@ fn enter(folder: Path, operation: Operation, stamp: Stamp) -> Exit {
   claim before io.write_stdout(_) { journal.record returned _ }
 
   // The entry has the clock's time, and otherwise just what the officer gave.
-  claim before journal.record(_, entry, number, _) {
+  claim before journal.record(_, entry, number, may_be_late) {
     last Clock.now returned now
       and entry == Entry { operation, entered_at: now, performed_at: stamp.at }
       and number == stamp.entry
+      and may_be_late == stamp.late
   }
 
   entry = Entry { operation, entered_at: Clock.now(), performed_at: stamp.at }
-  (line, verb) = match journal.record(folder, entry, stamp.entry) {
+  (line, verb) = match journal.record(folder, entry, stamp.entry, stamp.late) {
     :added(line) => (line, "Confirmed")
     :found(line) => (line, "Already confirmed")
   }

@@ -3,8 +3,8 @@ pub module
 
 import time
 import unicode
-import tanks/books { Line, Untimely }
-import tanks/operations { Degrees, Operation }
+import tanks/books { Line, Rework, Untimely }
+import tanks/operations { Degrees, Kind, Operation }
 import tanks/ships { Refusal, Ship }
 import tanks/water { Mix }
 
@@ -52,14 +52,20 @@ fn heading(operation: Operation) -> Text {
   }
 }
 
-// What happened to the line's water. A new tank has none.
-fn water_verb(operation: Operation) -> Str? {
-  match operation {
-    :add_tank(_, _) => none
-    :uptake(_, _, _, _) => "took up"
-    :transfer(_, _, _) => "moved"
-    :exchange(_, _, _, _) => "replaced"
-    :discharge(_, _, _) => "released"
+// What happened to an entry's water. A new tank has none.
+table water_verb(kind: Kind) -> Str? {
+  :add_tank  => none
+  :uptake    => "took up"
+  :transfer  => "moved"
+  :exchange  => "replaced"
+  :discharge => "released"
+}
+
+fn warning(kind: Kind, water: Mix) -> Str {
+  if kind is :discharge and water.coastal > 0 {
+    "    WARNING: this released coastal water that was never exchanged\n"
+  } else {
+    ""
   }
 }
 
@@ -69,13 +75,27 @@ pub fn entry(line: Line) -> Text {
   date = utc(line.entry.date())
   var text = "{line.number}. {date}  {heading(operation)}\n"
   if line.entry.performed_at is not none { text += "    entered {utc(line.entry.entered_at)}\n" }
-  if water_verb(operation) is some(verb) { text += "    {verb} {by_origin(line.water)}\n" }
+  if water_verb(operation.kind()) is some(verb) { text += "    {verb} {by_origin(line.water)}\n" }
   for sounding in line.soundings {
     text += "    {sounding.tank} holds {by_origin(sounding.contents)}\n"
   }
 
-  if operation is :discharge(_, _, _) and line.water.coastal > 0 {
-    text += "    WARNING: this released coastal water that was never exchanged\n"
+  text += warning(operation.kind(), line.water)
+  if line.rework is some(rework) { text += effects(rework.value) }
+  text
+}
+
+// The rows that follow a late entry's own.
+fn effects(rework: Rework) -> Text {
+  var text = ""
+  for revision in rework.revisions {
+    verb = water_verb(revision.kind) else panic("a new tank has no water to revise")
+    text += "    entry {revision.number} now {verb} {by_origin(revision.water)}\n"
+    text += warning(revision.kind, revision.water)
+  }
+
+  for sounding in rework.soundings {
+    text += "    {sounding.tank} now holds {by_origin(sounding.contents)}\n"
   }
 
   text
@@ -128,8 +148,10 @@ pub fn refusal(reason: Refusal) -> Text {
 pub fn untimely(reason: Untimely) -> Text {
   match reason {
     :in_future(clock) => "--at is after the ship's clock, which says {utc(clock)}"
-    :late(first_after) =>
-      "entry {first_after} is on the same tank, and counts as done after this one. Check the date"
+    :late(first_after) => {
+      "entry {first_after} is on the same tank, and counts as done after this one. Check the date, "
+        + "and if it's right, add --late"
+    }
     :conflicts(number, cause) => "entry {number} would then be impossible: {refusal(cause)}"
   }
 }
