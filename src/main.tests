@@ -226,6 +226,33 @@ test "whatever fails, an entry is whole or absent, and kept once confirmed" with
   with_ship(() => check_all_or_nothing("book {change.command} --entry 5", reads: reads))
 }
 
+// This is before the uptake of fresh water, and changes what the transfer moved.
+const late_discharge = "book discharge 1P 150t --place Hull --at 2027-01-02T00:00:00Z --late"
+
+fn with_dated_ship(scene: fn()) {
+  with_no_book(() => {
+    set_clock("2027-01-07T00:00:30Z")
+    for command in [
+      "add-tank 1P 500t",
+      "add-tank 1S 200t",
+      "uptake 1P 200t --place Santos --at 2027-01-01T00:00:00Z",
+      "uptake 1P 100t --place Santos --generator --at 2027-01-03T00:00:00Z",
+      "transfer 1P 1S 90t",
+    ] {
+      expect ballast(command).exit_code == 0
+    }
+
+    scene()
+  })
+}
+
+test "whatever fails, a late entry has all its effects or none" with scenarios {
+  set_time_limit(120s)
+  with_dated_ship(() => {
+    check_all_or_nothing("{late_discharge} --entry 6", reads: reads + ["book mix 1S"])
+  })
+}
+
 test "whatever fails, the first entry is whole or absent" with scenarios {
   set_time_limit(120s)
   with_no_book(() => check_all_or_nothing("book add-tank 1P 500t --entry 1", reads: reads))
@@ -327,6 +354,13 @@ test "two commands at once act as if one ran after the other" with scenarios {
   first = each(Rival.all)
   second = each(Rival.all)
   with_ship(() => check_concurrent(first.command, second.command, reads: reads))
+}
+
+// 1P has too little water for the late discharge and either of these.
+test "a late entry takes turns with another on its tank" with scenarios {
+  set_time_limit(120s)
+  rival = each(late_discharge, "book transfer 1P 1S 100t")
+  with_dated_ship(() => check_concurrent(late_discharge, rival, reads: reads))
 }
 
 test "two commands can start the book at once" with scenarios {

@@ -2,7 +2,7 @@
 // each turn, the printed book has to be the one that the plain model gives, word for word.
 import random
 import server/scenarios
-import tanks/model { Step, Tanks, capacity, draw_step, model_step, names }
+import tanks/model { Step, Tanks, capacity, draw_step, model_step, names, share_a_tank, tanks_of }
 import ./scenes {
   ballast, check_tanks, command_for, cut_power, lines_in_checkpoint, set_clock, with_no_book,
 }
@@ -15,9 +15,11 @@ type Seed = Int where 0 <= it <= 9
 // Each comes after that many changes. A power cut that's too late for the command follows it.
 type Mishap = killed(Changes) | power_cut(Changes, Seed) | bad_disk(Changes, Failing)
 type Mishaps = List<Mishap> where it.size <= 3
+type MinutesAgo = Int where 0 <= it <= 20
 
 data Turn {
   step: Step,
+  ago: MinutesAgo?,      // The entry has --at and --late.
   mishaps: Mishaps,      // The officer gives the entry once for each of these,
   is_given_again: Bool,  // and may then give it in peace, or else just looks at the book.
   is_cut_after: Bool,    // The power then fails, which leaves the next turn a recovery to do.
@@ -30,44 +32,72 @@ fn in_words(water: [Int]) -> Text {
   "{water.sum()} kg ({water[0]} coastal, {water[1]} exchanged, {water[2]} fresh)"
 }
 
-// What the book should say of an accepted step, after its number and date.
-fn line_for(step: Step, place: Str, was: Tanks, now: Tanks) -> Text {
-  var text = match step {
-    :take_coastal(tank, kg) =>
-      "Uptake of {kg} kg into {names[tank]} at {place}\n    took up {in_words([kg, 0, 0])}\n"
-    :take_fresh(tank, kg) => {
-      "Uptake of {kg} kg from the generator into {names[tank]} at {place}\n"
-        + "    took up {in_words([0, 0, kg])}\n"
-    }
-    :transfer(source, destination, kg) => {
-      "Transfer of {kg} kg from {names[source]} to {names[destination]}\n"
-        + "    moved {in_words(lost(was[source], now[source]))}\n"
-    }
+// What happened to an accepted step's water.
+fn water_row(step: Step, was: Tanks, now: Tanks) -> Text {
+  match step {
+    :take_coastal(_, kg) => "took up {in_words([kg, 0, 0])}"
+    :take_fresh(_, kg) => "took up {in_words([0, 0, kg])}"
+    :transfer(source, _, _) => "moved {in_words(lost(was[source], now[source]))}"
     :exchange(tank, part) => {
       level = was[tank].sum()
+      "replaced {in_words(was[tank].map(held => held * (part else level) / level))}"
+    }
+    :discharge(tank, _) => "released {in_words(lost(was[tank], now[tank]))}"
+  }
+}
+
+fn warning_row(step: Step, was: Tanks) -> Str {
+  if not (step is :discharge(tank, _) and was[tank][0] > 0) { return "" }
+  "    WARNING: this released coastal water that was never exchanged\n"
+}
+
+fn heading(step: Step, place: Str) -> Text {
+  match step {
+    :take_coastal(tank, kg) => "Uptake of {kg} kg into {names[tank]} at {place}"
+    :take_fresh(tank, kg) => "Uptake of {kg} kg from the generator into {names[tank]} at {place}"
+    :transfer(source, destination, kg) =>
+      "Transfer of {kg} kg from {names[source]} to {names[destination]}"
+    :exchange(tank, part) => {
       amount = if part is some(kg) { "{kg} kg" } else { "all the water" }
-      replaced = was[tank].map(held => held * (part else level) / level)
-      "Exchange of {amount} in {names[tank]} at 12 N 34 W, depth 560 m\n"
-        + "    replaced {in_words(replaced)}\n"
+      "Exchange of {amount} in {names[tank]} at 12 N 34 W, depth 560 m"
     }
-    :discharge(tank, kg) => {
-      "Discharge of {kg} kg from {names[tank]} at {place}\n"
-        + "    released {in_words(lost(was[tank], now[tank]))}\n"
+    :discharge(tank, kg) => "Discharge of {kg} kg from {names[tank]} at {place}"
+  }
+}
+
+// An entry that the model has accepted, with the row that the book last gave its water.
+data Done { number: Int, minute: Int, step: Step, water: Text = "" }
+
+// What would follow from a new entry, and the rows of figures that its line should have.
+data Outcome { done: List<Done>, tanks: Tanks, rows: Text }
+
+// Does all the entries from the start, in the order done. Returns none if any is refused.
+fn work_out(earlier: [Done], new: Done) -> Outcome? {
+  var done = (earlier + [new]).sorted_by(entry => (entry.minute, entry.number))
+  var tanks: Tanks = [[0; 3]; 3], rows = "", named = tanks_of(new.step)
+  for edit entry in done {
+    was = tanks
+    if not model_step(edit tanks, entry.step) { return none }
+    water = water_row(entry.step, was, tanks)
+    if entry.number == new.number {
+      rows += "    {water}\n"
+      for tank in tanks_of(new.step) { rows += "    {names[tank]} holds {in_words(tanks[tank])}\n" }
+      rows += warning_row(entry.step, was)
+    } else if water != entry.water {
+      rows += "    entry {entry.number} now {water}\n{warning_row(entry.step, was)}"
+      named += tanks_of(entry.step)
+    }
+
+    entry.water = water
+  }
+
+  if earlier.any(entry => entry.minute > new.minute and share_a_tank(entry.step, new.step)) {
+    for tank, name in names {
+      if named.has(tank) { rows += "    {name} now holds {in_words(tanks[tank])}\n" }
     }
   }
 
-  named: List<Int> = match step {
-    :transfer(source, destination, _) => [source, destination]
-    :take_coastal(tank, _) | :take_fresh(tank, _) | :discharge(tank, _) => [tank]
-    :exchange(tank, _) => [tank]
-  }
-
-  for tank in named { text += "    {names[tank]} holds {in_words(now[tank])}\n" }
-  if step is :discharge(tank, _) and was[tank][0] > 0 {
-    text += "    WARNING: this released coastal water that was never exchanged\n"
-  }
-
-  text
+  Outcome { done, tanks, rows }
 }
 
 fn lost(was: [Int; 3], now: [Int; 3]) -> [Int; 3] {
@@ -121,6 +151,7 @@ fn try_entry(command: Str, mishap: Mishap) -> Told {
 // The book as the model has it, and how often the voyage has met each of the hard cases.
 type Voyage {
   tanks: Tanks = [[0; 3]; 3],
+  done: List<Done> = [],
   book: Text = "",
   entries: Int = 0,
   kept_unseen: Int = 0,
@@ -128,19 +159,26 @@ type Voyage {
   checkpoints: Set<Int> = Set(),  // how many lines each one held
 }
 
-fn Voyage.take_turn(edit self, turn: Turn, clock: Str) {
-  set_clock("2027-04-01T{clock}:30Z")
+fn clock_at(minute: Int) -> Text { "{(minute / 60).zero_pad(2)}:{(minute % 60).zero_pad(2)}" }
+
+// The first turn is an hour into the day, so that a late entry is on the same date.
+fn Voyage.take_turn(edit self, turn: Turn, turns_taken: Int) {
+  now = 60 + turns_taken
+  set_clock("2027-04-01T{clock_at(now)}:30Z")
   place = if turn.is_wordy { "x".repeat(9000) } else { "Hull" }
   number = @entries + 1
-  command = "{command_for(turn.step, place)} --entry {number}"
+  minute = now - (turn.ago else 0)
 
-  var after = @tanks
-  is_allowed = model_step(edit after, turn.step)
-  line = if is_allowed {
-    "{number}. 2027-04-01 {clock} UTC  {line_for(turn.step, place, @tanks, after)}"
-  } else {
-    ""
+  var command = "{command_for(turn.step, place)} --entry {number}"
+  var top = "{number}. 2027-04-01 {clock_at(minute)} UTC  {heading(turn.step, place)}\n"
+  if turn.ago is not none {
+    command += " --at 2027-04-01T{clock_at(minute)}:00Z --late"
+    top += "    entered 2027-04-01 {clock_at(now)} UTC\n"
   }
+
+  outcome = work_out(@done, Done { number, minute, step: turn.step })
+  is_allowed = outcome is not none
+  line = if outcome is some(allowed) { top + allowed.rows } else { "" }
 
   var told = turn.mishaps.map(mishap => try_entry(command, mishap))
   if turn.is_given_again or told.is_empty() {
@@ -166,8 +204,9 @@ fn Voyage.take_turn(edit self, turn: Turn, clock: Str) {
   }
 
   if is_kept {
-    expect is_allowed
-    @tanks = after
+    kept = outcome else panic("the book has an entry that the model refuses")
+    @tanks = kept.tanks
+    @done = kept.done
     @book += line
     @entries = number
   }
@@ -192,15 +231,14 @@ fn sail(turns: [Turn]) -> Voyage {
 
   calm = loading.map(step => Turn {
     step,
+    ago: none,
     mishaps: [],
     is_given_again: false,
     is_cut_after: false,
     is_wordy: false,
   })
 
-  for minute, turn in calm + turns {
-    voyage.take_turn(turn, "{(minute / 60).zero_pad(2)}:{(minute % 60).zero_pad(2)}")
-  }
+  for index, turn in calm + turns { voyage.take_turn(turn, index) }
 
   cut_power(0)
   expect ballast("book").stdout == voyage.book
@@ -228,6 +266,7 @@ test "a long voyage matches it through several checkpoints" with scenarios {
   var rng = random.new(each(1..=6))
   turns = List.filled_by(150, index => Turn {
     step: draw_step(edit rng),
+    ago: if rng.below(3) == 0 { rng.below(21) } else { none },
     mishaps: List.filled_by(rng.below(4), _ => draw_mishap(edit rng)),
     is_given_again: rng.below(3) == 0,
     is_cut_after: rng.below(3) == 0,
@@ -238,5 +277,6 @@ test "a long voyage matches it through several checkpoints" with scenarios {
     voyage = sail(turns)
     expect voyage.entries >= 50 and voyage.checkpoints.size >= 3
     expect voyage.kept_unseen > 0 and voyage.lost_unseen > 0
+    expect voyage.book.count("\n    entry ") >= 10
   })
 }

@@ -1,4 +1,5 @@
-import ./model { Step, capacity, model_step, names }
+import random
+import ./model { Step, Tanks, capacity, draw_step, model_step, names, share_a_tank }
 import ./operations { Amount, Position }
 
 fn entry(operation: Operation) -> Entry { Entry { operation, entered_at: Moment.epoch() } }
@@ -52,6 +53,56 @@ test "the tanks match a plain model" (steps: List<Step>) {
     expect is_accepted == model_step(edit tanks, step)
     if is_accepted { accepted += 1 }
     expect book.lines.size == names.size + accepted
+    for index, name in names {
+      contents = book.ship.tank(name).contents
+      expect tanks[index] == [contents.coastal, contents.exchanged, contents.fresh]
+    }
+  }
+}
+
+// How an entry gets its date. An earlier build just called `record`.
+type Dating = by_clock | by_officer | by_earlier_build
+
+data Done { minute: Int, step: Step }
+
+test "with any dates, from any build, the tanks match the model's in the order done" {
+  var rng = random.new(each(1..=200)), book = Book.new(), done = List<Done>()
+  for name in names { _ = book.record(entry(:add_tank(name, capacity))) }
+
+  for _ in 0..60 {
+    step = draw_step(edit rng)
+    dating = Dating.all[rng.below(3)]
+
+    // Each date is anywhere in half an hour around the start of 1970.
+    var minute = rng.below(30) - 15
+    date = Moment.from_seconds(minute * 60 + rng.below(60))
+    made = Entry {
+      operation: operation_for(step),
+      entered_at: if dating is :by_clock { date } else { Moment.epoch() + 1h },
+      performed_at: if dating is :by_clock { none } else { date },
+    }
+
+    if dating is not :by_officer {
+      for earlier in done {
+        if share_a_tank(earlier.step, step) { minute = max(minute, earlier.minute) }
+      }
+    }
+
+    is_accepted = {
+      _ = if dating is :by_earlier_build { book.record(made) } else { book.enter(made, true) }
+      true
+    } catch _ {
+      false
+    }
+
+    var tanks: Tanks = [[0; 3]; 3], is_possible = true
+    for next in (done + [Done { minute, step }]).sorted_by(next => next.minute) {
+      is_possible = is_possible and model_step(edit tanks, next.step)
+    }
+
+    expect is_accepted == is_possible
+    if not is_accepted { continue }
+    done.push(Done { minute, step })
     for index, name in names {
       contents = book.ship.tank(name).contents
       expect tanks[index] == [contents.coastal, contents.exchanged, contents.fresh]

@@ -21,6 +21,17 @@ pub const capacity = 100
 // Each tank is [coastal, exchanged, fresh].
 pub type Tanks = [[Int; 3]; 3]
 
+// The tanks that a step names.
+pub fn tanks_of(step: Step) -> List<Int> {
+  match step {
+    :transfer(source, destination, _) => [source, destination]
+    :take_coastal(tank, _) | :take_fresh(tank, _) | :discharge(tank, _) => [tank]
+    :exchange(tank, _) => [tank]
+  }
+}
+
+pub fn share_a_tank(a: Step, b: Step) -> Bool { tanks_of(a).any(tank => tanks_of(b).has(tank)) }
+
 pub fn draw_step(edit rng: random.Rng) -> Step {
   tank = rng.below(3)
   kg = 1 + rng.below(40)
