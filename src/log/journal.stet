@@ -49,6 +49,10 @@ fn open(folder: Path, may_create: Bool) -> OpenBook fails Failure {
     )
   }
 
+  if not book.late_lines_add_up() {
+    fail Failure.unavailable("its entries, in the order done, don't give the figures that it has")
+  }
+
   // The log copies itself whenever it can't tell that its end was synced, and not only after a
   // crash. Until that copy is made, a power cut could still take the last entry back.
   if not log.is_ok() {

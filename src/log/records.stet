@@ -21,7 +21,8 @@ internal fn replay(edit book: Book, saved: [u8]) -> Bool {
 
   record = bytes.try_decode<Record>(saved) else return false
   match record {
-    // Working the whole book out again for each late line would make it slow to open.
+    // Working the whole book out again for each late line would make it slow to open, so
+    // `journal.open` does that once for all of them.
     :line(line) if line.rework is not none => book.add_late(line)
     // The operation is carried out again, and has to give the figures that were confirmed. So a
     // later change to the rules can't quietly rewrite the book.

@@ -1,6 +1,7 @@
 import system { FakeDisk }
 import server/wal
-import tanks/operations { Operation }
+import tanks/books { Revision, Rework, Sounding }
+import tanks/operations { Name, Operation }
 import tanks/water { Mix, max_kg }
 import ./journal
 
@@ -51,6 +52,37 @@ test "a late line is replayed with its effects, and only in its turn" {
   expect late.rework is not none
   expect replayed([tank, coastal, late]) is none
   expect replayed([tank, coastal, fresh, late, late]) is none
+}
+
+fn open_lines(lines: [Line]) -> Book {
+  var log = wal.open_blocking("book", "ballast", _ => true)
+  for line in lines { log.append(encode_line(line)) }
+  wal.ended(log)
+  journal.read("book")
+}
+
+test "a log with a late line opens" { expect open_lines(late_book().lines) == late_book() }
+
+fn leaving(line: Line, tank: Name, contents: Mix, revisions: List<Revision> = []) -> Line {
+  Line { ..line, rework: Box.of(Rework { revisions, soundings: [Sounding { tank, contents }] }) }
+}
+
+test "a log with a late line whose figures are wrong isn't opened" {
+  [tank, coastal, fresh, late, _] = late_book().lines else panic("the book has five lines")
+  held = Mix { coastal: 150, fresh: 200 }
+  expect leaving(late, "A", held) == late
+
+  altered = each(
+    Line { ..late, water: Mix { exchanged: 50 } },
+    Line { ..late, entry: Entry { ..late.entry, operation: :discharge("A", 50, "Hull") } },
+    leaving(late, "A", Mix { exchanged: 150, fresh: 200 }),
+    leaving(late, "A", Mix { coastal: 1001 }),
+    leaving(late, "B", held),
+    leaving(late, "A", held, [Revision { number: 2, kind: :uptake, water: Mix { fresh: 100 } }]),
+  )
+
+  expect open_lines([tank, coastal, fresh, altered]) fails journal.Failure.unavailable(reason)
+    and (reason.contains("can't replay its record 4") or reason.contains("don't give the figures"))
 }
 
 test "bytes that aren't a record stop the replay" {

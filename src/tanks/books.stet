@@ -94,6 +94,11 @@ pub fn Book.add_late(edit self, line: Line) -> Bool {
   true
 }
 
+// `add_late` takes a line's figures on trust. This checks all that it has added, in one pass.
+pub fn Book.late_lines_add_up(self) -> Bool {
+  @lines.all(line => line.rework is none) or reworking.adds_up(self)
+}
+
 // Carries out the entry's operation on the tanks as they are now, and adds its line to the book.
 pub fn Book.record(edit self, entry: Entry) -> Line fails Refusal {
   claim if fails { identical(self, old self) }

@@ -25,6 +25,13 @@ internal fn late_line(book: Book, entry: Entry) -> Line fails Refusal | Untimely
   Line { number: book.next_number(), entry, water, soundings, rework }
 }
 
+// Whether the entries, in the order done, give the book's newest figures and its tanks.
+internal fn adds_up(book: Book) -> Bool {
+  var ship = book.ship.emptied()
+  revisions = redo(edit ship, book.lines, timeline.in_order(book.lines)) catch _ { return false }
+  revisions.is_empty() and ship == book.ship
+}
+
 // Carries out the events again. Returns those whose water isn't what the book last showed for them.
 fn redo(edit ship: Ship, lines: [Line], events: [Event]) -> List<Revision> fails Untimely {
   revised = revised_water(lines)
