@@ -69,6 +69,29 @@ pub fn Book.find_repeat(self, number: Int, entry: Entry) -> Line? {
 // Adds a new entry, if its time allows. Replay doesn't ask that, since earlier builds took entries
 // at any time, and their books wouldn't open.
 pub fn Book.enter(edit self, entry: Entry, may_be_late: Bool) -> Line fails Refusal | Untimely {
+  claim if fails { identical(self, old self) }
+  claim if succeeds { @lines == old @lines + [result] and result.entry == entry }
+  claim if succeeds { entry.date().round_down(1m) <= entry.entered_at }
+
+  // No time stands in the way of an entry without --at, or of one that's the latest in the book.
+  claim if entry.performed_at is none { Book.record called }
+  claim if entry.date() <= entry.entered_at
+      and (old @lines).all(line => line.entry.date() <= entry.date()) {
+    Book.record called
+  }
+
+  // The harm of a forgotten operation: it's carried out on water that came later.
+  claim if succeeds and result.rework is none and entry.performed_at is some(at) {
+    every line in old @lines {
+      if timeline.share_water(line, entry) { line.entry.date().round_down(1m) <= at }
+    }
+  }
+
+  claim if succeeds and result.rework is none { last Book.record returned line and line == result }
+  claim if succeeds and result.rework is some(rework) {
+    may_be_late and shows_changes(rework.soundings, old @ship, @ship)
+  }
+
   if timeline.is_in_future(entry) { fail Untimely.in_future(entry.entered_at) }
   first_after = timeline.first_after(@lines, entry) else return @record(entry)
   if not may_be_late { fail Untimely.late(first_after) }
@@ -78,14 +101,34 @@ pub fn Book.enter(edit self, entry: Entry, may_be_late: Bool) -> Line fails Refu
   line
 }
 
+// Whether each tank is the size that it was, and holds what's shown for it, or else what it held.
+spec fn shows_changes(soundings: [Sounding], was: Ship, now: Ship) -> Bool {
+  every name: Name {
+    if soundings.any(sounding => sounding.tank == name) {
+      now.tanks.get(name) is some(tank)
+        and was.tanks.get(name)?.capacity == tank.capacity
+        and soundings.has(Sounding { tank: name, contents: tank.contents })
+    } else {
+      now.tanks.get(name) == was.tanks.get(name)
+    }
+  }
+}
+
 // Adds a late entry's line, and gives the tanks the contents that it shows. Returns false if it
 // isn't one that could come next.
 pub fn Book.add_late(edit self, line: Line) -> Bool {
+  claim if result { @lines == old @lines + [line] } else { identical(self, old self) }
+  claim if result {
+    line.rework is some(rework) and shows_changes(rework.soundings, old @ship, @ship)
+  }
+
   rework = line.rework else return false
   if line.number != @next_number() { return false }
 
   var ship = @ship
-  for sounding in rework.soundings {
+  for at, sounding in rework.soundings {
+    invariant shows_changes(rework.soundings[..at], @ship, ship)
+
     if not ship.set_contents(sounding.tank, sounding.contents) { return false }
   }
 

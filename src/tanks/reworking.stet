@@ -6,6 +6,8 @@ import ./water { Mix }
 
 // The line that a late entry would get, with all that it changes.
 internal fn late_line(book: Book, entry: Entry) -> Line fails Refusal | Untimely {
+  claim if succeeds { result.entry == entry }
+
   events = timeline.in_order(book.lines)
   place = events.partition_point(event => event.done_at <= timeline.minute(entry.date()))
 

@@ -12,8 +12,19 @@ internal data Event { index: Size, done_at: Moment }
 
 // The lines in the order done, with ties in the order of entry. New tanks play no part.
 internal fn in_order(lines: [Line]) -> List<Event> {
+  claim every at in 1..result.size { result[at - 1].done_at <= result[at].done_at }
+  claim every event in result { is_dated(lines, event.done_at) }
+  claim every index, line in lines {
+    line.entry.operation is :add_tank(_, _) or any event in result {
+      event.index == index and event.done_at >= minute(line.entry.date())
+    }
+  }
+
   var events = List<Event>(), latest = Map<Name, Moment>()
   for index, line in lines {
+    invariant every event in events { is_dated(lines, event.done_at) }
+    invariant every _, moment in latest { is_dated(lines, moment) }
+
     if line.entry.operation is :add_tank(_, _) { continue }
 
     // Unless a line was late, it was worked out after the others on its tanks, and so counts as
@@ -34,6 +45,17 @@ internal fn in_order(lines: [Line]) -> List<Event> {
 
   events.sort_by_int(event => event.done_at.micros())
   events
+}
+
+spec fn is_dated(lines: [Line], moment: Moment) -> Bool {
+  any line in lines { minute(line.entry.date()) == moment }
+}
+
+// Whether both move water, and have a tank in common.
+internal spec fn share_water(line: Line, entry: Entry) -> Bool {
+  line.entry.operation is not :add_tank(_, _)
+    and entry.operation is not :add_tank(_, _)
+    and line.soundings.any(held => entry.operation.tanks().has(held.tank))
 }
 
 // If a new entry is late, the number of the first line on its tanks that counts as done after it.
