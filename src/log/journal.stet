@@ -95,12 +95,19 @@ pub spec fn has_left_no_record() -> Bool {
 // start a book, so that a mistyped folder is noticed.
 //
 // With a `number`, the entry can only go on that line. So an officer who doesn't know whether a
-// crash came before or after the entry was saved can give it again.
+// crash came before or after the entry was saved can give it again, whatever the clock then says.
 pub fn record(folder: Path, entry: Entry, number: Int? = none, may_be_late: Bool = false) -> Receipt
     fails Failure {
   claim if succeeds and result is :added(line) {
     line.entry == entry
       and any wal.BlockingLog.append(_, saved) returned _ { saved == records.encode_line(line) }
+  }
+
+  // A new line has met the rules about its time.
+  claim if succeeds and result is :added(line) {
+    any Book.enter(_, _, is_allowed) returned entered {
+      entered == line and is_allowed == may_be_late
+    }
   }
 
   // A line is only returned once it's counted.
