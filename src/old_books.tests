@@ -3,13 +3,13 @@
 import log/journal
 import server/scenarios { CommandResult }
 import tanks/books { Book }
-import ./scenes { ballast, cut_power, lines_in_checkpoint, with_no_book }
+import ./scenes { ballast, cut_power, lines_in_checkpoint, set_clock, with_no_book }
 
 const saved_files = embed "old_books/"
 
 const old_books: List<Text> = [
   "2027-01-07-short", "2027-01-07-recovered", "2027-01-07-checkpointed",
-  "2027-01-07-counted-short",
+  "2027-01-07-counted-short", "2027-01-07-late-checkpointed",
 ]
 
 fn saved(book: Str, file: Str) -> List<u8> {
@@ -68,6 +68,26 @@ test "an old book takes new entries, and keeps its lines through a checkpoint" w
   })
 }
 
+// The checkpointed book has entries from the years 0 and 9999, far out of order.
+test "an old book takes a late entry, which doesn't put its other entries in order" with scenarios {
+  book = each(old_books)
+  with_old_book(book, () => {
+    set_clock("2027-02-01T00:00:30Z")
+    before = ballast("mix 1P").stdout
+    for command in [
+      "uptake 1P 5t --place Suez --at 2026-12-01T00:00:00Z --late",
+      "discharge 1P 5t --place Suez --at 2026-12-02T00:00:00Z --late",
+    ] {
+      expect ballast(command).stdout.contains("1P now holds")
+    }
+
+    cut_power(0)
+    expect ballast("book").stdout.starts_with(printed(book, "book.txt"))
+    expect ballast("soundings") == CommandResult { stdout: printed(book, "soundings.txt") }
+    expect ballast("mix 1P").stdout == before
+  })
+}
+
 test "an old tank can still be used by a name that a new one couldn't have" with scenarios {
   with_old_book("2027-01-07-checkpointed", () => {
     expect ballast("uptake '1P\u{a0}' 1kg --place Santos").exit_code == 0
@@ -80,7 +100,15 @@ test "each entry of an old book still gives the figures that were confirmed" wit
   with_old_book(each(old_books), () => {
     opened = scenarios.main_host().run_function(() => journal.read("book"))
     var again = Book.new()
-    for line in opened.lines { expect again.record(line.entry) == line }
+    for line in opened.lines {
+      expect line
+        == if line.rework is none {
+          again.record(line.entry)
+        } else {
+          again.enter(line.entry, true)
+        }
+    }
+
     expect again == opened
   })
 }

@@ -54,3 +54,18 @@ expect_text out 'exchanged  1,000,000,000,000,000,000 kg  100.0%'
 expect_exit 0 "$PROGRAM" huge discharge B 1000000000000000t --place Hull
 expect_exit 0 "$PROGRAM" huge book
 expect_text out 'B holds 0 kg'
+
+# A late entry that leaves no room for the uptake after it, and then one that revises many lines.
+early='--at 2020-01-01T00:00:00Z'
+expect_exit 1 "$PROGRAM" huge exchange A --lat 0 --lon 0 --depth 1 $early
+expect_text err 'add --late'
+expect_exit 1 "$PROGRAM" huge uptake A 1kg --place Santos $early --late
+expect_text err 'entry 4 would then be impossible: A has room for only 0 kg'
+
+expect_exit 0 "$PROGRAM" late add-tank A 1000000000000000t
+expect_exit 0 "$PROGRAM" late uptake A 1000000000000000t --place Santos $early
+for round in $(seq 300); do expect_exit 0 "$PROGRAM" late discharge A 1t --place Hull; done
+expect_exit 0 "$PROGRAM" late exchange A --lat 0 --lon 0 --depth 4200 $early --late
+[ "$(grep -c 'now released 1,000 kg (0 coastal' out)" = 300 ] || { cat out; exit 1; }
+expect_text out 'A now holds 999,999,999,999,700,000 kg (0 coastal'
+expect_exit 0 "$PROGRAM" late check-discharge A 1t

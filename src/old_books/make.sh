@@ -12,7 +12,7 @@ enter() { "$program" "$book" "$@" > /dev/null; }
 
 # Each kind of entry, with shares that have to be rounded.
 voyage() {
-  enter uptake 1P 200003kg --place Santos --at 2026-12-20T08:00:00-03:00
+  enter uptake 1P 200003kg --place Santos --at 2026-12-20T08:00:00-03:00 --late
   enter uptake 1P 100001kg --place Santos --generator
   enter exchange 1P --lat -10.5 --lon -30.000001 --depth 4200 --amount 77777kg
   enter transfer 1P 1S 100t
@@ -27,8 +27,7 @@ oddities() {
   enter transfer 1P 1S 1kg                                      # It moves nothing.
   enter exchange 1P --lat 0 --lon 0 --depth 1 --amount 2kg      # It's shallow, and tiny.
   enter exchange 1S --lat -90 --lon 180 --depth 9223372036854775807
-  enter discharge 1P 1kg --place Hull --at 0000-01-01T00:00:00Z # It's dated before the others.
-  enter uptake 1S 1kg --place 上海 --at 9999-12-31T23:59:59Z
+  enter uptake 1S 1kg --place 上海 --at 0000-01-01T00:00:00Z --late
   enter add-tank 1p 1kg                                         # Only its case differs from 1P.
   enter uptake 1p 1kg --place Santos                            # It fills the tank.
   enter discharge 1p 1kg --place Santos                         # It empties the tank.
