@@ -39,7 +39,18 @@ internal fn replay(edit book: Book, saved: [u8]) -> Bool {
 }
 
 // For any book and entry, replaying the entry's record gives the same book as recording it did.
-internal fn replay_repeats_recording(
+// That includes the entries out of order that earlier builds took.
+internal fn replay_repeats_recording(before: Book, entry: Entry) -> ProofOnly<Bool> {
+  claim result
+
+  var live = copy before, replayed = copy before
+  line = live.record(entry) catch _ { return proof_only(true) }
+  is_accepted = replay(edit replayed, encode_line(line))
+  proof_only(is_accepted and identical(replayed, live))
+}
+
+// So it does for any new entry, even a late one.
+internal fn replay_repeats_entering(
   before: Book,
   entry: Entry,
   may_be_late: Bool,
