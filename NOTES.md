@@ -2,7 +2,14 @@
 
 ## Open questions about the spec
 
-None.
+1. **How does a tank get past a date that's far in the future?** It doesn't. An earlier build took
+   any `--at`, and the ship's clock can jump ahead. Each later entry on that tank without `--at`
+   then counts as done at that date too, and a transfer passes it on. So one with `--at` is late,
+   and `--late` puts it before all of those, even if it was really done after them. Until that date,
+   enter such a tank's operations in order and without `--at`.
+2. **What of two forgotten operations that are only possible together?** Each is refused, since they
+   are entered one at a time. An example is a full tank that was emptied and filled again, before a
+   discharge that's in the book. The alternative is to take several late entries at once.
 
 ## Rules that must always hold
 
@@ -16,8 +23,8 @@ None.
 6. A line of the book never changes once it's written.
 7. An entry is dated by the ship's clock, as well as by any time that the officer gives.
 8. A command never says that it did nothing if it may have added its entry.
-9. A book that an earlier build wrote still opens, with the same lines and tanks. Replay carries out
-   each entry again, so a new or stricter rule can only apply to new entries.
+9. A book that an earlier build wrote still opens, with the same lines and tanks. Opening it carries
+   out its entries again, so a new or stricter rule can only apply to new entries.
 10. A log that has fewer entries than ballast.count says were confirmed isn't opened.
 11. The tanks hold exactly what they would if every operation had been entered in the order that it
     counts as done, and are never below zero or overfull on the way.
