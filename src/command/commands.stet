@@ -127,6 +127,7 @@ fn explain(failure: journal.Failure) -> Exit {
     :no_book => complain(:refused, "there's no record book in that folder. add-tank starts one")
     :refused(reason) => complain(:refused, "refused: {reports.refusal(reason)}")
     :untimely(reason) => complain(:refused, "refused: {reports.untimely(reason)}")
+    :unstrikable(reason) => complain(:refused, "refused: {reports.unstrikable(reason)}")
     :wrong_number(next) =>
       complain(:refused, "refused: --entry doesn't match the book, whose next entry is {next}")
     :unavailable(reason) =>

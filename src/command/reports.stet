@@ -3,9 +3,10 @@ pub module
 
 import time
 import unicode
-import tanks/books { Line, Rework, Untimely }
-import tanks/operations { Degrees, Kind, Operation }
+import tanks/books { Entry, Line, Rework, Untimely }
+import tanks/operations { Degrees, Kind }
 import tanks/ships { Refusal, Ship }
+import tanks/striking { Unstrikable }
 import tanks/water { Mix }
 
 fn kg(amount: Int) -> Text { "{amount.with_commas()} kg" }
@@ -33,8 +34,8 @@ fn degrees(angle: Degrees, positive: Str, negative: Str) -> Text {
   "{angle.abs().text().without_trailing_zeros()} {if angle < 0 { negative } else { positive }}"
 }
 
-fn heading(operation: Operation) -> Text {
-  match operation {
+fn heading(made: Entry) -> Text {
+  match made.operation {
     :add_tank(tank, capacity) => "New tank {tank}, with a capacity of {kg(capacity)}"
     :uptake(tank, amount, :coastal, place) => "Uptake of {kg(amount)} into {tank} at {place}"
     :uptake(tank, amount, :generator, place) => {
@@ -49,16 +50,21 @@ fn heading(operation: Operation) -> Text {
       "Exchange of {amount} in {tank} at {latitude} {longitude}, depth {depth.with_commas()} m"
     }
     :discharge(tank, amount, place) => "Discharge of {kg(amount)} from {tank} at {place}"
+    :strike => {
+      strike = made.strikes else never
+      "Entry {strike.number} struck out: {strike.reason}"
+    }
   }
 }
 
-// What happened to an entry's water. A new tank has none.
+// What happened to an entry's water. A new tank or a strike has none.
 table water_verb(kind: Kind) -> Str? {
   :add_tank  => none
   :uptake    => "took up"
   :transfer  => "moved"
   :exchange  => "replaced"
   :discharge => "released"
+  :strike    => none
 }
 
 fn warning(kind: Kind, water: Mix) -> Str {
@@ -73,7 +79,7 @@ fn warning(kind: Kind, water: Mix) -> Str {
 pub fn entry(line: Line) -> Text {
   operation = line.entry.operation
   date = utc(line.entry.date())
-  var text = "{line.number}. {date}  {heading(operation)}\n"
+  var text = "{line.number}. {date}  {heading(line.entry)}\n"
   if line.entry.performed_at is not none { text += "    entered {utc(line.entry.entered_at)}\n" }
   if water_verb(operation.kind()) is some(verb) { text += "    {verb} {by_origin(line.water)}\n" }
   for sounding in line.soundings {
@@ -85,11 +91,11 @@ pub fn entry(line: Line) -> Text {
   text
 }
 
-// The rows that follow a late entry's own.
+// The rows that follow an entry's own, if the book was worked out again for it.
 fn effects(rework: Rework) -> Text {
   var text = ""
   for revision in rework.revisions {
-    verb = water_verb(revision.kind) else panic("a new tank has no water to revise")
+    verb = water_verb(revision.kind) else panic("only an entry with water is revised")
     text += "    entry {revision.number} now {verb} {by_origin(revision.water)}\n"
     text += warning(revision.kind, revision.water)
   }
@@ -153,5 +159,13 @@ pub fn untimely(reason: Untimely) -> Text {
         + "and if it's right, add --late"
     }
     :conflicts(number, cause) => "entry {number} would then be impossible: {refusal(cause)}"
+  }
+}
+
+pub fn unstrikable(reason: Unstrikable) -> Text {
+  match reason {
+    :not_in_book(number) => "there's no entry {number}"
+    :is_strike(number) => "entry {number} is a strike, which can't be struck out or corrected"
+    :already_struck(number, by) => "entry {number} is already struck out, by entry {by}"
   }
 }

@@ -1,5 +1,5 @@
 import tanks/books { Book, Entry }
-import tanks/operations { Position }
+import tanks/operations { Operation, Position }
 
 fn voyage() -> Book {
   operations: List<Operation> = [

@@ -6,6 +6,7 @@ import io
 import server/wal
 import tanks/books { Book, Entry, Line, Untimely }
 import tanks/ships { Refusal }
+import tanks/striking { Unstrikable }
 import ./counts
 import ./records
 
@@ -18,6 +19,7 @@ pub type Failure =
   | no_book
   | refused(Refusal)
   | untimely(Untimely)
+  | unstrikable(Unstrikable)
   | wrong_number(next: Int)
   | unavailable(reason: Text)             // Nothing was recorded.
   | in_doubt(number: Int, reason: Text)   // The disk failed, and the entry may be on it.
@@ -49,7 +51,7 @@ fn open(folder: Path, may_create: Bool) -> OpenBook fails Failure {
     )
   }
 
-  if not book.late_lines_add_up() {
+  if not book.reworked_lines_add_up() {
     fail Failure.unavailable("its entries, in the order done, don't give the figures that it has")
   }
 
@@ -143,6 +145,7 @@ pub fn record(folder: Path, entry: Entry, number: Int? = none, may_be_late: Bool
   claim if fails Failure.refused(_) { wal.BlockingLog.append never called }
   claim if fails Failure.wrong_number(_) { wal.BlockingLog.append never called }
   claim if fails Failure.untimely(_) { wal.BlockingLog.append never called }
+  claim if fails Failure.unstrikable(_) { wal.BlockingLog.append never called }
   claim wal.BlockingLog.append.calls.size <= 1
 
   // Only these two failures can leave the entry in the log.
@@ -173,6 +176,7 @@ pub fn record(folder: Path, entry: Entry, number: Int? = none, may_be_late: Bool
     match e {
       Refusal(reason) => fail Failure.refused(reason)
       Untimely(reason) => fail Failure.untimely(reason)
+      Unstrikable(reason) => fail Failure.unstrikable(reason)
     }
   }
 

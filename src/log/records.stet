@@ -21,9 +21,10 @@ internal fn replay(edit book: Book, saved: [u8]) -> Bool {
 
   record = bytes.try_decode<Record>(saved) else return false
   match record {
-    // Working the whole book out again for each late line would make it slow to open, so
+    // Working the whole book out again for each of these would make it slow to open, so
     // `journal.open` does that once for all of them.
-    :line(line) if line.rework is not none => book.add_late(line)
+    :line(line) if line.rework is not none or line.entry.strikes is not none =>
+      book.add_reworked(line)
     // The operation is carried out again, and has to give the figures that were confirmed. So a
     // later change to the rules can't quietly rewrite the book.
     :line(line) => {
@@ -41,6 +42,7 @@ internal fn replay(edit book: Book, saved: [u8]) -> Bool {
 // For any book and entry, replaying the entry's record gives the same book as recording it did.
 // That includes the entries out of order that earlier builds took.
 internal fn replay_repeats_recording(before: Book, entry: Entry) -> ProofOnly<Bool> {
+  require entry.strikes is none
   claim result
 
   var live = copy before, replayed = copy before
@@ -49,7 +51,7 @@ internal fn replay_repeats_recording(before: Book, entry: Entry) -> ProofOnly<Bo
   proof_only(is_accepted and identical(replayed, live))
 }
 
-// So it does for any new entry, even a late one.
+// So it does for any new entry, even one that's late or strikes out another.
 internal fn replay_repeats_entering(
   before: Book,
   entry: Entry,

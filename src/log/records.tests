@@ -1,6 +1,6 @@
 import system { FakeDisk }
 import server/wal
-import tanks/books { Revision, Rework, Sounding }
+import tanks/books { Revision, Rework, Sounding, Strike }
 import tanks/operations { Name, Operation }
 import tanks/water { Mix, max_kg }
 import ./journal
@@ -83,6 +83,43 @@ test "a log with a late line whose figures are wrong isn't opened" {
 
   expect open_lines([tank, coastal, fresh, altered]) fails journal.Failure.unavailable(reason)
     and (reason.contains("can't replay its record 4") or reason.contains("don't give the figures"))
+}
+
+fn striking(number: Int, operation: Operation = :strike) -> Entry {
+  Entry {
+    operation,
+    entered_at: Moment.epoch(),
+    strikes: Box.of(Strike { number, reason: "never done" }),
+  }
+}
+
+fn struck_book() -> Book {
+  var book = sample_book()
+  _ = book.enter(striking(2), may_be_late: false)
+  book
+}
+
+test "a strike is replayed with its effects and its mark, from its line or a checkpoint" {
+  var book = Book.new()
+  expect replay(edit book, encode_checkpoint(struck_book())) and book == struck_book()
+  expect open_lines(struck_book().lines) == struck_book()
+}
+
+test "a log with a strike that couldn't have been made isn't opened" {
+  [tank, coastal, fresh, strike] = struck_book().lines else panic("the book has four lines")
+  ending: List<Line> = each(
+    [Line { ..strike, entry: striking(0) }],
+    [Line { ..strike, entry: striking(3) }],
+    [Line { ..strike, entry: striking(4) }],
+    [Line { ..strike, rework: none }],
+    [leaving(strike, "A", Mix { exchanged: 200 })],
+    [strike, Line { ..strike, number: 5 }],
+    [strike, Line { ..strike, number: 5, entry: striking(4) }],
+  )
+
+  expect open_lines([tank, coastal, fresh].list() + ending) fails journal.Failure.unavailable(
+    reason
+  ) and (reason.contains("can't replay its record") or reason.contains("don't give the figures"))
 }
 
 test "bytes that aren't a record stop the replay" {

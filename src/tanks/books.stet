@@ -5,6 +5,7 @@ import bytes { Bytes }
 import ./operations { Kind, Name, Operation }
 import ./reworking
 import ./ships { Refusal, Ship }
+import ./striking { Unstrikable }
 import ./timeline
 import ./water { Mix }
 
@@ -12,7 +13,11 @@ pub data Entry {
   operation: Operation,
   entered_at: Moment,            // by the ship's clock
   performed_at: Moment? = none,  // if the officer gave a time
-}
+  strikes: Box<Strike>? = none,  // boxed, since few entries strike out another
+} where operation is not :strike or strikes is not none
+
+// The number of the entry that's struck out, and why.
+pub data Strike { number: Int, reason: Name }
 
 pub fn Entry.date(self) -> Moment { @performed_at else @entered_at }
 
@@ -30,13 +35,13 @@ pub data Line {
   entry: Entry,
   water: Mix,                   // what was taken up, moved or put overboard
   soundings: List<Sounding>,    // what the tanks that it names held afterwards
-  rework: Box<Rework>? = none,  // if it was late, and boxed since few are
+  rework: Box<Rework>? = none,  // if it was late or struck out another, and boxed since few do
 }
 
-// What a late entry did to those that were done after it. Their own lines stay as written.
+// What an entry changed, when the book was worked out again for it. Other lines stay as written.
 pub data Rework {
   revisions: List<Revision>,  // in the order done
-  soundings: List<Sounding>,  // what the tanks that it or they name held once it was entered
+  soundings: List<Sounding>,  // what the tanks that it touched held once it was entered
 }
 
 // The new figure for an earlier line whose water has changed.
@@ -48,8 +53,19 @@ pub type Untimely =
   | late(first_after: Int)
   | conflicts(number: Int, reason: Refusal)  // That line would then be refused.
 
-pub type Book { pub readonly ship: Ship, pub readonly lines: List<Line> }
+pub type Book {
+  pub readonly ship: Ship,
+  pub readonly lines: List<Line>,
+  pub readonly struck_by: Map<Int, Int> = Map(),  // from a line's number to its striker's
+}
   claim every index, line in @lines { line.number == index + 1 }
+  // A line is marked struck out exactly when one later line gives the reason.
+  claim every number, by in @struck_by {
+    1 <= number < by <= @lines.size and @lines[by - 1].entry.strikes?.number == number
+  }
+  claim every line in @lines {
+    if line.entry.strikes is some(strike) { @struck_by.get(strike.number) == line.number }
+  }
   // Lines are only ever added.
   claim every method { @lines.starts_with(old @lines) }
 
@@ -68,7 +84,8 @@ pub fn Book.find_repeat(self, number: Int, entry: Entry) -> Line? {
 
 // Adds a new entry, if its time allows. Replay doesn't ask that, since earlier builds took entries
 // at any time, and their books wouldn't open.
-pub fn Book.enter(edit self, entry: Entry, may_be_late: Bool) -> Line fails Refusal | Untimely {
+pub fn Book.enter(edit self, entry: Entry, may_be_late: Bool) -> Line
+    fails Refusal | Untimely | Unstrikable {
   claim if fails { identical(self, old self) }
   claim if succeeds { @lines == old @lines + [result] and result.entry == entry }
   claim if succeeds { entry.date().round_down(1m) <= entry.entered_at }
@@ -93,11 +110,15 @@ pub fn Book.enter(edit self, entry: Entry, may_be_late: Bool) -> Line fails Refu
   }
 
   if timeline.is_in_future(entry) { fail Untimely.in_future(entry.entered_at) }
-  first_after = timeline.first_after(@lines, entry) else return @record(entry)
-  if not may_be_late { fail Untimely.late(first_after) }
+  if entry.strikes is some(strike) {
+    if striking.refusal(self, strike.number) is some(reason) { fail reason }
+  } else {
+    first_after = timeline.first_after(self, entry) else return @record(entry)
+    if not may_be_late { fail Untimely.late(first_after) }
+  }
 
-  line = reworking.late_line(self, entry)
-  if not @add_late(line) { panic("a late line is worked out for this book") }
+  line = reworking.new_line(self, entry)
+  if not @add_reworked(line) { panic("the line was worked out for this book") }
   line
 }
 
@@ -114,9 +135,9 @@ spec fn shows_changes(soundings: [Sounding], was: Ship, now: Ship) -> Bool {
   }
 }
 
-// Adds a late entry's line, and gives the tanks the contents that it shows. Returns false if it
-// isn't one that could come next.
-pub fn Book.add_late(edit self, line: Line) -> Bool {
+// Adds a line that was late or strikes out another, and gives the tanks the contents that it shows.
+// Returns false if it isn't one that could come next.
+pub fn Book.add_reworked(edit self, line: Line) -> Bool {
   claim if result { @lines == old @lines + [line] } else { identical(self, old self) }
   claim if result {
     line.rework is some(rework) and shows_changes(rework.soundings, old @ship, @ship)
@@ -124,6 +145,9 @@ pub fn Book.add_late(edit self, line: Line) -> Bool {
 
   rework = line.rework else return false
   if line.number != @next_number() { return false }
+  if line.entry.strikes is some(strike) and striking.refusal(self, strike.number) is not none {
+    return false
+  }
 
   var ship = @ship
   for at, sounding in rework.soundings {
@@ -133,17 +157,19 @@ pub fn Book.add_late(edit self, line: Line) -> Bool {
   }
 
   @ship = ship
+  if line.entry.strikes is some(strike) { @struck_by[strike.number] = line.number }
   @lines.push(line)
   true
 }
 
-// `add_late` takes a line's figures on trust. This checks all that it has added, in one pass.
-pub fn Book.late_lines_add_up(self) -> Bool {
+// `add_reworked` takes a line's figures on trust. This checks all that it has added, in one pass.
+pub fn Book.reworked_lines_add_up(self) -> Bool {
   @lines.all(line => line.rework is none) or reworking.adds_up(self)
 }
 
 // Carries out the entry's operation on the tanks as they are now, and adds its line to the book.
 pub fn Book.record(edit self, entry: Entry) -> Line fails Refusal {
+  require entry.strikes is none
   claim if fails { identical(self, old self) }
   claim if succeeds { @lines == old @lines + [result] and result.entry == entry }
 

@@ -3,7 +3,8 @@ pub module
 
 import ./water { Kg }
 
-// The name of a tank or a place. A line break or an escape in one could forge a line of the book.
+// The name of a tank or a place, or a reason. A line break or an escape in one could forge a line
+// of the book.
 pub type Name = Text
   where is_name(it), "can't be blank, start or end with a space, or have control characters"
 
@@ -31,8 +32,10 @@ pub type Operation =
   // With no amount, all of the tank's water is exchanged.
   | exchange(tank: Name, amount: Amount?, position: Position, depth: Metres)
   | discharge(tank: Name, amount: Amount, place: Name)
+  // Nothing is done. Its entry only strikes out another.
+  | strike
 
-pub type Kind = add_tank | uptake | transfer | exchange | discharge
+pub type Kind = add_tank | uptake | transfer | exchange | discharge | strike
 
 pub fn Operation.kind(self) -> Kind {
   match self {
@@ -41,8 +44,11 @@ pub fn Operation.kind(self) -> Kind {
     :transfer(_, _, _) => :transfer
     :exchange(_, _, _, _) => :exchange
     :discharge(_, _, _) => :discharge
+    :strike => :strike
   }
 }
+
+pub fn Operation.moves_water(self) -> Bool { self is not (:add_tank(_, _) | :strike) }
 
 // The tanks that the operation names.
 pub fn Operation.tanks(self) -> List<Name> {
@@ -52,6 +58,7 @@ pub fn Operation.tanks(self) -> List<Name> {
     :transfer(source, destination, _) => [source, destination]
     :exchange(tank, _, _, _) => [tank]
     :discharge(tank, _, _) => [tank]
+    :strike => []
   }
 }
 

@@ -1,23 +1,28 @@
-// Works a book out again from empty tanks, in the order done, to give a late entry its true place.
+// Works a book out again from empty tanks, in the order done, to give a late entry its true place
+// or to leave out one that's struck.
 import ./books { Book, Entry, Line, Revision, Rework, Untimely, sound }
 import ./ships { Refusal, Ship }
 import ./timeline { Event }
 import ./water { Mix }
 
-// The line that a late entry would get, with all that it changes.
-internal fn late_line(book: Book, entry: Entry) -> Line fails Refusal | Untimely {
+// The line that the entry would get, with all that it changes.
+internal fn new_line(book: Book, entry: Entry) -> Line fails Refusal | Untimely {
   claim if succeeds { result.entry == entry }
 
-  events = timeline.in_order(book.lines)
+  var events = timeline.in_order(book), named = Set.of(entry.operation.tanks())
+  if entry.strikes is some(strike) {
+    events.retain(event => event.index != strike.number - 1)
+    named.extend(book.lines[strike.number - 1].entry.operation.tanks())
+  }
+
   place = events.partition_point(event => event.done_at <= timeline.minute(entry.date()))
 
   var ship = book.ship.emptied()
-  _ = redo(edit ship, book.lines, events[..place])
+  var revisions = redo(edit ship, book.lines, events[..place])
   water = ship.apply(entry.operation)
   soundings = sound(ship, entry.operation.tanks())
-  revisions = redo(edit ship, book.lines, events[place..])
+  revisions.append(redo(edit ship, book.lines, events[place..]))
 
-  var named = Set.of(entry.operation.tanks())
   for revision in revisions {
     named.extend(book.lines[revision.number - 1].entry.operation.tanks())
   }
@@ -27,10 +32,10 @@ internal fn late_line(book: Book, entry: Entry) -> Line fails Refusal | Untimely
   Line { number: book.next_number(), entry, water, soundings, rework }
 }
 
-// Whether the entries, in the order done, give the book's newest figures and its tanks.
+// Whether the standing entries, in the order done, give the book's newest figures and its tanks.
 internal fn adds_up(book: Book) -> Bool {
   var ship = book.ship.emptied()
-  revisions = redo(edit ship, book.lines, timeline.in_order(book.lines)) catch _ { return false }
+  revisions = redo(edit ship, book.lines, timeline.in_order(book)) catch _ { return false }
   revisions.is_empty() and ship == book.ship
 }
 
@@ -50,7 +55,7 @@ fn redo(edit ship: Ship, lines: [Line], events: [Event]) -> List<Revision> fails
   revisions
 }
 
-// The newest figure for each line that a late entry has revised, by its number.
+// The newest figure for each line that another has revised, by its number.
 fn revised_water(lines: [Line]) -> Map<Int, Mix> {
   var revised = Map<Int, Mix>()
   for line in lines {

@@ -1,4 +1,4 @@
-import ./books { Sounding }
+import ./books { Sounding, Strike }
 import ./operations { Operation, Position }
 
 const at_sea = Position { latitude: 0, longitude: 0 }
@@ -99,4 +99,52 @@ test "entries that an earlier build took out of order stay so, around a late one
   _ = book.record(on_day(15, :transfer("B", "D", 100)))
   expect revised_by(edit book, on_day(29, :uptake("B", 400, :generator, "Suez"))) == [7, 10, 8]
   expect book.ship.tank("D").contents == Mix { exchanged: 60, fresh: 40 }
+}
+
+fn strike(number: Int) -> Entry {
+  Entry {
+    operation: :strike,
+    entered_at: Moment.epoch() + 24h * 99,
+    strikes: Box.of(Strike { number, reason: "never done" }),
+  }
+}
+
+test "a strike changes the water of those after the struck entry, which stays in the book" {
+  var book = voyage()
+  line = book.enter(strike(6), may_be_late: false)
+  expect line == Line {
+    number: 10,
+    entry: strike(6),
+    water: Mix {},
+    soundings: [],
+    rework: Box.of(Rework {
+      revisions: [
+        Revision { number: 7, kind: :transfer, water: Mix { coastal: 400 } },
+        Revision { number: 8, kind: :discharge, water: Mix { coastal: 100 } },
+      ],
+      soundings: [
+        Sounding { tank: "A", contents: Mix { coastal: 300 } },
+        Sounding { tank: "B", contents: Mix { coastal: 200 } },
+      ],
+    }),
+  }
+
+  expect book.lines == voyage().lines + [line]
+  expect book.struck_by == Map.of_pairs([(6, 10)])
+  expect book.ship.tank("A").contents == Mix { coastal: 300 }
+}
+
+test "striking out a late entry takes back the figures that it gave" {
+  var book = voyage()
+  expect revised_by(edit book, on_day(25, :uptake("B", 200, :coastal, "Suez"))) == [7, 8]
+  expect revised_by(edit book, strike(10)) == [7, 8]
+  expect book.ship == voyage().ship and book.reworked_lines_add_up()
+}
+
+test "a strike is refused if a standing entry couldn't then have been done" {
+  var book = voyage()
+  expect book.enter(strike(7), false) fails Untimely.conflicts(8, :too_little_water("A", 0))
+  expect book == voyage()
+  expect revised_by(edit book, strike(8)) == []
+  expect revised_by(edit book, strike(7)) == []
 }

@@ -93,6 +93,7 @@ pub fn Ship.apply(edit self, operation: Operation) -> Mix fails Refusal {
     :transfer(source, destination, amount) => @transfer(source, destination, amount)
     :exchange(tank, amount, _, _) => @exchange(tank, amount)
     :discharge(tank, amount, _) => @discharge(tank, amount)
+    :strike => Mix {}
   }
 }
 
@@ -130,6 +131,7 @@ pub spec fn accounts_for(was: Ship, now: Ship, operation: Operation, shown: Mix)
     }
     :discharge(name, amount, _) =>
       shown.total() == amount and has_changed(was, now, name, lost: shown, gained: Mix {})
+    :strike => shown == Mix {}
   }
 }
 

@@ -1,5 +1,5 @@
 // The order in which the book's operations were done, which needn't be the order of its lines.
-import ./books { Entry, Line }
+import ./books { Book, Entry, Line }
 import ./operations { Name }
 
 // The book shows times to the minute, so nothing finer may decide their order.
@@ -10,41 +10,64 @@ internal fn is_in_future(entry: Entry) -> Bool { minute(entry.date()) > minute(e
 // A line, by its index in the book, and when it counts as done.
 internal data Event { index: Size, done_at: Moment }
 
-// The lines in the order done, with ties in the order of entry. New tanks play no part.
-internal fn in_order(lines: [Line]) -> List<Event> {
+// The standing lines that move water, in the order done, with ties in the order of entry.
+internal fn in_order(book: Book) -> List<Event> {
   claim every at in 1..result.size { result[at - 1].done_at <= result[at].done_at }
-  claim every event in result { is_dated(lines, event.done_at) }
-  claim every index, line in lines {
-    line.entry.operation is :add_tank(_, _) or any event in result {
-      event.index == index and event.done_at >= minute(line.entry.date())
-    }
+  claim every event in result { is_dated(book.lines, event.done_at) }
+  claim every index, line in book.lines {
+    not line.entry.operation.moves_water()
+      or book.struck_by.has(line.number)
+      or any event in result {
+        event.index == index and event.done_at >= minute(line.entry.date())
+      }
   }
 
-  var events = List<Event>(), latest = Map<Name, Moment>()
-  for index, line in lines {
-    invariant every event in events { is_dated(lines, event.done_at) }
-    invariant every _, moment in latest { is_dated(lines, moment) }
+  var events = List<Event>(), holds = Holds {}
+  for index, line in book.lines {
+    if not line.entry.operation.moves_water() { continue }
 
-    if line.entry.operation is :add_tank(_, _) { continue }
-
-    // Unless a line was late, it was worked out after the others on its tanks, and so counts as
+    // An ordinary line was worked out after those that then stood on its tanks, and so counts as
     // done no earlier. The clock may have gone back, and earlier builds took any --at.
     var done_at = minute(line.entry.date())
     if line.rework is none {
-      for sounding in line.soundings {
-        done_at = max(done_at, latest.get(sounding.tank) else done_at)
-      }
+      for sounding in line.soundings { done_at = holds.delay(done_at, sounding.tank, line.number) }
     }
 
-    for sounding in line.soundings {
-      latest[sounding.tank] = max(done_at, latest.get(sounding.tank) else done_at)
-    }
-
-    events.push(Event { index, done_at })
+    struck_by = book.struck_by.get(line.number)
+    for sounding in line.soundings { holds.add(done_at, sounding.tank, struck_by) }
+    if struck_by is none { events.push(Event { index, done_at }) }
   }
 
   events.sort_by_int(event => event.done_at.micros())
   events
+}
+
+// When the lines so far on each tank count as done. One that's struck out has still held back those
+// that were entered while it stood, and their times mustn't change.
+type Holds {
+  standing: Map<Name, Moment> = Map(),  // only the latest
+  struck: Map<Name, Heap<Hold>> = Map(),
+}
+
+data Hold { done_at: Moment, struck_by: Int }
+
+fn is_later(a: Hold, b: Hold) -> Bool { a.done_at > b.done_at }
+
+fn Holds.add(edit self, done_at: Moment, tank: Name, struck_by: Int?) {
+  if struck_by is some(by) {
+    @struck.get_or_insert(tank, Heap<Hold>()).push(Hold { done_at, struck_by: by }, is_later)
+  } else {
+    @standing[tank] = max(done_at, @standing.get(tank) else done_at)
+  }
+}
+
+// The earliest time from `moment` on that the line with this number can count as done on the tank.
+// The lines have to be taken in the order of entry.
+fn Holds.delay(edit self, moment: Moment, tank: Name, number: Int) -> Moment {
+  earliest = max(moment, @standing.get(tank) else moment)
+  edit holds = @struck.get(tank) else return earliest
+  while holds.peek() is some(hold) and hold.struck_by < number { holds.pop(is_later) }
+  max(earliest, holds.peek()?.done_at else earliest)
 }
 
 spec fn is_dated(lines: [Line], moment: Moment) -> Bool {
@@ -53,19 +76,20 @@ spec fn is_dated(lines: [Line], moment: Moment) -> Bool {
 
 // Whether both move water, and have a tank in common.
 internal spec fn share_water(line: Line, entry: Entry) -> Bool {
-  line.entry.operation is not :add_tank(_, _)
-    and entry.operation is not :add_tank(_, _)
+  line.entry.operation.moves_water()
+    and entry.operation.moves_water()
     and line.soundings.any(held => entry.operation.tanks().has(held.tank))
 }
 
-// If a new entry is late, the number of the first line on its tanks that counts as done after it.
-internal fn first_after(lines: [Line], entry: Entry) -> Int? {
-  if entry.operation is :add_tank(_, _) { return none }
+// If a new entry is late, the number of the first standing line on its tanks that counts as done
+// after it.
+internal fn first_after(book: Book, entry: Entry) -> Int? {
+  if not entry.operation.moves_water() { return none }
   done_at = minute(try entry.performed_at)
   tanks = entry.operation.tanks()
-  first = try in_order(lines).first_where(event => {
-    event.done_at > done_at and lines[event.index].soundings.any(held => tanks.has(held.tank))
+  first = try in_order(book).first_where(event => {
+    event.done_at > done_at and book.lines[event.index].soundings.any(held => tanks.has(held.tank))
   })
 
-  lines[first.index].number
+  book.lines[first.index].number
 }
