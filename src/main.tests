@@ -191,6 +191,15 @@ const wrong_commands: List<Text> = [
   "add-tank '1P\u{200b}' 1t",
   "add-tank '\u{2800}' 1t",
   "add-tank 2P 0t",
+  "strike 4",
+  "strike --reason twice",
+  "strike four --reason twice",
+  "strike 4 --reason ''",
+  "strike 4 --reason 'twice '",
+  "strike 4 --reason '\u{200b}'",
+  "strike 4 --reason 'twice\n6. A forged line'",
+  "strike 4 --reason twice --at 2020-01-01T00:00:00Z",
+  "strike 4 --reason twice --late",
 ]
 
 test "a wrong command line exits with 2, and isn't in the book" with scenarios {
@@ -218,6 +227,7 @@ table Change | command: Str {
   transfer   | "transfer 1P 1S 100t"
   exchange   | "exchange 1P --lat 10 --lon -30 --depth 4200"
   discharge  | "discharge 1P 100t --place Hull"
+  strike     | "strike 3 --reason twice"
 }
 
 test "whatever fails, an entry is whole or absent, and kept once confirmed" with scenarios {

@@ -52,7 +52,7 @@ fn is_invisible(c: Char) -> Bool {
 
 pub type EntryNumber = Int where it >= 1
 
-// The options of every command that adds an entry.
+// The options of every command that records an operation.
 pub data Stamp {
   at: PrintableTime?,   // when it was done, as in 2027-01-07T08:00:00Z, if that isn't now
   entry: EntryNumber?,  // the number that it should get, which makes the command safe to repeat
@@ -75,6 +75,11 @@ pub data Discharge {
   place: NewName,  // where the water goes ashore
 }
 
+pub data Strike {
+  reason: NewName,      // why it's struck out
+  entry: EntryNumber?,  // the number that the strike should get, which makes it safe to repeat
+}
+
 pub type Command =
   // add an empty tank, and start the book if it's new
   | add_tank(tank: NewName, capacity: Mass, Stamp)
@@ -83,6 +88,7 @@ pub type Command =
   | transfer(source: Name, destination: Name, amount: Mass, Stamp)
   | exchange(tank: Name, Exchange, Stamp)                  // record an exchange at sea
   | discharge(tank: Name, amount: Mass, Discharge, Stamp)  // record a discharge ashore
+  | strike(number: Int, Strike)                            // strike out a mistaken entry
   // say whether a discharge would release coastal water that was never exchanged
   | check_discharge(tank: Name, amount: Mass)
   | soundings        // print what each tank holds
@@ -104,6 +110,7 @@ pub Exchange is cli.Cli {
 }
 
 pub Discharge is cli.Cli { place as "--place NAME" }
+pub Strike is cli.Cli { reason as "--reason TEXT", entry as "--entry NUMBER" }
 
 test "an amount is whole kilograms, with a unit" {
   expect Mass.read(each("1500kg", "1.5t", "1.500t")) == Mass { kg: 1500 }

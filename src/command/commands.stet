@@ -4,7 +4,7 @@ pub module
 import io
 import system
 import log/journal
-import tanks/books { Entry }
+import tanks/books { Entry, Strike }
 import tanks/operations { Amount, Name, Operation, Position, Supply }
 import tanks/ships { Ship }
 import ./arguments { Command, Stamp }
@@ -63,33 +63,38 @@ fn carry_out(folder: Path, command: Command) -> Exit {
     }
     :discharge(tank, amount, options, stamp) =>
       enter(folder, :discharge(tank, amount.kg, options.place), stamp)
+    :strike(number, options) => {
+      stamp = Stamp { at: none, entry: options.entry, late: false }
+      enter(folder, :strike, stamp, Box.of(Strike { number, reason: options.reason }))
+    }
     :check_discharge(tank, amount) => check_discharge(journal.read(folder).ship, tank, amount.kg)
     :mix(tank) => print(reports.origins(journal.read(folder).ship.tank(tank).contents))
     :soundings => print(reports.soundings(journal.read(folder).ship))
-    :book => print(reports.book(journal.read(folder).lines))
+    :book => print(reports.book(journal.read(folder)))
   }
 }
 
-fn enter(folder: Path, operation: Operation, stamp: Stamp) -> Exit {
+fn enter(folder: Path, operation: Operation, stamp: Stamp, strikes: Box<Strike>? = none) -> Exit {
   // Nothing is confirmed before it's on disk.
   claim before io.write_stdout(_) { journal.record returned _ }
 
   // The entry has the clock's time, and otherwise just what the officer gave.
   claim before journal.record(_, entry, number, may_be_late) {
     last Clock.now returned now
-      and entry == Entry { operation, entered_at: now, performed_at: stamp.at }
+      and entry == Entry { operation, entered_at: now, performed_at: stamp.at, strikes }
       and number == stamp.entry
       and may_be_late == stamp.late
   }
 
-  entry = Entry { operation, entered_at: Clock.now(), performed_at: stamp.at }
-  (line, verb) = match journal.record(folder, entry, stamp.entry, stamp.late) {
-    :added(line) => (line, "Confirmed")
-    :found(line) => (line, "Already confirmed")
+  entry = Entry { operation, entered_at: Clock.now(), performed_at: stamp.at, strikes }
+  (number, answer) = match journal.record(folder, entry, stamp.entry, stamp.late) {
+    :added(line) => (line.number, "Confirmed entry {reports.entry(line, struck_by: none)}")
+    :found(line, struck_by) =>
+      (line.number, "Already confirmed entry {reports.entry(line, struck_by)}")
   }
 
-  io.write_stdout("{verb} entry {reports.entry(line)}") catch e {
-    return complain(:in_doubt, "entry {line.number} is in the book, but couldn't be printed: {e}")
+  io.write_stdout(answer) catch e {
+    return complain(:in_doubt, "entry {number} is in the book, but couldn't be printed: {e}")
   }
 
   :done

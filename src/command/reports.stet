@@ -3,7 +3,7 @@ pub module
 
 import time
 import unicode
-import tanks/books { Entry, Line, Rework, Untimely }
+import tanks/books { Book, Entry, Line, Rework, Untimely }
 import tanks/operations { Degrees, Kind }
 import tanks/ships { Refusal, Ship }
 import tanks/striking { Unstrikable }
@@ -76,7 +76,7 @@ fn warning(kind: Kind, water: Mix) -> Str {
 }
 
 // One entry of the book, with the figures that an inspector needs to check it against the last.
-pub fn entry(line: Line) -> Text {
+pub fn entry(line: Line, struck_by: Int?) -> Text {
   operation = line.entry.operation
   date = utc(line.entry.date())
   var text = "{line.number}. {date}  {heading(line.entry)}\n"
@@ -88,6 +88,7 @@ pub fn entry(line: Line) -> Text {
 
   text += warning(operation.kind(), line.water)
   if line.rework is some(rework) { text += effects(rework.value) }
+  if struck_by is some(by) { text += "    STRUCK OUT by entry {by}\n" }
   text
 }
 
@@ -107,7 +108,9 @@ fn effects(rework: Rework) -> Text {
   text
 }
 
-pub fn book(lines: [Line]) -> Text { lines.map(line => entry(line)).join("") }
+pub fn book(whole: Book) -> Text {
+  whole.lines.map(line => entry(line, whole.struck_by.get(line.number))).join("")
+}
 
 pub fn soundings(ship: Ship) -> Text {
   var rows: List<List<Text>> = [["Tank", "Holds", "Capacity", "Full"]]

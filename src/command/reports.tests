@@ -1,4 +1,3 @@
-import tanks/books { Book, Entry }
 import tanks/operations { Operation, Position }
 
 fn voyage() -> Book {
@@ -23,7 +22,7 @@ fn voyage() -> Book {
 }
 
 test "the book shows each kind of operation" {
-  expect book(voyage().lines) == """
+  expect book(voyage()) == """
     1. 1970-01-01 00:00 UTC  New tank 1P, with a capacity of 9,000 kg
         1P holds 0 kg (0 coastal, 0 exchanged, 0 fresh)
     2. 1970-01-01 01:00 UTC  New tank Fore peak, with a capacity of 2,000 kg
@@ -63,7 +62,7 @@ test "an entry that was made later shows both times" {
     performed_at: Moment.epoch() + 90m,
   })
 
-  expect entry(line) == """
+  expect entry(line, struck_by: none) == """
     1. 1970-01-01 01:30 UTC  New tank 1P, with a capacity of 9 kg
         entered 1970-01-02 01:00 UTC
         1P holds 0 kg (0 coastal, 0 exchanged, 0 fresh)

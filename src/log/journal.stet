@@ -83,7 +83,7 @@ pub fn read(folder: Path) -> Book fails Failure { open(folder, may_create: false
 
 pub type Receipt =
   | added(Line)
-  | found(Line)  // An earlier run had recorded it.
+  | found(Line, struck_by: Int?)  // An earlier run had recorded it.
 
 // Whether no record can have stayed in the log. The log has to vouch for each append that failed,
 // either in its failure or by a repair.
@@ -113,7 +113,7 @@ pub fn record(folder: Path, entry: Entry, number: Int? = none, may_be_late: Bool
   }
 
   // A line is only returned once it's counted.
-  claim if succeeds and result is :added(line) | :found(line) {
+  claim if succeeds and result is :added(line) | :found(line, _) {
     any counts.save(_, count) returned _ { line.number <= count }
       or any open returned opened { line.number <= opened.count }
   }
@@ -129,11 +129,14 @@ pub fn record(folder: Path, entry: Entry, number: Int? = none, may_be_late: Bool
 
   // A numbered entry is only ever on that line, and is only found there if it says the same.
   claim if succeeds and result is :added(line) { number is none or number == line.number }
-  claim if succeeds and result is :found(line) {
+  claim if succeeds and result is :found(line, struck_by) {
     number == line.number
       and line.entry.operation == entry.operation
       and line.entry.performed_at == entry.performed_at
-      and any open returned opened { opened.book.lines.has(line) }
+      and line.entry.strikes == entry.strikes
+      and any open returned opened {
+        opened.book.lines.has(line) and struck_by == opened.book.struck_by.get(line.number)
+      }
   }
 
   // A checkpoint has the book as it was replayed, and so nothing that hasn't been confirmed.
@@ -141,7 +144,7 @@ pub fn record(folder: Path, entry: Entry, number: Int? = none, may_be_late: Bool
     any open returned opened { identical(book, opened.book) }
   }
 
-  claim if succeeds and result is :found(_) { wal.BlockingLog.append never called }
+  claim if succeeds and result is :found(_, _) { wal.BlockingLog.append never called }
   claim if fails Failure.refused(_) { wal.BlockingLog.append never called }
   claim if fails Failure.wrong_number(_) { wal.BlockingLog.append never called }
   claim if fails Failure.untimely(_) { wal.BlockingLog.append never called }
@@ -165,7 +168,7 @@ pub fn record(folder: Path, entry: Entry, number: Int? = none, may_be_late: Bool
   if number is some(wanted) and wanted != next {
     found = opened.book.find_repeat(wanted, entry) else fail Failure.wrong_number(next)
     if opened.count < found.number { count_up_to(folder, found.number) }
-    return :found(found)
+    return :found(found, opened.book.struck_by.get(found.number))
   }
 
   // A checkpoint goes before the entry, so that it can't hold up the confirmation.

@@ -1,0 +1,136 @@
+// A mistaken entry can be struck out, and stays legible.
+import server/scenarios { CommandResult }
+import ./scenes { ballast, refusal, set_clock, with_no_book }
+
+const at_sea = "--lat -10.5 --lon -30 --depth 4200"
+
+fn enter_all(commands: [Text]) {
+  for command in commands { expect ballast(command).exit_code == 0 }
+}
+
+// Both tanks took up coastal water on 1 December, in entries 3 and 4. Entry 5 says that 1S was
+// exchanged on the 3rd, but it was really 1P.
+fn with_wrong_tank(scene: fn()) {
+  with_no_book(() => {
+    set_clock("2027-01-07T14:23:30Z")
+    enter_all([
+      "add-tank 1P 500t",
+      "add-tank 1S 500t",
+      "uptake 1P 200t --place Santos --at 2026-12-01T08:00:00Z",
+      "uptake 1S 500t --place Santos --at 2026-12-01T08:00:00Z",
+      "exchange 1S {at_sea} --at 2026-12-03T08:00:00Z",
+    ])
+
+    scene()
+  })
+}
+
+test "a struck exchange no longer passes its tank as clean, and stays in the book" with scenarios {
+  with_wrong_tank(() => {
+    before = ballast("book").stdout
+    line = """
+      6. 2027-01-07 14:23 UTC  Entry 5 struck out: wrong tank
+          1S now holds 500,000 kg (500,000 coastal, 0 exchanged, 0 fresh)
+
+      """
+
+    expect ballast("check-discharge 1S 500t").exit_code == 0
+    expect ballast("strike 5 --reason 'wrong tank'")
+      == CommandResult { stdout: "Confirmed entry {line}" }
+    expect ballast("check-discharge 1S 500t").exit_code == 5
+    expect ballast("book").stdout == "{before}    STRUCK OUT by entry 6\n{line}"
+  })
+}
+
+test "a strike shows each entry whose water it changes, with any warning" with scenarios {
+  with_wrong_tank(() => {
+    enter_all(["discharge 1S 100t --place Hull"])
+    expect ballast("strike 5 --reason 'wrong tank'").stdout == """
+      Confirmed entry 7. 2027-01-07 14:23 UTC  Entry 5 struck out: wrong tank
+          entry 6 now released 100,000 kg (100,000 coastal, 0 exchanged, 0 fresh)
+          WARNING: this released coastal water that was never exchanged
+          1S now holds 400,000 kg (400,000 coastal, 0 exchanged, 0 fresh)
+
+      """
+  })
+}
+
+test "a refused strike says why, and records nothing" with scenarios {
+  with_wrong_tank(() => {
+    enter_all(["strike 3 --reason twice"])
+    before = ballast("book")
+    for (number, message) in [
+      (0, "there's no entry 0"),
+      (7, "there's no entry 7"),
+      (Int.min_value(), "there's no entry -9223372036854775808"),
+      (6, "entry 6 is a strike, which can't be struck out or corrected"),
+      (3, "entry 3 is already struck out, by entry 6"),
+      (4, "entry 5 would then be impossible: 1S is empty"),
+    ] {
+      expect ballast("strike {number} --reason twice") == refusal(message)
+    }
+
+    expect ballast("book") == before
+  })
+}
+
+test "a numbered strike can be given again, with the same number and reason" with scenarios {
+  with_wrong_tank(() => {
+    line = Text(ballast("strike 5 --reason twice --entry 6").stdout.trim_prefix("Confirmed "))
+    scenarios.move_clock(1h)
+    expect ballast("strike 5 --reason twice --entry 6")
+      == CommandResult { stdout: "Already confirmed {line}" }
+    expect ballast("strike {each("3 --reason twice", "5 --reason thrice")} --entry 6")
+      == refusal("--entry doesn't match the book, whose next entry is 7")
+  })
+}
+
+test "a struck entry that's given again shows its mark, and stays struck out" with scenarios {
+  with_wrong_tank(() => {
+    enter_all(["strike 5 --reason 'wrong tank'"])
+    told = ballast("exchange 1S {at_sea} --at 2026-12-03T08:00:00Z --entry 5").stdout
+    expect told.starts_with("Already confirmed entry 5. ")
+    expect told.ends_with(" 0 fresh)\n    STRUCK OUT by entry 6\n")
+    expect ballast("check-discharge 1S 1t").exit_code == 5
+  })
+}
+
+// The entry that makes a new one on the tank late, if it's given this time.
+fn first_after(tank: Str, time: Str) -> Int? {
+  message = ballast("uptake {tank} 1kg --place Suez --at {time}").stderr
+  if not message.contains("add --late") { return none }
+  message.words().get(3)?.to_int()
+}
+
+test "a struck entry doesn't hold a new one back, or make it late" with scenarios {
+  with_wrong_tank(() => {
+    enter_all(["strike 5 --reason 'wrong tank'"])
+    set_clock("2026-12-02T08:00:30Z")
+    enter_all(["discharge 1S 1t --place Hull"])
+    set_clock("2027-01-07T14:23:30Z")
+    expect first_after("1S", "2026-12-02T07:59:00Z") == 7
+    expect ballast("discharge 1S 1t --place Hull --at 2026-12-02T08:00:00Z").exit_code == 0
+  })
+}
+
+test "an entry that a struck one held back still counts as done when it did" with scenarios {
+  with_wrong_tank(() => {
+    set_clock("2026-12-02T08:00:30Z")
+    enter_all(["discharge 1S 1t --place Hull", "strike 5 --reason 'wrong tank'"])
+    set_clock("2027-01-07T14:23:30Z")
+    expect first_after("1S", "2026-12-03T07:59:00Z") == 6
+  })
+}
+
+test "two forgotten operations can be entered once what's in their way is struck out"
+    with scenarios {
+  discharge = "discharge 1S 500t --place Hull --at 2026-12-05T08:00:00Z"
+  emptied = "discharge 1S 500t --place Suez --at 2026-12-04T08:00:00Z --late"
+  refilled = "uptake 1S 500t --place Suez --at 2026-12-04T09:00:00Z --late"
+  with_wrong_tank(() => {
+    enter_all([discharge])
+    expect ballast(emptied).exit_code == 1 and ballast(refilled).exit_code == 1
+    enter_all(["strike 6 --reason 'to be entered again'", emptied, refilled])
+    expect ballast(discharge).stdout.contains("released 500,000 kg (500,000 coastal")
+  })
+}
