@@ -134,3 +134,34 @@ test "two forgotten operations can be entered once what's in their way is struck
     expect ballast(discharge).stdout.contains("released 500,000 kg (500,000 coastal")
   })
 }
+
+fn tanks_listed() -> List<Text> {
+  ballast("soundings").stdout.lines()[1..].map(row => Text(row.cut(' ').0))
+}
+
+test "a tank can be struck out once no standing entry uses it, and its name is then free"
+    with scenarios {
+  with_wrong_tank(() => {
+    enter_all(["add-tank 2P 1t", "add-tank 2S 1t"])
+    expect ballast("strike 1 --reason 'not a ballast tank'")
+      == refusal("entry 3 would then be impossible: there's no tank 1P")
+
+    enter_all(["strike 3 --reason 'not ballast'"])
+    expect ballast("strike 1 --reason 'not a ballast tank'").stdout
+      == "Confirmed entry 9. 2027-01-07 14:23 UTC  Entry 1 struck out: not a ballast tank\n"
+    expect tanks_listed() == ["1S", "2P", "2S"]
+    expect ballast("uptake 1P 1t --place Hull") == refusal("there's no tank 1P")
+
+    enter_all(["add-tank 1P 5t", "uptake 1P 5t --place Hull --at 2026-11-01T00:00:00Z"])
+    expect tanks_listed() == ["1S", "2P", "2S", "1P"]
+    expect ballast("uptake 1P 1kg --place Hull") == refusal("1P has room for only 0 kg")
+  })
+}
+
+test "a book whose only tank is struck out is still a book" with scenarios {
+  with_no_book(() => {
+    enter_all(["add-tank 1P 500t", "strike 1 --reason 'wrong ship'"])
+    expect tanks_listed() == []
+    expect ballast("add-tank 1P 5t").stdout.starts_with("Confirmed entry 3. ")
+  })
+}

@@ -145,11 +145,13 @@ pub fn Book.add_reworked(edit self, line: Line) -> Bool {
 
   rework = line.rework else return false
   if line.number != @next_number() { return false }
-  if line.entry.strikes is some(strike) and striking.refusal(self, strike.number) is not none {
-    return false
-  }
 
   var ship = @ship
+  if line.entry.strikes is some(strike) {
+    if striking.refusal(self, strike.number) is not none { return false }
+    ship.refit(@lines[strike.number - 1].entry.operation)
+  }
+
   for at, sounding in rework.soundings {
     invariant shows_changes(rework.soundings[..at], @ship, ship)
 

@@ -9,15 +9,16 @@ import ./water { Mix }
 internal fn new_line(book: Book, entry: Entry) -> Line fails Refusal | Untimely {
   claim if succeeds { result.entry == entry }
 
-  var events = timeline.in_order(book), named = Set.of(entry.operation.tanks())
+  var events = timeline.in_order(book), ship = book.ship.emptied()
+  var named = Set.of(entry.operation.tanks())
   if entry.strikes is some(strike) {
+    struck = book.lines[strike.number - 1].entry.operation
     events.retain(event => event.index != strike.number - 1)
-    named.extend(book.lines[strike.number - 1].entry.operation.tanks())
+    ship.refit(struck)
+    named.extend(struck.tanks())
   }
 
   place = events.partition_point(event => event.done_at <= timeline.minute(entry.date()))
-
-  var ship = book.ship.emptied()
   var revisions = redo(edit ship, book.lines, events[..place])
   water = ship.apply(entry.operation)
   soundings = sound(ship, entry.operation.tanks())

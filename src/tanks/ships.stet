@@ -35,6 +35,12 @@ internal fn Ship.emptied(self) -> Ship {
   ship
 }
 
+// Takes away the tank that a struck operation added, if it added one.
+internal fn Ship.refit(edit self, struck: Operation) {
+  :add_tank(name, _) = struck else return
+  @tanks.retain((other, _) => other != name)
+}
+
 // Gives a tank the contents that were worked out for it. Returns false if it can't hold them.
 internal fn Ship.set_contents(edit self, name: Name, contents: Mix) -> Bool {
   tank = @tanks.get(name) else return false
