@@ -200,6 +200,12 @@ const wrong_commands: List<Text> = [
   "strike 4 --reason 'twice\n6. A forged line'",
   "strike 4 --reason twice --at 2020-01-01T00:00:00Z",
   "strike 4 --reason twice --late",
+  "strike 4 --reason twice --corrects 3",
+  "uptake 1P 1t --place Santos --corrects 4",
+  "uptake 1P 1t --place Santos --reason twice",
+  "uptake 1P 1t --place Santos --corrects 4 --reason '\u{a0}twice'",
+  "uptake 1P 1t --place Santos --corrects 4 --reason twice --late",
+  "add-tank 2P 1t --reason twice",
 ]
 
 test "a wrong command line exits with 2, and isn't in the book" with scenarios {
@@ -228,6 +234,7 @@ table Change | command: Str {
   exchange   | "exchange 1P --lat 10 --lon -30 --depth 4200"
   discharge  | "discharge 1P 100t --place Hull"
   strike     | "strike 3 --reason twice"
+  correction | "uptake 1S 100t --place Santos --corrects 3 --reason typo"
 }
 
 test "whatever fails, an entry is whole or absent, and kept once confirmed" with scenarios {

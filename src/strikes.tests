@@ -1,4 +1,4 @@
-// A mistaken entry can be struck out, and stays legible.
+// A mistaken entry can be struck out or corrected, and stays legible.
 import server/scenarios { CommandResult }
 import ./scenes { ballast, refusal, set_clock, with_no_book }
 
@@ -163,5 +163,152 @@ test "a book whose only tank is struck out is still a book" with scenarios {
     enter_all(["add-tank 1P 500t", "strike 1 --reason 'wrong ship'"])
     expect tanks_listed() == []
     expect ballast("add-tank 1P 5t").stdout.starts_with("Confirmed entry 3. ")
+  })
+}
+
+test "the ticket's slips are put right, and every row stays in the book" with scenarios {
+  with_no_book(() => {
+    set_clock("2027-01-07T14:23:30Z")
+    enter_all([
+      "add-tank 1P 500t",
+      "uptake 1P 400t --place Santos --at 2026-12-01T08:00:00Z",
+      "discharge 1P 100t --place Santos --at 2026-12-01T08:00:30Z",
+      "exchange 1P {at_sea} --at 2026-12-03T08:00:00Z",
+    ])
+
+    before = ballast("book").stdout
+    expect ballast("strike 2 --reason 'misread gauge'")
+      == refusal("entry 3 would then be impossible: 1P holds only 0 kg")
+    enter_all(["uptake 1P 450t --place Santos --corrects 2 --reason 'misread gauge'"])
+    set_clock("2027-01-07T14:25:30Z")
+    enter_all(["strike 4 --reason 'never done'"])
+    expect ballast("book").stdout
+      == before.replace("\n3. ", "\n    STRUCK OUT by entry 5\n3. ") + """
+            STRUCK OUT by entry 6
+        5. 2026-12-01 08:00 UTC  Uptake of 450,000 kg into 1P at Santos
+            entered 2027-01-07 14:23 UTC
+            corrects entry 2: misread gauge
+            took up 450,000 kg (450,000 coastal, 0 exchanged, 0 fresh)
+            1P holds 450,000 kg (450,000 coastal, 0 exchanged, 0 fresh)
+            entry 4 now replaced 350,000 kg (350,000 coastal, 0 exchanged, 0 fresh)
+            1P now holds 350,000 kg (0 coastal, 350,000 exchanged, 0 fresh)
+        6. 2027-01-07 14:25 UTC  Entry 4 struck out: never done
+            1P now holds 350,000 kg (350,000 coastal, 0 exchanged, 0 fresh)
+
+        """
+
+    expect ballast("check-discharge 1P 350t") == CommandResult {
+      exit_code: 5,
+      stdout: """
+        YES: it would release 350,000 kg of coastal water that was never exchanged
+            1P would release 350,000 kg (350,000 coastal, 0 exchanged, 0 fresh)
+
+        """,
+    }
+  })
+}
+
+const right_tank = "exchange 1P {at_sea} --corrects 5 --reason 'wrong tank'"
+
+test "a correction shows what its own tanks and the struck entry's now hold" with scenarios {
+  with_wrong_tank(() => {
+    expect ballast(right_tank).stdout == """
+      Confirmed entry 6. 2026-12-03 08:00 UTC  Exchange of all the water in 1P at 10.5 S 30 W, depth 4,200 m
+          entered 2027-01-07 14:23 UTC
+          corrects entry 5: wrong tank
+          replaced 200,000 kg (200,000 coastal, 0 exchanged, 0 fresh)
+          1P holds 200,000 kg (0 coastal, 200,000 exchanged, 0 fresh)
+          1P now holds 200,000 kg (0 coastal, 200,000 exchanged, 0 fresh)
+          1S now holds 500,000 kg (500,000 coastal, 0 exchanged, 0 fresh)
+
+      """
+  })
+}
+
+test "a correction can be struck out or corrected, which revives nothing" with scenarios {
+  undo = each("strike 6", "discharge 1P 1t --place Hull --corrects 6")
+  with_wrong_tank(() => {
+    enter_all([right_tank, "{undo} --reason 'never done'"])
+    expect ballast("check-discharge {each("1P", "1S")} 1t").exit_code == 5
+    expect ballast(right_tank) == refusal("entry 5 is already struck out, by entry 6")
+  })
+}
+
+test "a refused correction says why, and strikes nothing out" with scenarios {
+  with_wrong_tank(() => {
+    enter_all(["strike 3 --reason twice"])
+    before = ballast("book")
+    for (command, message) in [
+      ("uptake 1P 1t --place Hull --corrects 7", "there's no entry 7"),
+      (
+        "uptake 1P 1t --place Hull --corrects 6",
+        "entry 6 is a strike, which can't be struck out or corrected",
+      ),
+      ("uptake 1P 1t --place Hull --corrects 4", "entry 5 would then be impossible: 1S is empty"),
+      ("uptake 1S 501t --place Hull --corrects 4", "1S has room for only 500,000 kg"),
+      (
+        "uptake 1S 1t --place Hull --corrects 4 --at 2026-12-04T00:00:00Z",
+        "entry 5 would then be impossible: 1S is empty",
+      ),
+      (
+        "uptake 1P 1t --place Hull --corrects 5 --at 2027-01-07T14:24:00Z",
+        "--at is after the ship's clock, which says 2027-01-07 14:23 UTC",
+      ),
+      ("add-tank 2P 1t --corrects 5", "entry 5 doesn't add a tank, so add-tank can't correct it"),
+    ] {
+      expect ballast("{command} --reason typo") == refusal(message)
+    }
+
+    expect ballast("book") == before
+  })
+}
+
+test "a numbered correction can be given again, if it says just the same" with scenarios {
+  with_wrong_tank(() => {
+    line = Text(ballast("{right_tank} --entry 6").stdout.trim_prefix("Confirmed "))
+    expect ballast("{right_tank} --entry 6") == CommandResult { stdout: "Already confirmed {line}" }
+    for other in [
+      "exchange 1P {at_sea}",
+      "exchange 1P {at_sea} --corrects 4 --reason 'wrong tank'",
+      "exchange 1P {at_sea} --corrects 5 --reason typo",
+      "{right_tank} --at 2026-12-03T08:00:00Z",
+      "strike 5 --reason 'wrong tank'",
+    ] {
+      expect ballast("{other} --entry 6")
+        == refusal("--entry doesn't match the book, whose next entry is 7")
+    }
+  })
+}
+
+test "a correction, and one of that, stand in a tie where the first entry would" with scenarios {
+  with_wrong_tank(() => {
+    for number in [4, 6] {
+      enter_all([
+        "uptake 1S 1t --place Hull --corrects {number} --reason typo --at 2026-12-03T08:00:59Z",
+      ])
+      expect ballast("check-discharge 1S 1t").exit_code == 0
+    }
+  })
+}
+
+test "a far-off date is corrected with --at, and so is each entry that it held back"
+    with scenarios {
+  with_wrong_tank(() => {
+    set_clock("2099-01-01T00:00:30Z")
+    enter_all(["uptake 1P 1t --place Hull"])
+    set_clock("2027-01-07T14:23:30Z")
+    enter_all(["exchange 1P {at_sea}"])
+
+    // Without --at, each keeps its date and the time that it counts as done.
+    expect ballast("uptake 1P 2t --place Hull --corrects 6 --reason typo").stdout
+      .starts_with("Confirmed entry 8. 2099-01-01 00:00 UTC  ")
+    expect ballast("exchange 1P {at_sea} --corrects 7 --reason typo").stdout
+      .starts_with("Confirmed entry 9. 2027-01-07 14:23 UTC  ")
+    expect ballast("check-discharge 1P 1t").exit_code == 0
+
+    enter_all(["uptake 1P 2t --place Hull --corrects 8 --reason clock --at 2027-01-06T00:00:00Z"])
+    expect first_after("1P", "2027-01-07T14:23:00Z") == 9
+    enter_all(["exchange 1P {at_sea} --corrects 9 --reason clock --at 2027-01-07T14:23:00Z"])
+    enter_all(["discharge 1P 1t --place Hull --at 2027-01-07T14:23:00Z"])
   })
 }

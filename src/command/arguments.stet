@@ -57,7 +57,12 @@ pub data Stamp {
   at: PrintableTime?,   // when it was done, as in 2027-01-07T08:00:00Z, if that isn't now
   entry: EntryNumber?,  // the number that it should get, which makes the command safe to repeat
   late: Bool,           // it was done before others on its tanks, so work those out again
-} where not late or at is not none, "--late needs --at"
+  corrects: Int?,       // the mistaken entry that it strikes out, and takes the place of
+  reason: NewName?,     // why that entry is corrected
+}
+  where not late or at is not none, "--late needs --at",
+    corrects is none or reason is not none, "--corrects needs --reason",
+    reason is none or corrects is not none, "--reason needs --corrects"
 
 pub data Uptake {
   place: NewName,   // where the ship is
@@ -99,7 +104,14 @@ pub type Command =
 pub data Arguments { folder: cli.File, command: Command }
 
 pub Arguments is cli.Cli { folder as "BOOK", command as "COMMAND" }
-pub Stamp is cli.Cli { at as "--at TIME", entry as "--entry NUMBER" }
+
+pub Stamp is cli.Cli {
+  at as "--at TIME",
+  entry as "--entry NUMBER",
+  corrects as "--corrects NUMBER",
+  reason as "--reason TEXT"
+}
+
 pub Uptake is cli.Cli { place as "--place NAME" }
 
 pub Exchange is cli.Cli {

@@ -64,8 +64,15 @@ fn carry_out(folder: Path, command: Command) -> Exit {
     :discharge(tank, amount, options, stamp) =>
       enter(folder, :discharge(tank, amount.kg, options.place), stamp)
     :strike(number, options) => {
-      stamp = Stamp { at: none, entry: options.entry, late: false }
-      enter(folder, :strike, stamp, Box.of(Strike { number, reason: options.reason }))
+      stamp = Stamp {
+        at: none,
+        entry: options.entry,
+        late: false,
+        corrects: number,
+        reason: options.reason,
+      }
+
+      enter(folder, :strike, stamp)
     }
     :check_discharge(tank, amount) => check_discharge(journal.read(folder).ship, tank, amount.kg)
     :mix(tank) => print(reports.origins(journal.read(folder).ship.tank(tank).contents))
@@ -74,18 +81,21 @@ fn carry_out(folder: Path, command: Command) -> Exit {
   }
 }
 
-fn enter(folder: Path, operation: Operation, stamp: Stamp, strikes: Box<Strike>? = none) -> Exit {
+fn enter(folder: Path, operation: Operation, stamp: Stamp) -> Exit {
   // Nothing is confirmed before it's on disk.
   claim before io.write_stdout(_) { journal.record returned _ }
 
   // The entry has the clock's time, and otherwise just what the officer gave.
   claim before journal.record(_, entry, number, may_be_late) {
     last Clock.now returned now
-      and entry == Entry { operation, entered_at: now, performed_at: stamp.at, strikes }
+      and entry == Entry { ..entry, operation, entered_at: now, performed_at: stamp.at }
+      and entry.strikes?.number == stamp.corrects
+      and entry.strikes?.reason == stamp.reason
       and number == stamp.entry
       and may_be_late == stamp.late
   }
 
+  strikes = stamp.corrects.map(number => Box.of(Strike { number, reason: stamp.reason else never }))
   entry = Entry { operation, entered_at: Clock.now(), performed_at: stamp.at, strikes }
   (number, answer) = match journal.record(folder, entry, stamp.entry, stamp.late) {
     :added(line) => (line.number, "Confirmed entry {reports.entry(line, struck_by: none)}")

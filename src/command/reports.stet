@@ -78,9 +78,17 @@ fn warning(kind: Kind, water: Mix) -> Str {
 // One entry of the book, with the figures that an inspector needs to check it against the last.
 pub fn entry(line: Line, struck_by: Int?) -> Text {
   operation = line.entry.operation
-  date = utc(line.entry.date())
+  date = utc(line.date())
   var text = "{line.number}. {date}  {heading(line.entry)}\n"
-  if line.entry.performed_at is not none { text += "    entered {utc(line.entry.entered_at)}\n" }
+  corrects = if operation is :strike { none } else { line.entry.strikes }
+  if line.entry.performed_at is not none or corrects is not none {
+    text += "    entered {utc(line.entry.entered_at)}\n"
+  }
+
+  if corrects is some(strike) {
+    text += "    corrects entry {strike.number}: {strike.reason}\n"
+  }
+
   if water_verb(operation.kind()) is some(verb) { text += "    {verb} {by_origin(line.water)}\n" }
   for sounding in line.soundings {
     text += "    {sounding.tank} holds {by_origin(sounding.contents)}\n"
@@ -170,5 +178,7 @@ pub fn unstrikable(reason: Unstrikable) -> Text {
     :not_in_book(number) => "there's no entry {number}"
     :is_strike(number) => "entry {number} is a strike, which can't be struck out or corrected"
     :already_struck(number, by) => "entry {number} is already struck out, by entry {by}"
+    :is_tank(number) => "entry {number} adds a tank, so it can't be corrected"
+    :is_not_tank(number) => "entry {number} doesn't add a tank, so add-tank can't correct it"
   }
 }

@@ -122,6 +122,16 @@ test "a log with a strike that couldn't have been made isn't opened" {
   ) and (reason.contains("can't replay its record") or reason.contains("don't give the figures"))
 }
 
+test "a correction is only replayed with the date that it keeps" {
+  var book = sample_book()
+  line = book.enter(striking(2, :uptake("A", 50, :coastal, "Hull")), may_be_late: false)
+  expect replayed(book.lines) == book
+
+  rework = line.rework else panic("a correction works the book out again")
+  redated = Box.of(Rework { ..rework.value, kept_date: each(none, Moment.epoch() + 1h) })
+  expect replayed(sample_book().lines + [Line { ..line, rework: redated }]) is none
+}
+
 test "bytes that aren't a record stop the replay" {
   var book = Book.new()
   expect not replay(edit book, each("", "junk"))

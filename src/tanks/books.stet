@@ -19,7 +19,8 @@ pub data Entry {
 // The number of the entry that's struck out, and why.
 pub data Strike { number: Int, reason: Name }
 
-pub fn Entry.date(self) -> Moment { @performed_at else @entered_at }
+// A correction's line may have another date, which is why this isn't for printing.
+internal fn Entry.date(self) -> Moment { @performed_at else @entered_at }
 
 pub data Sounding { tank: Name, contents: Mix }
 
@@ -38,10 +39,13 @@ pub data Line {
   rework: Box<Rework>? = none,  // if it was late or struck out another, and boxed since few do
 }
 
+pub fn Line.date(self) -> Moment { @rework?.kept_date else @entry.date() }
+
 // What an entry changed, when the book was worked out again for it. Other lines stay as written.
 pub data Rework {
   revisions: List<Revision>,  // in the order done
   soundings: List<Sounding>,  // what the tanks that it touched held once it was entered
+  kept_date: Moment? = none,  // the struck line's, if it's a correction without --at
 }
 
 // The new figure for an earlier line whose water has changed.
@@ -93,14 +97,14 @@ pub fn Book.enter(edit self, entry: Entry, may_be_late: Bool) -> Line
   // No time stands in the way of an entry without --at, or of one that's the latest in the book.
   claim if entry.performed_at is none { Book.record called }
   claim if entry.date() <= entry.entered_at
-      and (old @lines).all(line => line.entry.date() <= entry.date()) {
+      and (old @lines).all(line => line.date() <= entry.date()) {
     Book.record called
   }
 
   // The harm of a forgotten operation: it's carried out on water that came later.
   claim if succeeds and result.rework is none and entry.performed_at is some(at) {
     every line in old @lines {
-      if timeline.share_water(line, entry) { line.entry.date().round_down(1m) <= at }
+      if timeline.share_water(line, entry) { line.date().round_down(1m) <= at }
     }
   }
 
@@ -110,9 +114,8 @@ pub fn Book.enter(edit self, entry: Entry, may_be_late: Bool) -> Line
   }
 
   if timeline.is_in_future(entry) { fail Untimely.in_future(entry.entered_at) }
-  if entry.strikes is some(strike) {
-    if striking.refusal(self, strike.number) is some(reason) { fail reason }
-  } else {
+  if striking.refusal(self, entry) is some(reason) { fail reason }
+  if entry.strikes is none {
     first_after = timeline.first_after(self, entry) else return @record(entry)
     if not may_be_late { fail Untimely.late(first_after) }
   }
@@ -144,13 +147,14 @@ pub fn Book.add_reworked(edit self, line: Line) -> Bool {
   }
 
   rework = line.rework else return false
-  if line.number != @next_number() { return false }
+  if line.number != @next_number() or striking.refusal(self, line.entry) is not none {
+    return false
+  }
+
+  if rework.kept_date != striking.kept_date(self, line.entry) { return false }
 
   var ship = @ship
-  if line.entry.strikes is some(strike) {
-    if striking.refusal(self, strike.number) is not none { return false }
-    ship.refit(@lines[strike.number - 1].entry.operation)
-  }
+  if line.entry.strikes is some(strike) { ship.refit(@lines[strike.number - 1].entry.operation) }
 
   for at, sounding in rework.soundings {
     invariant shows_changes(rework.soundings[..at], @ship, ship)

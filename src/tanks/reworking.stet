@@ -1,7 +1,8 @@
-// Works a book out again from empty tanks, in the order done, to give a late entry its true place
-// or to leave out one that's struck.
+// Works a book out again from empty tanks, in the order done, to give a late entry or a
+// correction its true place, and to leave out an entry that's struck.
 import ./books { Book, Entry, Line, Revision, Rework, Untimely, sound }
 import ./ships { Refusal, Ship }
+import ./striking
 import ./timeline { Event }
 import ./water { Mix }
 
@@ -9,16 +10,14 @@ import ./water { Mix }
 internal fn new_line(book: Book, entry: Entry) -> Line fails Refusal | Untimely {
   claim if succeeds { result.entry == entry }
 
-  var events = timeline.in_order(book), ship = book.ship.emptied()
-  var named = Set.of(entry.operation.tanks())
+  var ship = book.ship.emptied(), named = Set.of(entry.operation.tanks())
   if entry.strikes is some(strike) {
     struck = book.lines[strike.number - 1].entry.operation
-    events.retain(event => event.index != strike.number - 1)
     ship.refit(struck)
     named.extend(struck.tanks())
   }
 
-  place = events.partition_point(event => event.done_at <= timeline.minute(entry.date()))
+  (events, place) = timeline.around(book, entry)
   var revisions = redo(edit ship, book.lines, events[..place])
   water = ship.apply(entry.operation)
   soundings = sound(ship, entry.operation.tanks())
@@ -29,7 +28,8 @@ internal fn new_line(book: Book, entry: Entry) -> Line fails Refusal | Untimely 
   }
 
   present = sound(ship, ship.tanks.keys().filter(tank => named.has(tank)))
-  rework = Box.of(Rework { revisions, soundings: present })
+  rework =
+    Box.of(Rework { revisions, soundings: present, kept_date: striking.kept_date(book, entry) })
   Line { number: book.next_number(), entry, water, soundings, rework }
 }
 

@@ -1,18 +1,33 @@
-// Which entries can be struck out.
+// Which entries can be struck out, and what a correction keeps of them.
 pub module
 
-import ./books { Book }
+import ./books { Book, Entry }
 
 // Why an entry can't be struck out. Each has that entry's number.
 pub type Unstrikable =
   | not_in_book(number: Int)
   | is_strike(number: Int)
   | already_struck(number: Int, by: Int)
+  | is_tank(number: Int)
+  | is_not_tank(number: Int)
 
-// Why a new entry can't strike out the line with this number, whatever that would do to the tanks.
-internal fn refusal(book: Book, number: Int) -> Unstrikable? {
+// Why a new entry can't strike out the line that it names, whatever that would do to the tanks.
+internal fn refusal(book: Book, entry: Entry) -> Unstrikable? {
+  number = (try entry.strikes).number
   if not (1 <= number <= book.lines.size) { return :not_in_book(number) }
   if book.struck_by.get(number) is some(by) { return :already_struck(number, by) }
-  if book.lines[number - 1].entry.operation is :strike { return :is_strike(number) }
-  none
+  match (book.lines[number - 1].entry.operation, entry.operation) {
+    (:strike, _) => :is_strike(number)
+    (_, :strike) => none
+    (:add_tank(_, _), _) => :is_tank(number)
+    (_, :add_tank(_, _)) => :is_not_tank(number)
+    else => none
+  }
+}
+
+// The date that a correction without --at takes from the line that it strikes out.
+internal fn kept_date(book: Book, entry: Entry) -> Moment? {
+  strike = try entry.strikes
+  if entry.operation is :strike or entry.performed_at is not none { return none }
+  book.lines[strike.number - 1].date()
 }

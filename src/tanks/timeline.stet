@@ -7,10 +7,22 @@ internal fn minute(moment: Moment) -> Moment { moment.round_down(1m) }
 
 internal fn is_in_future(entry: Entry) -> Bool { minute(entry.date()) > minute(entry.entered_at) }
 
-// A line, by its index in the book, and when it counts as done.
-internal data Event { index: Size, done_at: Moment }
+// A line, by its index in the book, and when it counts as done. Ties go by rank, which is the index
+// too, except that a correction takes the rank of the line that it strikes out.
+internal data Event { index: Size, done_at: Moment, rank: Size }
 
-// The standing lines that move water, in the order done, with ties in the order of entry.
+fn Event.order(self) -> (Moment, Size) { (@done_at, @rank) }
+
+// The event of a correction that takes this one's place.
+fn Event.corrected(self, index: Size, entry: Entry) -> Event {
+  Event {
+    ..self,
+    index,
+    done_at: if entry.performed_at is some(at) { minute(at) } else { @done_at },
+  }
+}
+
+// The standing lines that move water, in the order done.
 internal fn in_order(book: Book) -> List<Event> {
   claim every at in 1..result.size { result[at - 1].done_at <= result[at].done_at }
   claim every event in result { is_dated(book.lines, event.done_at) }
@@ -18,28 +30,47 @@ internal fn in_order(book: Book) -> List<Event> {
     not line.entry.operation.moves_water()
       or book.struck_by.has(line.number)
       or any event in result {
-        event.index == index and event.done_at >= minute(line.entry.date())
+        event.index == index and event.done_at >= minute(line.date())
       }
   }
 
-  var events = List<Event>(), holds = Holds {}
+  var events = List<Event>(), struck_events = Map<Int, Event>(), holds = Holds {}
   for index, line in book.lines {
     if not line.entry.operation.moves_water() { continue }
 
-    // An ordinary line was worked out after those that then stood on its tanks, and so counts as
-    // done no earlier. The clock may have gone back, and earlier builds took any --at.
-    var done_at = minute(line.entry.date())
-    if line.rework is none {
-      for sounding in line.soundings { done_at = holds.delay(done_at, sounding.tank, line.number) }
+    var event = Event { index, done_at: minute(line.date()), rank: index }
+    if line.entry.strikes is some(strike) {
+      struck = struck_events.get(strike.number) else panic("both entries move water")
+      event = struck.corrected(index, line.entry)
+    } else if line.rework is none {
+      // It was worked out after those that then stood on its tanks, and so counts as done no
+      // earlier. The clock may have gone back, and earlier builds took any --at.
+      for sounding in line.soundings {
+        event.done_at = holds.delay(event.done_at, sounding.tank, line.number)
+      }
     }
 
     struck_by = book.struck_by.get(line.number)
-    for sounding in line.soundings { holds.add(done_at, sounding.tank, struck_by) }
-    if struck_by is none { events.push(Event { index, done_at }) }
+    for sounding in line.soundings { holds.add(event.done_at, sounding.tank, struck_by) }
+    if struck_by is none { events.push(event) } else { struck_events[line.number] = event }
   }
 
-  events.sort_by_int(event => event.done_at.micros())
+  events.sort_by(event => event.order())
   events
+}
+
+// The events that would stand with a new entry, and how many of them count as done before it.
+internal fn around(book: Book, entry: Entry) -> (List<Event>, Size) {
+  index = book.lines.size
+  var events = in_order(book), new = Event { index, done_at: minute(entry.date()), rank: index }
+  if entry.strikes is some(strike) {
+    // A new tank has no event, and is there from the start.
+    at = events.find_where(event => event.index == strike.number - 1) else return (events, 0)
+    new = events.remove(at).corrected(index, entry)
+  }
+
+  place = events.partition_point(event => event.order() < new.order())
+  (events, place)
 }
 
 // When the lines so far on each tank count as done. One that's struck out has still held back those
@@ -71,7 +102,7 @@ fn Holds.delay(edit self, moment: Moment, tank: Name, number: Int) -> Moment {
 }
 
 spec fn is_dated(lines: [Line], moment: Moment) -> Bool {
-  any line in lines { minute(line.entry.date()) == moment }
+  any line in lines { minute(line.date()) == moment }
 }
 
 // Whether both move water, and have a tank in common.
