@@ -218,7 +218,14 @@ test "a wrong command line exits with 2, and isn't in the book" with scenarios {
 
 test "a mistyped folder isn't taken for an empty book" with scenarios {
   with_no_book(() => {
-    expect ballast(each("soundings", "book", "uptake 1P 1t --place Santos")) == CommandResult {
+    command = each(
+      "soundings",
+      "book",
+      "uptake 1P 1t --place Santos",
+      "strike 1 --reason typo",
+      "add-tank 1P 1t --corrects 1 --reason typo",
+    )
+    expect ballast(command) == CommandResult {
       exit_code: 1,
       stderr: "ballast: there's no record book in that folder. add-tank starts one\n",
     }
@@ -235,6 +242,8 @@ table Change | command: Str {
   discharge  | "discharge 1P 100t --place Hull"
   strike     | "strike 3 --reason twice"
   correction | "uptake 1S 100t --place Santos --corrects 3 --reason typo"
+  resize     | "add-tank 1P 300t --corrects 1 --reason typo"
+  removal    | "strike 2 --reason typo"
 }
 
 test "whatever fails, an entry is whole or absent, and kept once confirmed" with scenarios {

@@ -94,6 +94,16 @@ test "an old tank can still be used by a name that a new one couldn't have" with
   })
 }
 
+test "an old tank with such a name can be corrected" with scenarios {
+  with_old_book("2027-01-07-checkpointed", () => {
+    added =
+      ballast("book").stdout.lines().filter(row => row.contains("New tank 1P\u{a0},")).join("")
+    expect ballast("add-tank '1P\u{a0}' 77t --corrects {added.cut('.').0} --reason typo").exit_code
+      == 0
+    expect ballast("soundings").stdout.contains("77,000 kg")
+  })
+}
+
 // Opening doesn't carry out the lines in a checkpoint. But on another ship, any of them could come
 // after its last one.
 test "each entry of an old book still gives the figures that were confirmed" with scenarios {

@@ -312,3 +312,52 @@ test "a far-off date is corrected with --at, and so is each entry that it held b
     enter_all(["discharge 1P 1t --place Hull --at 2027-01-07T14:23:00Z"])
   })
 }
+
+test "a tank's corrected capacity holds from the start, and the tank keeps its place"
+    with scenarios {
+  with_wrong_tank(() => {
+    enter_all(["discharge 1P 150t --place Hull"])
+    set_clock("2027-01-08T09:00:30Z")
+    expect ballast("add-tank 1P 199t --corrects 1 --reason 'wrong plan'")
+      == refusal("entry 3 would then be impossible: 1P has room for only 199,000 kg")
+    expect ballast("add-tank 1P 200t --corrects 1 --reason 'wrong plan'").stdout == """
+      Confirmed entry 7. 2027-01-07 14:23 UTC  New tank 1P, with a capacity of 200,000 kg
+          entered 2027-01-08 09:00 UTC
+          corrects entry 1: wrong plan
+          1P holds 0 kg (0 coastal, 0 exchanged, 0 fresh)
+          1P now holds 50,000 kg (50,000 coastal, 0 exchanged, 0 fresh)
+
+      """
+
+    expect ballast("soundings").stdout == """
+      Tank       Holds    Capacity    Full
+      1P     50,000 kg  200,000 kg   25.0%
+      1S    500,000 kg  500,000 kg  100.0%
+
+      """
+
+    enter_all([
+      "add-tank 1P 900t --corrects 7 --reason 'wrong again'",
+      "uptake 1P 700t --place Suez --at 2026-11-01T00:00:00Z --late",
+    ])
+  })
+}
+
+test "only add-tank with the same name corrects a tank's entry" with scenarios {
+  command = each("add-tank 1S 500t", "add-tank 2P 500t", "uptake 1P 1t --place Hull")
+  with_wrong_tank(() => {
+    expect ballast("{command} --corrects 1 --reason typo")
+      == refusal("entry 1 adds a tank, so only add-tank 1P can correct it")
+  })
+}
+
+test "striking out a tank's correction takes the tank away" with scenarios {
+  with_wrong_tank(() => {
+    enter_all([
+      "add-tank 2P 1t",
+      "add-tank 2P 2t --corrects 6 --reason typo",
+      "strike 7 --reason typo",
+    ])
+    expect tanks_listed() == ["1P", "1S"]
+  })
+}

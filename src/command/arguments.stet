@@ -87,7 +87,7 @@ pub data Strike {
 
 pub type Command =
   // add an empty tank, and start the book if it's new
-  | add_tank(tank: NewName, capacity: Mass, Stamp)
+  | add_tank(tank: Name, capacity: Mass, Stamp)
   | uptake(tank: Name, amount: Mass, Uptake, Stamp)  // record an uptake
   // record a transfer between two tanks
   | transfer(source: Name, destination: Name, amount: Mass, Stamp)
@@ -102,6 +102,14 @@ pub type Command =
 
 // Keeps a ballast water record book in the folder BOOK. Write amounts as 1500kg or 1.5t.
 pub data Arguments { folder: cli.File, command: Command }
+  where has_good_tank_name(command),
+    "TANK: can't be blank, or start or end with a space or anything invisible"
+
+// A correction repeats a name that's in the book, even one that a new tank couldn't have.
+fn has_good_tank_name(command: Command) -> Bool {
+  :add_tank(tank, _, stamp) = command else return true
+  stamp.corrects is not none or has_visible_ends(tank)
+}
 
 pub Arguments is cli.Cli { folder as "BOOK", command as "COMMAND" }
 

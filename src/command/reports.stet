@@ -178,7 +178,7 @@ pub fn unstrikable(reason: Unstrikable) -> Text {
     :not_in_book(number) => "there's no entry {number}"
     :is_strike(number) => "entry {number} is a strike, which can't be struck out or corrected"
     :already_struck(number, by) => "entry {number} is already struck out, by entry {by}"
-    :is_tank(number) => "entry {number} adds a tank, so it can't be corrected"
+    :is_tank(number, tank) => "entry {number} adds a tank, so only add-tank {tank} can correct it"
     :is_not_tank(number) => "entry {number} doesn't add a tank, so add-tank can't correct it"
   }
 }

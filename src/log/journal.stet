@@ -163,7 +163,8 @@ pub fn record(folder: Path, entry: Entry, number: Int? = none, may_be_late: Bool
       and any wal.BlockingLog.append(_, saved) failed _ { saved == records.encode_line(line) }
   }
 
-  var opened = open(folder, may_create: entry.operation is :add_tank(_, _))
+  var opened =
+    open(folder, may_create: entry.operation is :add_tank(_, _) and entry.strikes is none)
   next = opened.book.next_number()
   if number is some(wanted) and wanted != next {
     found = opened.book.find_repeat(wanted, entry) else fail Failure.wrong_number(next)

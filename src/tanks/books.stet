@@ -154,7 +154,9 @@ pub fn Book.add_reworked(edit self, line: Line) -> Bool {
   if rework.kept_date != striking.kept_date(self, line.entry) { return false }
 
   var ship = @ship
-  if line.entry.strikes is some(strike) { ship.refit(@lines[strike.number - 1].entry.operation) }
+  if line.entry.strikes is some(strike) {
+    ship.refit(@lines[strike.number - 1].entry.operation, line.entry.operation)
+  }
 
   for at, sounding in rework.soundings {
     invariant shows_changes(rework.soundings[..at], @ship, ship)

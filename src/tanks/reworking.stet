@@ -13,13 +13,13 @@ internal fn new_line(book: Book, entry: Entry) -> Line fails Refusal | Untimely 
   var ship = book.ship.emptied(), named = Set.of(entry.operation.tanks())
   if entry.strikes is some(strike) {
     struck = book.lines[strike.number - 1].entry.operation
-    ship.refit(struck)
+    ship.refit(struck, entry.operation)
     named.extend(struck.tanks())
   }
 
   (events, place) = timeline.around(book, entry)
   var revisions = redo(edit ship, book.lines, events[..place])
-  water = ship.apply(entry.operation)
+  water = if entry.operation.moves_water() { ship.apply(entry.operation) } else { Mix {} }
   soundings = sound(ship, entry.operation.tanks())
   revisions.append(redo(edit ship, book.lines, events[place..]))
 

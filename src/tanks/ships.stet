@@ -35,10 +35,15 @@ internal fn Ship.emptied(self) -> Ship {
   ship
 }
 
-// Takes away the tank that a struck operation added, if it added one.
-internal fn Ship.refit(edit self, struck: Operation) {
+// If a struck operation added a tank, takes that away. If the one that's recorded instead adds it
+// again, the tank keeps its place, and is empty with its new capacity.
+internal fn Ship.refit(edit self, struck: Operation, instead: Operation) {
   :add_tank(name, _) = struck else return
-  @tanks.retain((other, _) => other != name)
+  if instead is :add_tank(_, capacity) {
+    @tanks[name] = Tank { capacity }
+  } else {
+    @tanks.retain((other, _) => other != name)
+  }
 }
 
 // Gives a tank the contents that were worked out for it. Returns false if it can't hold them.

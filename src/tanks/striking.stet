@@ -2,13 +2,14 @@
 pub module
 
 import ./books { Book, Entry }
+import ./operations { Name }
 
 // Why an entry can't be struck out. Each has that entry's number.
 pub type Unstrikable =
   | not_in_book(number: Int)
   | is_strike(number: Int)
   | already_struck(number: Int, by: Int)
-  | is_tank(number: Int)
+  | is_tank(number: Int, tank: Name)  // Only a tank of that name can take its place.
   | is_not_tank(number: Int)
 
 // Why a new entry can't strike out the line that it names, whatever that would do to the tanks.
@@ -19,7 +20,8 @@ internal fn refusal(book: Book, entry: Entry) -> Unstrikable? {
   match (book.lines[number - 1].entry.operation, entry.operation) {
     (:strike, _) => :is_strike(number)
     (_, :strike) => none
-    (:add_tank(_, _), _) => :is_tank(number)
+    (:add_tank(tank, _), :add_tank(again, _)) if again == tank => none
+    (:add_tank(tank, _), _) => :is_tank(number, tank)
     (_, :add_tank(_, _)) => :is_not_tank(number)
     else => none
   }
