@@ -1,6 +1,5 @@
 import random
-import ./model { Step, Tanks, capacity, draw_step, model_step, names, share_a_tank }
-import ./operations { Amount, Position }
+import ./model { Step, Tanks, capacity, draw_step, model_step, names, operation_for, share_a_tank }
 
 fn entry(operation: Operation) -> Entry { Entry { operation, entered_at: Moment.epoch() } }
 
@@ -18,23 +17,6 @@ test "a line has its number, the water, and the soundings afterwards" {
       Sounding { tank: "A", contents: Mix { coastal: 500 } },
       Sounding { tank: "B", contents: Mix { coastal: 100 } },
     ],
-  }
-}
-
-fn operation_for(step: Step) -> Operation {
-  match step {
-    :take_coastal(tank, amount) => :uptake(names[tank], amount, :coastal, "Santos")
-    :take_fresh(tank, amount) => :uptake(names[tank], amount, :generator, "Santos")
-    :transfer(source, destination, amount) => :transfer(names[source], names[destination], amount)
-    :exchange(tank, amount) => {
-      :exchange(
-        names[tank],
-        amount.map(kg => Amount(kg)),
-        Position { latitude: 0, longitude: 0 },
-        4000,
-      )
-    }
-    :discharge(tank, amount) => :discharge(names[tank], amount, "Hull")
   }
 }
 

@@ -2,7 +2,7 @@
 pub module
 
 import random
-import ./operations { Name }
+import ./operations { Amount, Name, Operation, Position }
 
 // The tanks are few and small, so that steps often fill, empty and mix them.
 pub type TankIndex = Int where 0 <= it <= 2
@@ -32,6 +32,23 @@ pub fn tanks_of(step: Step) -> List<Int> {
 
 pub fn share_a_tank(a: Step, b: Step) -> Bool { tanks_of(a).any(tank => tanks_of(b).has(tank)) }
 
+pub fn operation_for(step: Step) -> Operation {
+  match step {
+    :take_coastal(tank, amount) => :uptake(names[tank], amount, :coastal, "Santos")
+    :take_fresh(tank, amount) => :uptake(names[tank], amount, :generator, "Santos")
+    :transfer(source, destination, amount) => :transfer(names[source], names[destination], amount)
+    :exchange(tank, amount) => {
+      :exchange(
+        names[tank],
+        amount.map(kg => Amount(kg)),
+        Position { latitude: 0, longitude: 0 },
+        4000,
+      )
+    }
+    :discharge(tank, amount) => :discharge(names[tank], amount, "Hull")
+  }
+}
+
 pub fn draw_step(edit rng: random.Rng) -> Step {
   tank = rng.below(3)
   kg = 1 + rng.below(40)
@@ -45,21 +62,21 @@ pub fn draw_step(edit rng: random.Rng) -> Step {
 }
 
 // A plain model, from SPEC.md and NOTES.md. It returns false for a step that has to be refused.
-pub fn model_step(edit tanks: Tanks, step: Step) -> Bool {
+pub fn model_step(edit tanks: Tanks, step: Step, capacities: [Int; 3] = [capacity; 3]) -> Bool {
   before = tanks
   levels = tanks.map(tank => tank.sum())
   match step {
     :take_coastal(tank, amount) => {
-      if levels[tank] + amount > capacity { return false }
+      if levels[tank] + amount > capacities[tank] { return false }
       tanks[tank][0] += amount
     }
     :take_fresh(tank, amount) => {
-      if levels[tank] + amount > capacity { return false }
+      if levels[tank] + amount > capacities[tank] { return false }
       tanks[tank][2] += amount
     }
     :transfer(source, destination, amount) => {
       if source == destination or amount > levels[source] { return false }
-      if levels[destination] + amount > capacity { return false }
+      if levels[destination] + amount > capacities[destination] { return false }
       for origin, held in before[source] {
         tanks[source][origin] -= held * amount / levels[source]
         tanks[destination][origin] += held * amount / levels[source]
