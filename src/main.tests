@@ -279,6 +279,14 @@ test "whatever fails, a late entry has all its effects or none" with scenarios {
   })
 }
 
+test "whatever fails, a strike or a correction has all its effects or none" with scenarios {
+  set_time_limit(120s)
+  command = each("strike 4", "uptake 1S 10t --place Santos --corrects 4")
+  with_dated_ship(() => {
+    check_all_or_nothing("book {command} --reason typo --entry 6", reads: reads + ["book mix 1S"])
+  })
+}
+
 test "whatever fails, the first entry is whole or absent" with scenarios {
   set_time_limit(120s)
   with_no_book(() => check_all_or_nothing("book add-tank 1P 500t --entry 1", reads: reads))
@@ -387,6 +395,17 @@ test "a late entry takes turns with another on its tank" with scenarios {
   set_time_limit(120s)
   rival = each(late_discharge, "book transfer 1P 1S 100t")
   with_dated_ship(() => check_concurrent(late_discharge, rival, reads: reads))
+}
+
+test "two officers can't both strike out an entry, or use a tank as it's struck out"
+    with scenarios {
+  set_time_limit(120s)
+  (first, second) = each(
+    ("book strike 3 --reason twice", "book uptake 1P 1t --place Hull --corrects 3 --reason typo"),
+    ("book strike 2 --reason twice", "book transfer 1P 1S 1t"),
+  )
+
+  with_ship(() => check_concurrent(first, second, reads: reads))
 }
 
 test "two commands can start the book at once" with scenarios {

@@ -17,9 +17,14 @@ type Mishap = killed(Changes) | power_cut(Changes, Seed) | bad_disk(Changes, Fai
 type Mishaps = List<Mishap> where it.size <= 3
 type MinutesAgo = Int where 0 <= it <= 20
 
+// Each names the line that's this many before the last.
+type Mend = strike(LinesBack) | correct(LinesBack)
+type LinesBack = Int where 0 <= it <= 9
+
 data Turn {
   step: Step,
-  ago: MinutesAgo?,      // The entry has --at and --late.
+  ago: MinutesAgo?,      // The entry has --at, and --late unless it's a correction.
+  mend: Mend?,           // A strike has no use for the step or the time.
   mishaps: Mishaps,      // The officer gives the entry once for each of these,
   is_given_again: Bool,  // and may then give it in peace, or else just looks at the book.
   is_cut_after: Bool,    // The power then fails, which leaves the next turn a recovery to do.
@@ -66,32 +71,44 @@ fn heading(step: Step, place: Str) -> Text {
 }
 
 // An entry that the model has accepted, with the row that the book last gave its water.
-data Done { number: Int, minute: Int, step: Step, water: Text = "" }
+data Done { number: Int, minute: Int, rank: Int, step: Step, water: Text = "" }
 
 // What would follow from a new entry, and the rows of figures that its line should have.
 data Outcome { done: List<Done>, tanks: Tanks, rows: Text }
 
-// Does all the entries from the start, in the order done. Returns none if any is refused.
-fn work_out(earlier: [Done], new: Done) -> Outcome? {
-  var done = (earlier + [new]).sorted_by(entry => (entry.minute, entry.number))
-  var tanks: Tanks = [[0; 3]; 3], rows = "", named = tanks_of(new.step)
+// Does all the standing entries from the start, in the order done. Returns none if any is refused.
+fn work_out(earlier: [Done], new: Done?, struck: Done?) -> Outcome? {
+  var done = earlier.filter(entry => entry.number != struck?.number), named = List<Int>()
+  if new is some(entry) { done.push(entry) }
+  for changed in [new, struck] {
+    if changed is some(entry) { named += tanks_of(entry.step) }
+  }
+
+  done.sort_by(entry => (entry.minute, entry.rank))
+  var tanks: Tanks = [[0; 3]; 3], rows = "", revised = ""
   for edit entry in done {
     was = tanks
     if not model_step(edit tanks, entry.step) { return none }
     water = water_row(entry.step, was, tanks)
-    if entry.number == new.number {
+    if entry.number == new?.number {
       rows += "    {water}\n"
-      for tank in tanks_of(new.step) { rows += "    {names[tank]} holds {in_words(tanks[tank])}\n" }
+      for tank in tanks_of(entry.step) {
+        rows += "    {names[tank]} holds {in_words(tanks[tank])}\n"
+      }
+
       rows += warning_row(entry.step, was)
     } else if water != entry.water {
-      rows += "    entry {entry.number} now {water}\n{warning_row(entry.step, was)}"
+      revised += "    entry {entry.number} now {water}\n{warning_row(entry.step, was)}"
       named += tanks_of(entry.step)
     }
 
     entry.water = water
   }
 
-  if earlier.any(entry => entry.minute > new.minute and share_a_tank(entry.step, new.step)) {
+  rows += revised
+  is_late = new is some(made)
+    and earlier.any(entry => entry.minute > made.minute and share_a_tank(entry.step, made.step))
+  if is_late or struck is not none {
     for tank, name in names {
       if named.has(tank) { rows += "    {name} now holds {in_words(tanks[tank])}\n" }
     }
@@ -152,8 +169,7 @@ fn try_entry(command: Str, mishap: Mishap) -> Told {
 type Voyage {
   tanks: Tanks = [[0; 3]; 3],
   done: List<Done> = [],
-  book: Text = "",
-  entries: Int = 0,
+  lines: List<Text> = [],
   kept_unseen: Int = 0,
   lost_unseen: Int = 0,
   checkpoints: Set<Int> = Set(),  // how many lines each one held
@@ -161,24 +177,65 @@ type Voyage {
 
 fn clock_at(minute: Int) -> Text { "{(minute / 60).zero_pad(2)}:{(minute % 60).zero_pad(2)}" }
 
+fn Voyage.book(self) -> Text { @lines.join("") }
+
+// A turn's command, the rows that its line starts with, and the entry that it adds to the model.
+data Plan { command: Text, top: Text, new: Done? }
+
+fn plan_step(turn: Turn, number: Int, now: Int, target: Int?, struck: Done?) -> Plan {
+  place = if turn.is_wordy { "x".repeat(9000) } else { "Hull" }
+  minute = if turn.ago is some(ago) { now - ago } else { struck?.minute else now }
+  var command = command_for(turn.step, place)
+  var top = "{number}. 2027-04-01 {clock_at(minute)} UTC  {heading(turn.step, place)}\n"
+  if turn.ago is not none { command += " --at 2027-04-01T{clock_at(minute)}:00Z" }
+  if turn.ago is not none or target is not none {
+    top += "    entered 2027-04-01 {clock_at(now)} UTC\n"
+  }
+
+  if target is some(corrected) {
+    command += " --corrects {corrected} --reason typo"
+    top += "    corrects entry {corrected}: typo\n"
+  } else if turn.ago is not none {
+    command += " --late"
+  }
+
+  Plan {
+    command,
+    top,
+    new: Done { number, minute, rank: struck?.rank else number, step: turn.step },
+  }
+}
+
+fn plan_strike(number: Int, now: Int, target: Int) -> Plan {
+  Plan {
+    command: "strike {target} --reason twice",
+    top: "{number}. 2027-04-01 {clock_at(now)} UTC  Entry {target} struck out: twice\n",
+    new: none,
+  }
+}
+
 // The first turn is an hour into the day, so that a late entry is on the same date.
 fn Voyage.take_turn(edit self, turn: Turn, turns_taken: Int) {
   now = 60 + turns_taken
   set_clock("2027-04-01T{clock_at(now)}:30Z")
-  place = if turn.is_wordy { "x".repeat(9000) } else { "Hull" }
-  number = @entries + 1
-  minute = now - (turn.ago else 0)
+  number = @lines.size + 1
 
-  var command = "{command_for(turn.step, place)} --entry {number}"
-  var top = "{number}. 2027-04-01 {clock_at(minute)} UTC  {heading(turn.step, place)}\n"
-  if turn.ago is not none {
-    command += " --at 2027-04-01T{clock_at(minute)}:00Z --late"
-    top += "    entered 2027-04-01 {clock_at(now)} UTC\n"
+  // The tanks' own entries are left to tanks/striking.tests.
+  target = turn.mend.map(mend => match mend {
+    :strike(back) | :correct(back) => max(@lines.size - back, names.size + 1)
+  })
+
+  struck: Done? = @done.filter(entry => entry.number == target).first()
+  plan = if turn.mend is some(:strike(_)) and target is some(mistaken) {
+    plan_strike(number, now, mistaken)
+  } else {
+    plan_step(turn, number, now, target, struck)
   }
 
-  outcome = work_out(@done, Done { number, minute, step: turn.step })
+  command = "{plan.command} --entry {number}"
+  outcome = if struck?.number == target { work_out(@done, plan.new, struck) } else { none }
   is_allowed = outcome is not none
-  line = if outcome is some(allowed) { top + allowed.rows } else { "" }
+  line = if outcome is some(allowed) { plan.top + allowed.rows } else { "" }
 
   var told = turn.mishaps.map(mishap => try_entry(command, mishap))
   if turn.is_given_again or told.is_empty() {
@@ -196,7 +253,7 @@ fn Voyage.take_turn(edit self, turn: Turn, turns_taken: Int) {
   is_kept = if told.has(:recorded) {
     true
   } else if is_allowed and told.has(:nothing) {
-    was_kept = printed.stdout != @book
+    was_kept = printed.stdout != @book()
     if was_kept { @kept_unseen += 1 } else { @lost_unseen += 1 }
     was_kept
   } else {
@@ -207,12 +264,12 @@ fn Voyage.take_turn(edit self, turn: Turn, turns_taken: Int) {
     kept = outcome else panic("the book has an entry that the model refuses")
     @tanks = kept.tanks
     @done = kept.done
-    @book += line
-    @entries = number
+    @lines.push(line)
+    if target is some(mistaken) { @lines[mistaken - 1] += "    STRUCK OUT by entry {number}\n" }
   }
 
-  expect printed.stdout == @book
-  if lines_in_checkpoint(@entries) is some(count) { @checkpoints.add(count) }
+  expect printed.stdout == @book()
+  if lines_in_checkpoint(@lines.size) is some(count) { @checkpoints.add(count) }
   if turn.is_cut_after { cut_power(0) }
 }
 
@@ -224,14 +281,16 @@ fn sail(turns: [Turn]) -> Voyage {
   set_clock("2027-03-31T12:00:30Z")
   for name in names {
     expect ballast("add-tank {name} {capacity}kg").exit_code == 0
-    voyage.entries += 1
-    voyage.book += "{voyage.entries}. 2027-03-31 12:00 UTC  New tank {name}, with a capacity of "
-      + "{capacity} kg\n    {name} holds {in_words([0, 0, 0])}\n"
+    voyage.lines.push(
+      "{voyage.lines.size + 1}. 2027-03-31 12:00 UTC  New tank {name}, with a capacity of "
+        + "{capacity} kg\n    {name} holds {in_words([0, 0, 0])}\n"
+    )
   }
 
   calm = loading.map(step => Turn {
     step,
     ago: none,
+    mend: none,
     mishaps: [],
     is_given_again: false,
     is_cut_after: false,
@@ -241,7 +300,7 @@ fn sail(turns: [Turn]) -> Voyage {
   for index, turn in calm + turns { voyage.take_turn(turn, index) }
 
   cut_power(0)
-  expect ballast("book").stdout == voyage.book
+  expect ballast("book").stdout == voyage.book()
   check_tanks(voyage.tanks)
   voyage
 }
@@ -260,13 +319,23 @@ fn draw_mishap(edit rng: random.Rng) -> Mishap {
   }
 }
 
+fn draw_mend(edit rng: random.Rng) -> Mend? {
+  match rng.below(7) {
+    0 => :strike(rng.below(10))
+    1 | 2 => :correct(rng.below(10))
+    else => none
+  }
+}
+
 // Generated voyages are short, and nothing says that they reach the hard cases. These do.
 test "a long voyage matches it through several checkpoints" with scenarios {
   set_time_limit(120s)
   var rng = random.new(each(1..=6))
+  has_mends = each(false, true)
   turns = List.filled_by(150, index => Turn {
     step: draw_step(edit rng),
     ago: if rng.below(3) == 0 { rng.below(21) } else { none },
+    mend: if has_mends and index % 10 != 0 { draw_mend(edit rng) } else { none },
     mishaps: List.filled_by(rng.below(4), _ => draw_mishap(edit rng)),
     is_given_again: rng.below(3) == 0,
     is_cut_after: rng.below(3) == 0,
@@ -275,8 +344,11 @@ test "a long voyage matches it through several checkpoints" with scenarios {
 
   with_no_book(() => {
     voyage = sail(turns)
-    expect voyage.entries >= 50 and voyage.checkpoints.size >= 3
+    expect voyage.lines.size >= 50 and voyage.checkpoints.size >= 3
     expect voyage.kept_unseen > 0 and voyage.lost_unseen > 0
-    expect voyage.book.count("\n    entry ") >= 10
+    expect voyage.book().count("\n    entry ") >= 10
+    if has_mends {
+      expect voyage.book().count("struck out: ") >= 3 and voyage.book().count("corrects entry") >= 3
+    }
   })
 }
