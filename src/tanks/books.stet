@@ -70,6 +70,14 @@ pub type Book {
   claim every line in @lines {
     if line.entry.strikes is some(strike) { @struck_by.get(strike.number) == line.number }
   }
+  // A correction is of the same sort as what it strikes out, and has that date unless it has --at.
+  claim every line in @lines {
+    if line.entry.strikes is some(strike) and line.entry.operation is not :strike {
+      @lines.get(strike.number - 1) is some(struck)
+        and struck.entry.operation.moves_water() == line.entry.operation.moves_water()
+        and line.date() == (line.entry.performed_at else struck.date())
+    }
+  }
   // Lines are only ever added.
   claim every method { @lines.starts_with(old @lines) }
 
@@ -93,24 +101,39 @@ pub fn Book.enter(edit self, entry: Entry, may_be_late: Bool) -> Line
   claim if fails { identical(self, old self) }
   claim if succeeds { @lines == old @lines + [result] and result.entry == entry }
   claim if succeeds { entry.date().round_down(1m) <= entry.entered_at }
+  claim if succeeds and entry.strikes is none { result.date() == entry.date() }
 
   // No time stands in the way of an entry without --at, or of one that's the latest in the book.
-  claim if entry.performed_at is none { Book.record called }
-  claim if entry.date() <= entry.entered_at
+  claim if entry.strikes is none and entry.performed_at is none { Book.record called }
+  claim if entry.strikes is none
+      and entry.date() <= entry.entered_at
       and (old @lines).all(line => line.date() <= entry.date()) {
     Book.record called
+  }
+
+  // A strike or a correction is never late, and a struck line never makes another entry late.
+  claim if fails Untimely.late(number) { entry.strikes is none and not @struck_by.has(number) }
+
+  // Only a line that's in the book, still stands and isn't a strike can be struck out.
+  claim if succeeds and entry.strikes is some(strike) {
+    (old @lines).get(strike.number - 1) is some(struck)
+      and struck.entry.operation is not :strike
+      and not (old @struck_by).has(strike.number)
   }
 
   // The harm of a forgotten operation: it's carried out on water that came later.
   claim if succeeds and result.rework is none and entry.performed_at is some(at) {
     every line in old @lines {
-      if timeline.share_water(line, entry) { line.date().round_down(1m) <= at }
+      if timeline.share_water(line, entry) and not (old @struck_by).has(line.number) {
+        line.date().round_down(1m) <= at
+      }
     }
   }
 
   claim if succeeds and result.rework is none { last Book.record returned line and line == result }
   claim if succeeds and result.rework is some(rework) {
-    may_be_late and shows_changes(rework.soundings, old @ship, @ship)
+    (may_be_late or entry.strikes is not none)
+      and has_effects(entry, rework.soundings, old self, @ship)
   }
 
   if timeline.is_in_future(entry) { fail Untimely.in_future(entry.entered_at) }
@@ -125,15 +148,32 @@ pub fn Book.enter(edit self, entry: Entry, may_be_late: Bool) -> Line
   line
 }
 
-// Whether each tank is the size that it was, and holds what's shown for it, or else what it held.
-spec fn shows_changes(soundings: [Sounding], was: Ship, now: Ship) -> Bool {
+// Whether the tanks are as the soundings show, and a tank whose own line is struck out is gone or
+// has its corrected capacity.
+spec fn has_effects(entry: Entry, soundings: [Sounding], was: Book, now: Ship) -> Bool {
+  if entry.strikes is some(strike)
+      and was.lines.get(strike.number - 1) is some(struck)
+      and struck.entry.operation is :add_tank(name, _) {
+    shows_changes(soundings, was.ship, now, refitted: name) and match entry.operation {
+      :strike => not now.tanks.has(name)
+      :add_tank(again, capacity) => again == name and now.tanks.get(name)?.capacity == capacity
+      else => false
+    }
+  } else {
+    shows_changes(soundings, was.ship, now, refitted: none)
+  }
+}
+
+// Whether each tank holds what's shown for it. Unless it was refitted, it's the size that it was,
+// and holds what it held if nothing is shown.
+spec fn shows_changes(soundings: [Sounding], was: Ship, now: Ship, refitted: Name?) -> Bool {
   every name: Name {
     if soundings.any(sounding => sounding.tank == name) {
       now.tanks.get(name) is some(tank)
-        and was.tanks.get(name)?.capacity == tank.capacity
+        and (name == refitted or was.tanks.get(name)?.capacity == tank.capacity)
         and soundings.has(Sounding { tank: name, contents: tank.contents })
     } else {
-      now.tanks.get(name) == was.tanks.get(name)
+      name == refitted or now.tanks.get(name) == was.tanks.get(name)
     }
   }
 }
@@ -143,7 +183,7 @@ spec fn shows_changes(soundings: [Sounding], was: Ship, now: Ship) -> Bool {
 pub fn Book.add_reworked(edit self, line: Line) -> Bool {
   claim if result { @lines == old @lines + [line] } else { identical(self, old self) }
   claim if result {
-    line.rework is some(rework) and shows_changes(rework.soundings, old @ship, @ship)
+    line.rework is some(rework) and has_effects(line.entry, rework.soundings, old self, @ship)
   }
 
   rework = line.rework else return false
@@ -158,8 +198,9 @@ pub fn Book.add_reworked(edit self, line: Line) -> Bool {
     ship.refit(@lines[strike.number - 1].entry.operation, line.entry.operation)
   }
 
+  spec refitted = ship
   for at, sounding in rework.soundings {
-    invariant shows_changes(rework.soundings[..at], @ship, ship)
+    invariant shows_changes(rework.soundings[..at], refitted, ship, refitted: none)
 
     if not ship.set_contents(sounding.tank, sounding.contents) { return false }
   }

@@ -25,7 +25,10 @@ fn Event.corrected(self, index: Size, entry: Entry) -> Event {
 // The standing lines that move water, in the order done.
 internal fn in_order(book: Book) -> List<Event> {
   claim every at in 1..result.size { result[at - 1].done_at <= result[at].done_at }
-  claim every event in result { is_dated(book.lines, event.done_at) }
+  claim every event in result {
+    is_dated(book.lines, event.done_at) and not book.struck_by.has(event.index + 1)
+  }
+
   claim every index, line in book.lines {
     not line.entry.operation.moves_water()
       or book.struck_by.has(line.number)
@@ -36,6 +39,28 @@ internal fn in_order(book: Book) -> List<Event> {
 
   var events = List<Event>(), struck_events = Map<Int, Event>(), holds = Holds {}
   for index, line in book.lines {
+    invariant every event in events {
+      is_dated(book.lines, event.done_at) and not book.struck_by.has(event.index + 1)
+    }
+
+    invariant every number, event in struck_events {
+      is_dated(book.lines, event.done_at)
+        and 1 <= number <= index
+        and event.done_at >= minute(book.lines[number - 1].date())
+    }
+
+    invariant every moment: Moment {
+      if holds.has(moment) { is_dated(book.lines, moment) }
+    }
+
+    invariant every at in 0..index {
+      not book.lines[at].entry.operation.moves_water()
+        or book.struck_by.has(at + 1)
+        or any event in events {
+          event.index == at and event.done_at >= minute(book.lines[at].date())
+        }
+    }
+
     if not line.entry.operation.moves_water() { continue }
 
     var event = Event { index, done_at: minute(line.date()), rank: index }
@@ -45,13 +70,11 @@ internal fn in_order(book: Book) -> List<Event> {
     } else if line.rework is none {
       // It was worked out after those that then stood on its tanks, and so counts as done no
       // earlier. The clock may have gone back, and earlier builds took any --at.
-      for sounding in line.soundings {
-        event.done_at = holds.delay(event.done_at, sounding.tank, line.number)
-      }
+      event.done_at = holds.delay(event.done_at, line)
     }
 
     struck_by = book.struck_by.get(line.number)
-    for sounding in line.soundings { holds.add(event.done_at, sounding.tank, struck_by) }
+    holds.add(event.done_at, line, struck_by)
     if struck_by is none { events.push(event) } else { struck_events[line.number] = event }
   }
 
@@ -84,21 +107,63 @@ data Hold { done_at: Moment, struck_by: Int }
 
 fn is_later(a: Hold, b: Hold) -> Bool { a.done_at > b.done_at }
 
-fn Holds.add(edit self, done_at: Moment, tank: Name, struck_by: Int?) {
-  if struck_by is some(by) {
-    @struck.get_or_insert(tank, Heap<Hold>()).push(Hold { done_at, struck_by: by }, is_later)
-  } else {
-    @standing[tank] = max(done_at, @standing.get(tank) else done_at)
+spec fn Holds.has(self, moment: Moment) -> Bool {
+  (any _, latest in @standing { latest == moment }) or any _, heap in @struck {
+    any hold in heap.items() { hold.done_at == moment }
   }
 }
 
-// The earliest time from `moment` on that the line with this number can count as done on the tank.
-// The lines have to be taken in the order of entry.
-fn Holds.delay(edit self, moment: Moment, tank: Name, number: Int) -> Moment {
-  earliest = max(moment, @standing.get(tank) else moment)
-  edit holds = @struck.get(tank) else return earliest
-  while holds.peek() is some(hold) and hold.struck_by < number { holds.pop(is_later) }
-  max(earliest, holds.peek()?.done_at else earliest)
+fn Holds.add(edit self, done_at: Moment, line: Line, struck_by: Int?) {
+  claim every moment: Moment {
+    if @has(moment) { moment == done_at or (old self).has(moment) }
+  }
+
+  for sounding in line.soundings {
+    invariant every moment: Moment {
+      if @has(moment) { moment == done_at or (old self).has(moment) }
+    }
+
+    if struck_by is some(by) {
+      @struck.get_or_insert(sounding.tank, Heap<Hold>())
+        .push(Hold { done_at, struck_by: by }, is_later)
+    } else {
+      @standing[sounding.tank] = max(done_at, @standing.get(sounding.tank) else done_at)
+    }
+  }
+}
+
+// The earliest time from `date` on that the line can count as done. The lines have to be taken in
+// the order of entry.
+fn Holds.delay(edit self, date: Moment, line: Line) -> Moment {
+  claim result == date or result > date and (old self).has(result)
+  claim every moment: Moment {
+    if @has(moment) { (old self).has(moment) }
+  }
+
+  var earliest = date
+  for sounding in line.soundings {
+    invariant earliest == date or earliest > date and (old self).has(earliest)
+    invariant every moment: Moment {
+      if @has(moment) { (old self).has(moment) }
+    }
+
+    earliest = max(earliest, @standing.get(sounding.tank) else earliest)
+    edit heap = @struck.get(sounding.tank) else continue
+    earliest = max(earliest, latest_hold(edit heap, line.number) else earliest)
+  }
+
+  earliest
+}
+
+// Drops the holds that ended before the line with this number, until it finds one that hadn't.
+fn latest_hold(edit heap: Heap<Hold>, number: Int) -> Moment? {
+  claim every hold in heap.items() { (old heap).items().has(hold) }
+  claim if result is some(moment) {
+    any hold in (old heap).items() { hold.done_at == moment }
+  }
+
+  while heap.peek() is some(hold) and hold.struck_by < number { heap.pop(is_later) }
+  heap.peek()?.done_at
 }
 
 spec fn is_dated(lines: [Line], moment: Moment) -> Bool {
