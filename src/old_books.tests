@@ -9,7 +9,7 @@ const saved_files = embed "old_books/"
 
 const old_books: List<Text> = [
   "2027-01-07-short", "2027-01-07-recovered", "2027-01-07-checkpointed",
-  "2027-01-07-counted-short", "2027-01-07-late-checkpointed",
+  "2027-01-07-counted-short", "2027-01-07-late-checkpointed", "2027-01-07-struck",
 ]
 
 fn saved(book: Str, file: Str) -> List<u8> {

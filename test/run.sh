@@ -69,3 +69,17 @@ expect_exit 0 "$PROGRAM" late exchange A --lat 0 --lon 0 --depth 4200 $early --l
 [ "$(grep -c 'now released 1,000 kg (0 coastal' out)" = 300 ] || { cat out; exit 1; }
 expect_text out 'A now holds 999,999,999,999,700,000 kg (0 coastal'
 expect_exit 0 "$PROGRAM" late check-discharge A 1t
+
+# A strike and a correction that each revise all of those lines again, and a capacity that's too
+# small for them by the least amount.
+expect_exit 0 "$PROGRAM" late strike 303 --reason 'never done'
+[ "$(grep -c WARNING out)" = 300 ] || { cat out; exit 1; }
+expect_exit 5 "$PROGRAM" late check-discharge A 1t
+expect_exit 0 "$PROGRAM" late uptake A 1000000000000000t --place Santos --generator \
+  --corrects 2 --reason 'it was fresh'
+[ "$(grep -c 'now released 1,000 kg (0 coastal' out)" = 300 ] || { cat out; exit 1; }
+expect_exit 1 "$PROGRAM" late add-tank A 999999999999999999kg --corrects 1 --reason 'wrong plan'
+expect_text err 'entry 305 would then be impossible'
+expect_exit 1 "$PROGRAM" late strike 9223372036854775807 --reason typo
+expect_exit 0 "$PROGRAM" late book
+[ "$(grep -c 'STRUCK OUT' out)" = 2 ] || { cat out; exit 1; }

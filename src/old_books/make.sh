@@ -69,3 +69,22 @@ oddities
 enter uptake 1S 1kg --place "$(printf '%17000s' '' | tr ' ' x)"
 voyage
 finish
+
+# Takes the number of the line before a voyage, which has eight entries.
+mends() {
+  enter strike $(($1 + 7)) --reason 'never done'
+  enter uptake 1P 200005kg --place Santos --corrects $(($1 + 1)) --reason 'misread gauge'
+  enter discharge 1S 1t --place Hull --corrects $(($1 + 8)) --reason date --at "$(date -u +%FT%TZ)"
+  enter add-tank 2P 1t
+  enter add-tank 2P 2t --corrects $(($1 + 12)) --reason 'wrong plan'
+  enter strike $(($1 + 13)) --reason 'not a ballast tank'
+}
+
+# Strikes and corrections of each sort, both in a checkpoint and after it.
+start struck
+voyage
+mends 2
+enter uptake 1S 1kg --place "$(printf '%17000s' '' | tr ' ' x)"
+voyage
+mends 17
+finish
