@@ -2,7 +2,10 @@
 
 ## Open questions about the spec
 
-None.
+- **Should a shallow exchange that an earlier build recorded stop counting by itself?** For now it
+  still counts, and has no warning, since rule 9 keeps an old book's lines and tanks as they were
+  confirmed. So `check-discharge` still passes the tank that was exchanged in 12 m off Santos, until
+  that entry is corrected. Giving it again with `--corrects` and the same figures is enough.
 
 ## Rules that must always hold
 
@@ -25,6 +28,9 @@ None.
 12. After any crash, a late entry, a strike or a correction is there with all its effects, or with
     none.
 13. When an entry counts as done is settled as it's entered. No later entry changes that.
+14. An exchange in less than 200 m never leaves a tank with less coastal water, or more exchanged
+    water, than it had. By rule 9, that leaves out those that an earlier build counted.
+15. An exchange at any depth leaves the tank's level as it was.
 
 ## Other rules that a user would notice
 
@@ -37,12 +43,16 @@ None.
 - `--late` changes nothing on a correction, and still needs `--at`.
 - A correction of a correction stands in a tie where the first entry would.
 - A corrected tank's own "holds" row shows it empty, as it was at the start.
-- Every exchange counts, whatever its position and depth.
+- An exchange in less than 200 m takes in coastal water, wherever it's made. Its line has a warning,
+  even if its share rounds down to nothing. An "entry N now replaced" row has none.
+- A shallow exchange that an earlier build counted still counts when the book is worked out again,
+  and a repeat of it by `--entry` finds it as it was. A correction of it is a new entry, so its
+  depth decides.
 - A transfer can move up to 2 kg less than was asked, or nothing for a tiny amount. It's recorded
   with both figures. The destination needs room for the whole amount that was asked.
 - Rounding can leave all of a trace of coastal water in the source of a transfer.
-- An exchange keeps the tank's level. It replaces all the water, fresh included, or with `--amount`
-  a share that's rounded as a transfer's is. An empty tank can't be exchanged.
+- An exchange at any depth replaces all the water, fresh included, or with `--amount` a share that's
+  rounded as a transfer's is. An empty tank can't be exchanged.
 - A discharge is exactly its amount, in proportion to within a kilogram, with coastal water rounded
   up. One that releases coastal water is still recorded, with a warning in the book. It can take
   all of a trace of coastal water, and the tank then gets `NO`.
