@@ -7,9 +7,17 @@ import ./scenes { ballast, cut_power, lines_in_checkpoint, set_clock, with_no_bo
 
 const saved_files = embed "old_books/"
 
+// Its build counted an exchange at any depth. Entry 11 left 1P clean, though it was made in 12 m.
+const shallow_counted = "2027-01-07-shallow-counted"
+
 const old_books: List<Text> = [
-  "2027-01-07-short", "2027-01-07-recovered", "2027-01-07-checkpointed",
-  "2027-01-07-counted-short", "2027-01-07-late-checkpointed", "2027-01-07-struck",
+  "2027-01-07-short",
+  "2027-01-07-recovered",
+  "2027-01-07-checkpointed",
+  "2027-01-07-counted-short",
+  "2027-01-07-late-checkpointed",
+  "2027-01-07-struck",
+  shallow_counted,
 ]
 
 fn saved(book: Str, file: Str) -> List<u8> {
@@ -101,6 +109,20 @@ test "an old tank with such a name can be corrected" with scenarios {
     expect ballast("add-tank '1P\u{a0}' 77t --corrects {added.cut('.').0} --reason typo").exit_code
       == 0
     expect ballast("soundings").stdout.contains("77,000 kg")
+  })
+}
+
+const off_santos = "exchange 1P --lat -24 --lon -46.3 --depth 12"
+
+test "a repeat of an old shallow exchange finds it as it was" with scenarios {
+  with_old_book(shallow_counted, () => {
+    expect ballast("{off_santos} --at 2027-01-06T08:00:00Z --entry 11").stdout == """
+      Already confirmed entry 11. 2027-01-06 08:00 UTC  Exchange of all the water in 1P at 24 S 46.3 W, depth 12 m
+          entered 2027-01-07 15:57 UTC
+          replaced 400,006 kg (161,115 coastal, 238,891 exchanged, 0 fresh)
+          1P holds 400,006 kg (0 coastal, 400,006 exchanged, 0 fresh)
+
+      """
   })
 }
 

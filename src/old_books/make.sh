@@ -88,3 +88,20 @@ enter uptake 1S 1kg --place "$(printf '%17000s' '' | tr ' ' x)"
 voyage
 mends 17
 finish
+
+# Takes the number of the line before its five entries, and the month that they were done in.
+shoals() {
+  here='--lat -24 --lon -46.3'
+  enter uptake 1P 200003kg --place Santos --at "$2-03T08:00:00Z"
+  enter exchange 1P $here --depth 4200 --amount 77777kg --at "$2-04T08:00:00Z"
+  enter exchange 1P $here --depth 12 --at "$2-06T08:00:00Z"
+  enter exchange 1P $here --depth 199 --amount 33335kg --at "$2-05T08:00:00Z" --late
+  enter exchange 1P $here --depth 42 --amount 77777kg --corrects $(($1 + 2)) --reason 'misread depth'
+}
+
+# Shallow exchanges, on time, late and as corrections, both in a checkpoint and after it.
+start shallow
+shoals 2 2026-12
+enter uptake 1S 1kg --place "$(printf '%17000s' '' | tr ' ' x)"
+shoals 8 2027-01
+finish
