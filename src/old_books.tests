@@ -126,6 +126,29 @@ test "a repeat of an old shallow exchange finds it as it was" with scenarios {
   })
 }
 
+test "an old shallow exchange still counts when the book is worked out again" with scenarios {
+  change = each(
+    "uptake 1P 1t --place Santos --at 2027-01-05T12:00:00Z --late",
+    "strike 12 --reason 'never done'",
+    "add-tank 1S 800t --corrects 2 --reason typo",
+  )
+
+  with_old_book(shallow_counted, () => {
+    set_clock("2027-02-01T00:00:30Z")
+    expect ballast(change).exit_code == 0
+    expect ballast("check-discharge 1P 1t").exit_code == 0
+  })
+}
+
+test "an old shallow exchange stops counting once it's corrected" with scenarios {
+  with_old_book(shallow_counted, () => {
+    set_clock("2027-02-01T00:00:30Z")
+    expect ballast("{off_santos} --corrects 11 --reason 'too shallow'").stdout
+      .ends_with("    1P now holds 400,006 kg (400,006 coastal, 0 exchanged, 0 fresh)\n")
+    expect ballast("check-discharge 1P 1t").exit_code == 5
+  })
+}
+
 // Opening doesn't carry out the lines in a checkpoint. But on another ship, any of them could come
 // after its last one.
 test "each entry of an old book still gives the figures that were confirmed" with scenarios {

@@ -96,7 +96,14 @@ fn enter(folder: Path, operation: Operation, stamp: Stamp) -> Exit {
   }
 
   strikes = stamp.corrects.map(number => Box.of(Strike { number, reason: stamp.reason else never }))
-  entry = Entry { operation, entered_at: Clock.now(), performed_at: stamp.at, strikes }
+  entry = Entry {
+    operation,
+    entered_at: Clock.now(),
+    performed_at: stamp.at,
+    strikes,
+    heeds_depth: true,
+  }
+
   (number, answer) = match journal.record(folder, entry, stamp.entry, stamp.late) {
     :added(line) => (line.number, "Confirmed entry {reports.entry(line, struck_by: none)}")
     :found(line, struck_by) =>

@@ -14,6 +14,9 @@ pub data Entry {
   entered_at: Moment,            // by the ship's clock
   performed_at: Moment? = none,  // if the officer gave a time
   strikes: Box<Strike>? = none,  // boxed, since few entries strike out another
+  // Every new entry does. Earlier builds counted an exchange at any depth, and their entries keep
+  // the figures that were confirmed.
+  heeds_depth: Bool = false,
 } where operation is not :strike or strikes is not none
 
 // The number of the entry that's struck out, and why.
@@ -87,11 +90,18 @@ pub fn Book.new() -> Book { Book { ship: Ship.new(), lines: [] } }
 
 pub fn Book.next_number(self) -> Int { @lines.size + 1 }
 
-// The line with this number, if it says the same as the entry, whenever it was entered.
+// The line with this number, if it says the same as the entry, whenever it was entered and by
+// whichever build.
 pub fn Book.find_repeat(self, number: Int, entry: Entry) -> Line? {
   if not (1 <= number <= @lines.size) { return none }
   line = @lines[number - 1]
-  if line.entry == Entry { ..entry, entered_at: line.entry.entered_at } { line } else { none }
+  as_then = Entry {
+    ..entry,
+    entered_at: line.entry.entered_at,
+    heeds_depth: line.entry.heeds_depth,
+  }
+
+  if line.entry == as_then { line } else { none }
 }
 
 // Adds a new entry, if its time allows. Replay doesn't ask that, since earlier builds took entries
@@ -243,7 +253,7 @@ pub fn Book.record(edit self, entry: Entry) -> Line fails Refusal {
     result.water == (old @ship).plan_discharge(tank, amount)
   }
 
-  water = @ship.apply(entry.operation)
+  water = @ship.apply(entry.operation, entry.heeds_depth)
   soundings = sound(@ship, entry.operation.tanks())
   line = Line { number: @next_number(), entry, water, soundings }
   @lines.push(line)

@@ -19,6 +19,9 @@ pub type Latitude = Degrees where -90 <= it <= 90
 pub type Longitude = Degrees where -180 <= it <= 180
 pub type Metres = Int where it >= 1
 
+// The convention asks for this much sea under an exchange.
+const min_depth = 200
+
 // North and east are positive.
 pub data Position { latitude: Latitude, longitude: Longitude }
 
@@ -49,6 +52,10 @@ pub fn Operation.kind(self) -> Kind {
 }
 
 pub fn Operation.moves_water(self) -> Bool { self is not (:add_tank(_, _) | :strike) }
+
+pub fn Operation.is_shallow_exchange(self) -> Bool {
+  self is :exchange(_, _, _, depth) and depth < min_depth
+}
 
 // The tanks that the operation names.
 pub fn Operation.tanks(self) -> List<Name> {

@@ -19,7 +19,12 @@ internal fn new_line(book: Book, entry: Entry) -> Line fails Refusal | Untimely 
 
   (events, place) = timeline.around(book, entry)
   var revisions = redo(edit ship, book.lines, events[..place])
-  water = if entry.operation.moves_water() { ship.apply(entry.operation) } else { Mix {} }
+  water = if entry.operation.moves_water() {
+    ship.apply(entry.operation, entry.heeds_depth)
+  } else {
+    Mix {}
+  }
+
   soundings = sound(ship, entry.operation.tanks())
   revisions.append(redo(edit ship, book.lines, events[place..]))
 
@@ -47,7 +52,10 @@ fn redo(edit ship: Ship, lines: [Line], events: [Event]) -> List<Revision> fails
   for event in events {
     line = lines[event.index]
     operation = line.entry.operation
-    water = ship.apply(operation) catch reason { fail Untimely.conflicts(line.number, reason) }
+    water = ship.apply(operation, line.entry.heeds_depth) catch reason {
+      fail Untimely.conflicts(line.number, reason)
+    }
+
     if water != (revised.get(line.number) else line.water) {
       revisions.push(Revision { number: line.number, kind: operation.kind(), water })
     }

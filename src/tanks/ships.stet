@@ -79,7 +79,8 @@ fn Ship.tank_with_room(self, name: Name, amount: Amount) -> Tank {
 }
 
 // Carries out the operation, and returns the water that it took up, moved or put overboard.
-pub fn Ship.apply(edit self, operation: Operation) -> Mix fails Refusal {
+// Without `heeds_depth`, an exchange counts at any depth, as it did in earlier builds.
+pub fn Ship.apply(edit self, operation: Operation, heeds_depth: Bool = true) -> Mix fails Refusal {
   claim if fails { identical(self, old self) }
 
   claim if succeeds { accounts_for(old self, self, operation, result) }
@@ -102,7 +103,8 @@ pub fn Ship.apply(edit self, operation: Operation) -> Mix fails Refusal {
     }
     :uptake(tank, amount, supply, _) => @take_up(tank, amount, supply)
     :transfer(source, destination, amount) => @transfer(source, destination, amount)
-    :exchange(tank, amount, _, _) => @exchange(tank, amount)
+    :exchange(tank, amount, _, _) =>
+      @exchange(tank, amount, is_shallow: heeds_depth and operation.is_shallow_exchange())
     :discharge(tank, amount, _) => @discharge(tank, amount)
     :strike => Mix {}
   }
@@ -230,9 +232,9 @@ fn Ship.transfer(edit self, source: Name, destination: Name, amount: Amount) -> 
   moved
 }
 
-// Replaces a share of the tank's water, or all of it, with the same mass of water from the open
-// sea.
-fn Ship.exchange(edit self, name: Name, part: Amount?) -> Mix {
+// Replaces a share of the tank's water, or all of it, with the same mass of water from the sea.
+// In the shallows, that's coastal water.
+fn Ship.exchange(edit self, name: Name, part: Amount?, is_shallow: Bool) -> Mix {
   claim succeeds == has_water(old self, name, part else 1)
   claim if succeeds {
     result.total() <= water.max_kg
@@ -244,8 +246,9 @@ fn Ship.exchange(edit self, name: Name, part: Amount?) -> Mix {
   amount = part else Amount.of(@tank(name).level()) else fail Refusal.empty_tank(name)
   tank = @tank_with_water(name, amount)
   replaced = tank.contents.share(amount)
-  @tanks[name] =
-    tank.holding(tank.contents.minus(replaced).plus(Mix { exchanged: replaced.total() }))
+  mass = replaced.total()
+  taken = if is_shallow { Mix { coastal: mass } } else { Mix { exchanged: mass } }
+  @tanks[name] = tank.holding(tank.contents.minus(replaced).plus(taken))
   replaced
 }
 

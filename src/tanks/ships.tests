@@ -27,6 +27,17 @@ test "an exchange replaces part or all of the water, and keeps the level" {
   expect ship.tank("A").contents == Mix { exchanged: 900 }
 }
 
+test "an exchange in less than 200 m replaces the same water, and takes in coastal water" {
+  var ship = loaded_ship()
+  depth = each(1, 199)
+  _ = ship.apply(:exchange("A", 450, at_sea, 200))
+  expect ship.apply(:exchange("A", 100, at_sea, depth))
+    == Mix { coastal: 33, exchanged: 50, fresh: 16 }
+  expect ship.tank("A").contents == Mix { coastal: 366, exchanged: 400, fresh: 134 }
+  _ = ship.apply(:exchange("A", none, at_sea, depth))
+  expect ship.tank("A").contents == Mix { coastal: 900 }
+}
+
 test "a discharge releases what was planned" {
   var ship = loaded_ship()
   expect ship.plan_discharge("A", 100) == Mix { coastal: 67, fresh: 33 }
