@@ -61,3 +61,56 @@ test "only the depth decides whether a tank stays clean" with scenarios {
     expect ballast("check-discharge 1P 1t").exit_code == exit_code
   })
 }
+
+test "the warning is there wherever the entry is printed" with scenarios {
+  command = "{off_santos} --depth 199 --amount 100t --at 2026-12-02T08:00:00Z --entry 3"
+  line = """
+    3. 2026-12-02 08:00 UTC  Exchange of 100,000 kg in 1P at 24 S 46.3 W, depth 199 m
+        entered 2027-01-07 14:23 UTC
+        replaced 100,000 kg (0 coastal, 0 exchanged, 100,000 fresh)
+        1P holds 300,000 kg (100,000 coastal, 0 exchanged, 200,000 fresh)
+        WARNING: the depth was less than 200 m, so the water taken in is coastal
+
+    """
+
+  with_clean_tank(() => {
+    expect ballast(command) == CommandResult { stdout: "Confirmed entry {line}" }
+    expect ballast(command) == CommandResult { stdout: "Already confirmed entry {line}" }
+    expect ballast("book").stdout.ends_with(line)
+
+    enter_all(["strike 3 --reason 'never done'"])
+    expect ballast("book").stdout.contains("{line}    STRUCK OUT by entry 4\n")
+    expect ballast("check-discharge 1P 1t").exit_code == 0
+  })
+}
+
+test "the warning comes before a correction's effects, and not with a revision" with scenarios {
+  with_clean_tank(() => {
+    enter_all([
+      "{off_santos} --depth 1990 --amount 100t --at 2026-12-02T08:00:00Z",
+      "{off_santos} --depth 12 --amount 150t --at 2026-12-04T08:00:00Z",
+    ])
+
+    expect ballast("{off_santos} --depth 199 --amount 100t --corrects 3 --reason typo").stdout
+      == """
+        Confirmed entry 5. 2026-12-02 08:00 UTC  Exchange of 100,000 kg in 1P at 24 S 46.3 W, depth 199 m
+            entered 2027-01-07 14:23 UTC
+            corrects entry 3: typo
+            replaced 100,000 kg (0 coastal, 0 exchanged, 100,000 fresh)
+            1P holds 300,000 kg (100,000 coastal, 0 exchanged, 200,000 fresh)
+            WARNING: the depth was less than 200 m, so the water taken in is coastal
+            entry 4 now replaced 150,000 kg (50,000 coastal, 0 exchanged, 100,000 fresh)
+            1P now holds 300,000 kg (200,000 coastal, 0 exchanged, 100,000 fresh)
+
+        """
+  })
+}
+
+test "a shallow exchange that replaces nothing has the warning, and a deep one has none"
+    with scenarios {
+  with_clean_tank(() => {
+    expect not ballast("{off_santos} --depth 200 --amount 100t").stdout.contains("WARNING")
+    told = ballast("{off_santos} --depth 199 --amount 1kg").stdout
+    expect told.contains("replaced 0 kg") and told.contains("WARNING")
+  })
+}

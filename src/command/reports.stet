@@ -4,7 +4,7 @@ pub module
 import time
 import unicode
 import tanks/books { Book, Entry, Line, Rework, Untimely }
-import tanks/operations { Degrees, Kind }
+import tanks/operations { Degrees, Kind, min_depth }
 import tanks/ships { Refusal, Ship }
 import tanks/striking { Unstrikable }
 import tanks/water { Mix }
@@ -92,6 +92,10 @@ pub fn entry(line: Line, struck_by: Int?) -> Text {
   if water_verb(operation.kind()) is some(verb) { text += "    {verb} {by_origin(line.water)}\n" }
   for sounding in line.soundings {
     text += "    {sounding.tank} holds {by_origin(sounding.contents)}\n"
+  }
+
+  if line.entry.heeds_depth and operation.is_shallow_exchange() {
+    text += "    WARNING: the depth was less than {min_depth} m, so the water taken in is coastal\n"
   }
 
   text += warning(operation.kind(), line.water)

@@ -20,7 +20,7 @@ pub type Longitude = Degrees where -180 <= it <= 180
 pub type Metres = Int where it >= 1
 
 // The convention asks for this much sea under an exchange.
-const min_depth = 200
+pub const min_depth = 200
 
 // North and east are positive.
 pub data Position { latitude: Latitude, longitude: Longitude }
