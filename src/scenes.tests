@@ -62,9 +62,9 @@ pub fn command_for(step: Step, place: Str) -> Text {
     :take_coastal(tank, kg) => "uptake {names[tank]} {kg}kg --place {place}"
     :take_fresh(tank, kg) => "uptake {names[tank]} {kg}kg --place {place} --generator"
     :transfer(source, destination, kg) => "transfer {names[source]} {names[destination]} {kg}kg"
-    :exchange(tank, part) => {
+    :exchange(tank, part, depth) => {
       amount = if part is some(kg) { " --amount {kg}kg" } else { "" }
-      "exchange {names[tank]} --lat 12 --lon -34 --depth 560{amount}"
+      "exchange {names[tank]} --lat 12 --lon -34 --depth {depth}{amount}"
     }
     :discharge(tank, kg) => "discharge {names[tank]} {kg}kg --place {place}"
   }

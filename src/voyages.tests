@@ -43,7 +43,7 @@ fn water_row(step: Step, was: Tanks, now: Tanks) -> Text {
     :take_coastal(_, kg) => "took up {in_words([kg, 0, 0])}"
     :take_fresh(_, kg) => "took up {in_words([0, 0, kg])}"
     :transfer(source, _, _) => "moved {in_words(lost(was[source], now[source]))}"
-    :exchange(tank, part) => {
+    :exchange(tank, part, _) => {
       level = was[tank].sum()
       "replaced {in_words(was[tank].map(held => held * (part else level) / level))}"
     }
@@ -62,9 +62,9 @@ fn heading(step: Step, place: Str) -> Text {
     :take_fresh(tank, kg) => "Uptake of {kg} kg from the generator into {names[tank]} at {place}"
     :transfer(source, destination, kg) =>
       "Transfer of {kg} kg from {names[source]} to {names[destination]}"
-    :exchange(tank, part) => {
+    :exchange(tank, part, depth) => {
       amount = if part is some(kg) { "{kg} kg" } else { "all the water" }
-      "Exchange of {amount} in {names[tank]} at 12 N 34 W, depth 560 m"
+      "Exchange of {amount} in {names[tank]} at 12 N 34 W, depth {depth} m"
     }
     :discharge(tank, kg) => "Discharge of {kg} kg from {names[tank]} at {place}"
   }
@@ -94,6 +94,10 @@ fn work_out(earlier: [Done], new: Done?, struck: Done?) -> Outcome? {
       rows += "    {water}\n"
       for tank in tanks_of(entry.step) {
         rows += "    {names[tank]} holds {in_words(tanks[tank])}\n"
+      }
+
+      if entry.step is :exchange(_, _, depth) and depth < 200 {
+        rows += "    WARNING: the depth was less than 200 m, so the water taken in is coastal\n"
       }
 
       rows += warning_row(entry.step, was)
@@ -347,6 +351,7 @@ test "a long voyage matches it through several checkpoints" with scenarios {
     expect voyage.lines.size >= 50 and voyage.checkpoints.size >= 3
     expect voyage.kept_unseen > 0 and voyage.lost_unseen > 0
     expect voyage.book().count("\n    entry ") >= 10
+    expect voyage.book().contains("WARNING: the depth")
     if has_mends {
       expect voyage.book().count("struck out: ") >= 3 and voyage.book().count("corrects entry") >= 3
     }

@@ -1,7 +1,11 @@
 import random
-import ./model { Step, Tanks, capacity, draw_step, model_step, names, operation_for, share_a_tank }
+import ./model {
+  Step, Tanks, at_any_depth, capacity, draw_step, model_step, names, operation_for, share_a_tank,
+}
 
-fn entry(operation: Operation) -> Entry { Entry { operation, entered_at: Moment.epoch() } }
+fn entry(operation: Operation) -> Entry {
+  Entry { operation, entered_at: Moment.epoch(), heeds_depth: true }
+}
 
 test "a line has its number, the water, and the soundings afterwards" {
   var book = Book.new()
@@ -42,7 +46,7 @@ test "the tanks match a plain model" (steps: List<Step>) {
   }
 }
 
-// How an entry gets its date. An earlier build just called `record`.
+// How an entry gets its date. An earlier build just called `record`, and ignored the depth.
 type Dating = by_clock | by_officer | by_earlier_build
 
 data Done { minute: Int, step: Step }
@@ -52,16 +56,18 @@ test "with any dates, from any build, the tanks match the model's in the order d
   for name in names { _ = book.record(entry(:add_tank(name, capacity))) }
 
   for _ in 0..60 {
-    step = draw_step(edit rng)
+    given = draw_step(edit rng)
     dating = Dating.all[rng.below(3)]
+    step = if dating is :by_earlier_build { at_any_depth(given) } else { given }
 
     // Each date is anywhere in half an hour around the start of 1970.
     var minute = rng.below(30) - 15
     date = Moment.from_seconds(minute * 60 + rng.below(60))
     made = Entry {
-      operation: operation_for(step),
+      operation: operation_for(given),
       entered_at: if dating is :by_clock { date } else { Moment.epoch() + 1h },
       performed_at: if dating is :by_clock { none } else { date },
+      heeds_depth: dating is not :by_earlier_build,
     }
 
     if dating is not :by_officer {

@@ -8,11 +8,14 @@ import ./operations { Amount, Name, Operation, Position }
 pub type TankIndex = Int where 0 <= it <= 2
 pub type SmallAmount = Int where 1 <= it <= 60
 
+// About half of the exchanges are shallow.
+pub type Depth = Int where 1 <= it <= 400
+
 pub type Step =
   | take_coastal(TankIndex, SmallAmount)
   | take_fresh(TankIndex, SmallAmount)
   | transfer(TankIndex, TankIndex, SmallAmount)
-  | exchange(TankIndex, SmallAmount?)
+  | exchange(TankIndex, SmallAmount?, Depth)
   | discharge(TankIndex, SmallAmount)
 
 pub const names: List<Name> = ["A", "B", "C"]
@@ -26,7 +29,7 @@ pub fn tanks_of(step: Step) -> List<Int> {
   match step {
     :transfer(source, destination, _) => [source, destination]
     :take_coastal(tank, _) | :take_fresh(tank, _) | :discharge(tank, _) => [tank]
-    :exchange(tank, _) => [tank]
+    :exchange(tank, _, _) => [tank]
   }
 }
 
@@ -37,17 +40,24 @@ pub fn operation_for(step: Step) -> Operation {
     :take_coastal(tank, amount) => :uptake(names[tank], amount, :coastal, "Santos")
     :take_fresh(tank, amount) => :uptake(names[tank], amount, :generator, "Santos")
     :transfer(source, destination, amount) => :transfer(names[source], names[destination], amount)
-    :exchange(tank, amount) => {
+    :exchange(tank, amount, depth) => {
       :exchange(
         names[tank],
         amount.map(kg => Amount(kg)),
         Position { latitude: 0, longitude: 0 },
-        4000,
+        depth,
       )
     }
     :discharge(tank, amount) => :discharge(names[tank], amount, "Hull")
   }
 }
+
+// What an earlier build took a step to be. To it, every exchange was deep enough.
+pub fn at_any_depth(step: Step) -> Step {
+  if step is :exchange(tank, part, _) { :exchange(tank, part, 400) } else { step }
+}
+
+const depths: List<Depth> = [12, 199, 200, 400]
 
 pub fn draw_step(edit rng: random.Rng) -> Step {
   tank = rng.below(3)
@@ -55,7 +65,7 @@ pub fn draw_step(edit rng: random.Rng) -> Step {
   match rng.below(7) {
     0 => :take_coastal(tank, kg)
     1 => :take_fresh(tank, kg)
-    2 => :exchange(tank, if rng.below(4) == 0 { none } else { kg })
+    2 => :exchange(tank, if rng.below(4) == 0 { none } else { kg }, depths[rng.below(4)])
     3 | 4 => :discharge(tank, kg)
     else => :transfer(tank, rng.below(3), kg)
   }
@@ -82,12 +92,12 @@ pub fn model_step(edit tanks: Tanks, step: Step, capacities: [Int; 3] = [capacit
         tanks[destination][origin] += held * amount / levels[source]
       }
     }
-    :exchange(tank, part) => {
+    :exchange(tank, part, depth) => {
       amount: Int = part else levels[tank]
       if amount == 0 or amount > levels[tank] { return false }
       for origin, held in before[tank] {
         tanks[tank][origin] -= held * amount / levels[tank]
-        tanks[tank][1] += held * amount / levels[tank]
+        tanks[tank][if depth < 200 { 0 } else { 1 }] += held * amount / levels[tank]
       }
     }
     :discharge(tank, amount) => {

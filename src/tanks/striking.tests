@@ -1,7 +1,9 @@
 // Drawn entries, strikes and corrections, with a clock that jumps, against a plain model of them.
 import random
 import ./books { Strike }
-import ./model { Step, Tanks, capacity, draw_step, model_step, names, operation_for, share_a_tank }
+import ./model {
+  Step, Tanks, at_any_depth, capacity, draw_step, model_step, names, operation_for, share_a_tank,
+}
 import ./operations { Amount, Operation }
 
 type Deed = step(Step) | tank(index: Int, capacity: Amount) | nothing
@@ -9,7 +11,14 @@ type Deed = step(Step) | tank(index: Int, capacity: Amount) | nothing
 // The model settles an entry's times once, as it's entered, and forgets one that's struck out.
 data Standing { number: Int, deed: Deed, date: Int, done_at: Int, rank: Int }
 
-data Drawn { deed: Deed, clock: Int, at: Int?, strikes: Int?, may_be_late: Bool }
+data Drawn {
+  deed: Deed,
+  clock: Int,
+  at: Int?,
+  strikes: Int?,
+  may_be_late: Bool,
+  is_old: Bool = false,
+}
 
 // A tank that's gone has no capacity, so no step can use it.
 fn capacities_of(standing: [Standing]) -> [Int; 3] {
@@ -38,6 +47,7 @@ fn standing_after(standing: [Standing], drawn: Drawn, number: Int) -> List<Stand
   if date > drawn.clock { return none }
 
   var new = Standing { number, deed: drawn.deed, date, done_at: date, rank: number }
+  if drawn.is_old and drawn.deed is :step(step) { new.deed = :step(at_any_depth(step)) }
   if drawn.strikes is some(target) {
     struck = try standing.first_where(entry => entry.number == target)
     rest = standing.filter(entry => entry.number != target)
@@ -74,6 +84,7 @@ fn standing_after(standing: [Standing], drawn: Drawn, number: Int) -> List<Stand
 }
 
 // The clock drifts forward, so that an entry which is far ahead is often the one to be struck out.
+// The first third of the turns are from an earlier build.
 fn draw(edit rng: random.Rng, turn: Int, lines: Int) -> Drawn {
   deed: Deed = match rng.below(10) {
     0 | 1 | 2 => :nothing
@@ -89,6 +100,7 @@ fn draw(edit rng: random.Rng, turn: Int, lines: Int) -> Drawn {
     at: if deed is not :nothing and rng.below(2) == 0 { clock + 1 - rng.below(8) } else { none },
     strikes: if deed is :nothing or rng.below(3) == 0 { number } else { none },
     may_be_late: rng.below(2) == 0,
+    is_old: turn < 40,
   }
 }
 
@@ -105,6 +117,7 @@ fn entry_for(drawn: Drawn, edit rng: random.Rng) -> Entry {
     entered_at: Moment.from_seconds(drawn.clock * 60 + rng.below(60)),
     performed_at: drawn.at.map(minute => Moment.from_seconds(minute * 60 + seconds)),
     strikes: drawn.strikes.map(number => Box.of(Strike { number, reason: "typo" })),
+    heeds_depth: not drawn.is_old,
   }
 }
 
