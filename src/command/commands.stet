@@ -85,10 +85,11 @@ fn enter(folder: Path, operation: Operation, stamp: Stamp) -> Exit {
   // Nothing is confirmed before it's on disk.
   claim before io.write_stdout(_) { journal.record returned _ }
 
-  // The entry has the clock's time, and otherwise just what the officer gave.
+  // The entry has the clock's time and the depth rule, and otherwise just what the officer gave.
   claim before journal.record(_, entry, number, may_be_late) {
     last Clock.now returned now
       and entry == Entry { ..entry, operation, entered_at: now, performed_at: stamp.at }
+      and entry.heeds_depth
       and entry.strikes?.number == stamp.corrects
       and entry.strikes?.reason == stamp.reason
       and number == stamp.entry

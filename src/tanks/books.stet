@@ -246,7 +246,7 @@ pub fn Book.record(edit self, entry: Entry) -> Line fails Refusal {
   }
 
   claim if succeeds {
-    ships.accounts_for(old @ship, @ship, entry.operation, result.water)
+    ships.accounts_for(old @ship, @ship, entry.operation, entry.heeds_depth, result.water)
   }
 
   claim if succeeds and entry.operation is :discharge(tank, amount, _) {

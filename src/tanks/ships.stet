@@ -83,12 +83,22 @@ fn Ship.tank_with_room(self, name: Name, amount: Amount) -> Tank {
 pub fn Ship.apply(edit self, operation: Operation, heeds_depth: Bool = true) -> Mix fails Refusal {
   claim if fails { identical(self, old self) }
 
-  claim if succeeds { accounts_for(old self, self, operation, result) }
+  claim if succeeds { accounts_for(old self, self, operation, heeds_depth, result) }
 
   // Coastal water can't go missing, or pass as exchanged, without an entry that says so.
   claim if operation is not :exchange(_, _, _, _) {
     exchanged_aboard(self) <= exchanged_aboard(old self)
       and (operation is :discharge(_, _, _) or coastal_aboard(self) >= coastal_aboard(old self))
+  }
+
+  // An exchange keeps the tank's level, and in shallow water it never leaves the tank any cleaner.
+  claim if operation is :exchange(name, _, _, depth) and (old @tanks).get(name) is some(before) {
+    @tanks.get(name) is some(after)
+      and after.contents.total() == before.contents.total()
+      and if heeds_depth and depth < 200 {
+        after.contents.coastal >= before.contents.coastal
+          and after.contents.exchanged <= before.contents.exchanged
+      }
   }
 
   // Only the tanks that it names can change.
@@ -122,7 +132,13 @@ spec fn has_changed(was: Ship, now: Ship, name: Name, lost: Mix, gained: Mix) ->
 
 // Whether the operation's tanks have changed by just the water that's shown for it, as an inspector
 // would check one line against the last.
-pub spec fn accounts_for(was: Ship, now: Ship, operation: Operation, shown: Mix) -> Bool {
+pub spec fn accounts_for(
+  was: Ship,
+  now: Ship,
+  operation: Operation,
+  heeds_depth: Bool,
+  shown: Mix,
+) -> Bool {
   match operation {
     :add_tank(name, capacity) => {
       not was.tanks.has(name)
@@ -136,9 +152,15 @@ pub spec fn accounts_for(was: Ship, now: Ship, operation: Operation, shown: Mix)
     }
     :transfer(source, destination, amount) =>
       is_transfer(was, now, source, destination, amount, shown)
-    :exchange(name, part, _, _) => {
+    :exchange(name, part, _, depth) => {
       shown.total() <= water.max_kg
-        and has_changed(was, now, name, lost: shown, gained: Mix { exchanged: shown.total() })
+        and has_changed(
+          was,
+          now,
+          name,
+          lost: shown,
+          gained: sea_water(shown.total(), heeds_depth and depth < 200),
+        )
         and was.tanks.get(name) is some(tank)
         and is_share_of(shown, tank.contents, part else tank.contents.total())
     }
@@ -146,6 +168,11 @@ pub spec fn accounts_for(was: Ship, now: Ship, operation: Operation, shown: Mix)
       shown.total() == amount and has_changed(was, now, name, lost: shown, gained: Mix {})
     :strike => shown == Mix {}
   }
+}
+
+// What an exchange takes in.
+spec fn sea_water(mass: Kg, is_shallow: Bool) -> Mix {
+  if is_shallow { Mix { coastal: mass } } else { Mix { exchanged: mass } }
 }
 
 spec fn coastal_aboard(ship: Ship) -> Int { ship.tanks.values().sum(tank => tank.contents.coastal) }
@@ -238,7 +265,13 @@ fn Ship.exchange(edit self, name: Name, part: Amount?, is_shallow: Bool) -> Mix 
   claim succeeds == has_water(old self, name, part else 1)
   claim if succeeds {
     result.total() <= water.max_kg
-      and has_changed(old self, self, name, lost: result, gained: Mix { exchanged: result.total() })
+      and has_changed(
+        old self,
+        self,
+        name,
+        lost: result,
+        gained: sea_water(result.total(), is_shallow),
+      )
       and (old @tanks).get(name) is some(tank)
       and is_share_of(result, tank.contents, part else tank.contents.total())
   }
