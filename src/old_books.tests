@@ -18,6 +18,7 @@ const old_books: List<Text> = [
   "2027-01-07-late-checkpointed",
   "2027-01-07-struck",
   shallow_counted,
+  "2027-01-07-shallow",
 ]
 
 fn saved(book: Str, file: Str) -> List<u8> {

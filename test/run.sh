@@ -83,3 +83,10 @@ expect_text err 'entry 305 would then be impossible'
 expect_exit 1 "$PROGRAM" late strike 9223372036854775807 --reason typo
 expect_exit 0 "$PROGRAM" late book
 [ "$(grep -c 'STRUCK OUT' out)" = 2 ] || { cat out; exit 1; }
+
+# A late exchange of the largest amount, just too shallow, spoils all of those discharges again.
+expect_exit 0 "$PROGRAM" late exchange A --lat 0 --lon 0 --depth 199 $early --late
+[ "$(grep -c 'WARNING: the depth' out)" = 1 ] || { cat out; exit 1; }
+[ "$(grep -c 'now released 1,000 kg (1,000 coastal' out)" = 300 ] || { cat out; exit 1; }
+expect_text out 'A holds 1,000,000,000,000,000,000 kg (1,000,000,000,000,000,000 coastal'
+expect_exit 5 "$PROGRAM" late check-discharge A 1t
