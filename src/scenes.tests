@@ -7,6 +7,10 @@ import ./main
 
 pub fn ballast(command: Str) -> CommandResult { run_command("book {command}") }
 
+pub fn enter_all(commands: [Text]) {
+  for command in commands { expect ballast(command).exit_code == 0 }
+}
+
 pub fn refusal(message: Str) -> CommandResult {
   CommandResult { exit_code: 1, stderr: "ballast: refused: {message}\n" }
 }

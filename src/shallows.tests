@@ -1,12 +1,8 @@
 // An exchange in less than 200 m is recorded, but the water that it takes in is coastal.
 import server/scenarios { CommandResult }
-import ./scenes { ballast, set_clock, with_no_book }
+import ./scenes { ballast, enter_all, set_clock, with_no_book }
 
 const off_santos = "exchange 1P --lat -24 --lon -46.3"
-
-fn enter_all(commands: [Text]) {
-  for command in commands { expect ballast(command).exit_code == 0 }
-}
 
 // Entry 2 put 300 t from the generator into 1P on 1 December.
 fn with_clean_tank(scene: fn()) {

@@ -1,12 +1,8 @@
 // A mistaken entry can be struck out or corrected, and stays legible.
 import server/scenarios { CommandResult }
-import ./scenes { ballast, refusal, set_clock, with_no_book }
+import ./scenes { ballast, enter_all, refusal, set_clock, with_no_book }
 
 const at_sea = "--lat -10.5 --lon -30 --depth 4200"
-
-fn enter_all(commands: [Text]) {
-  for command in commands { expect ballast(command).exit_code == 0 }
-}
 
 // Both tanks took up coastal water on 1 December, in entries 3 and 4. Entry 5 says that 1S was
 // exchanged on the 3rd, but it was really 1P.
