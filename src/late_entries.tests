@@ -1,7 +1,7 @@
 // With --at, an entry can be written up after others that were really done later.
 import random
 import server/scenarios { CommandResult }
-import tanks/model { Step, Tanks, capacity, draw_step, model_step, names }
+import tanks/model { Step, Tanks, capacity, draw_step, model_rework, names }
 import ./scenes { ballast, check_tanks, command_for, refusal, set_clock, with_no_book }
 
 const at_sea = "--lat 10 --lon -30 --depth 4200"
@@ -250,11 +250,11 @@ test "a forgotten exchange clears only the water that was there at its time" wit
 
 data Dated { day: Int, step: Step }
 
-// What the tanks would hold if the steps had been entered day by day, unless one would be refused.
+// What the steps give when they're done day by day, unless one is impossible. The last is new.
 fn in_date_order(steps: [Dated]) -> Tanks? {
   var contents: Tanks = [[0; 3]; 3]
-  for dated in steps.sorted_by(dated => dated.day) {
-    if not model_step(edit contents, dated.step) { return none }
+  for at in List.filled_by(steps.size, at => at).sorted_by(at => steps[at].day) {
+    if not model_rework(edit contents, steps[at].step, is_new: at == steps.size - 1) { return none }
   }
 
   contents

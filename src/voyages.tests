@@ -2,7 +2,7 @@
 // each turn, the printed book has to be the one that the plain model gives, word for word.
 import random
 import server/scenarios
-import tanks/model { Step, Tanks, capacity, draw_step, model_step, names, share_a_tank, tanks_of }
+import tanks/model { Step, Tanks, capacity, draw_step, model_rework, names, share_a_tank, tanks_of }
 import ./scenes {
   ballast, check_tanks, command_for, cut_power, lines_in_checkpoint, set_clock, with_no_book,
 }
@@ -40,12 +40,16 @@ fn in_words(water: [Int]) -> Text {
 // What happened to an accepted step's water.
 fn water_row(step: Step, was: Tanks, now: Tanks) -> Text {
   match step {
-    :take_coastal(_, kg) => "took up {in_words([kg, 0, 0])}"
-    :take_fresh(_, kg) => "took up {in_words([0, 0, kg])}"
+    :take_coastal(tank, _) | :take_fresh(tank, _) =>
+      "took up {in_words(lost(now[tank], was[tank]))}"
     :transfer(source, _, _) => "moved {in_words(lost(was[source], now[source]))}"
     :exchange(tank, part, _) => {
       level = was[tank].sum()
-      "replaced {in_words(was[tank].map(held => held * (part else level) / level))}"
+      if part is some(kg) and kg < level {
+        "replaced {in_words(was[tank].map(held => held * kg / level))}"
+      } else {
+        "replaced {in_words(was[tank])}"
+      }
     }
     :discharge(tank, _) => "released {in_words(lost(was[tank], now[tank]))}"
   }
@@ -88,7 +92,7 @@ fn work_out(earlier: [Done], new: Done?, struck: Done?) -> Outcome? {
   var tanks: Tanks = [[0; 3]; 3], rows = "", revised = ""
   for edit entry in done {
     was = tanks
-    if not model_step(edit tanks, entry.step) { return none }
+    if not model_rework(edit tanks, entry.step, is_new: entry.number == new?.number) { return none }
     water = water_row(entry.step, was, tanks)
     if entry.number == new?.number {
       rows += "    {water}\n"

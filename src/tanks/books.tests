@@ -1,6 +1,7 @@
 import random
 import ./model {
-  Step, Tanks, at_any_depth, capacity, draw_step, model_step, names, operation_for, share_a_tank,
+  Step, Tanks, at_any_depth, capacity, draw_step, model_rework, model_step, names, operation_for,
+  share_a_tank,
 }
 
 fn entry(operation: Operation) -> Entry {
@@ -49,7 +50,7 @@ test "the tanks match a plain model" (steps: List<Step>) {
 // How an entry gets its date. An earlier build just called `record`, and ignored the depth.
 type Dating = by_clock | by_officer | by_earlier_build
 
-data Done { minute: Int, step: Step }
+data Done { minute: Int, step: Step, is_new: Bool = false }
 
 test "with any dates, from any build, the tanks match the model's in the order done" {
   var rng = random.new(each(1..=200)), book = Book.new(), done = List<Done>()
@@ -84,8 +85,8 @@ test "with any dates, from any build, the tanks match the model's in the order d
     }
 
     var tanks: Tanks = [[0; 3]; 3], is_possible = true
-    for next in (done + [Done { minute, step }]).sorted_by(next => next.minute) {
-      is_possible = is_possible and model_step(edit tanks, next.step)
+    for next in (done + [Done { minute, step, is_new: true }]).sorted_by(next => next.minute) {
+      is_possible = is_possible and model_rework(edit tanks, next.step, next.is_new)
     }
 
     expect is_accepted == is_possible

@@ -115,3 +115,33 @@ pub fn model_step(edit tanks: Tanks, step: Step, capacities: [Int; 3] = [capacit
 
   true
 }
+
+// The step with a smaller amount, or none if that leaves nothing.
+fn cut_by(step: Step, cut: Int) -> Step? {
+  match step {
+    :take_coastal(tank, kg) => :take_coastal(tank, try SmallAmount.of(kg - cut))
+    :take_fresh(tank, kg) => :take_fresh(tank, try SmallAmount.of(kg - cut))
+    :transfer(source, destination, kg) =>
+      :transfer(source, destination, try SmallAmount.of(kg - cut))
+    :exchange(tank, some(kg), depth) => :exchange(tank, try SmallAmount.of(kg - cut), depth)
+    :exchange(_, none, _) => step
+    :discharge(tank, kg) => :discharge(tank, try SmallAmount.of(kg - cut))
+  }
+}
+
+// A step as the book is worked out. Unless it's the new one, it's cut by the least that lets it be
+// done, up to 10 kg. A tank with no capacity is gone.
+pub fn model_rework(
+  edit tanks: Tanks,
+  step: Step,
+  is_new: Bool,
+  capacities: [Int; 3] = [capacity; 3],
+) -> Bool {
+  if tanks_of(step).any(tank => capacities[tank] == 0) { return false }
+  for cut in 0..=(if is_new { 0 } else { 10 }) {
+    rest = cut_by(step, cut) else return true
+    if model_step(edit tanks, rest, capacities) { return true }
+  }
+
+  false
+}

@@ -2,7 +2,7 @@
 import random
 import ./books { Strike }
 import ./model {
-  Step, Tanks, at_any_depth, capacity, draw_step, model_step, names, operation_for, share_a_tank,
+  Step, Tanks, at_any_depth, capacity, draw_step, model_rework, names, operation_for, share_a_tank,
 }
 import ./operations { Amount, Operation }
 
@@ -30,10 +30,11 @@ fn capacities_of(standing: [Standing]) -> [Int; 3] {
   capacities
 }
 
-fn tanks_from(standing: [Standing]) -> Tanks? {
+fn tanks_from(standing: [Standing], new: Int?) -> Tanks? {
   var tanks: Tanks = [[0; 3]; 3]
   for entry in standing.sorted_by(entry => (entry.done_at, entry.rank)) {
-    if entry.deed is :step(step) and not model_step(edit tanks, step, capacities_of(standing)) {
+    :step(step) = entry.deed else continue
+    if not model_rework(edit tanks, step, entry.number == new, capacities_of(standing)) {
       return none
     }
   }
@@ -122,7 +123,7 @@ fn entry_for(drawn: Drawn, edit rng: random.Rng) -> Entry {
 }
 
 fn check_ship(book: Book, standing: [Standing]) {
-  tanks = tanks_from(standing) else panic("the model accepted these")
+  tanks = tanks_from(standing, new: none) else panic("the model accepted these")
   var expected = List<(Text, Int, [Int; 3])>()
   for entry in standing.sorted_by(entry => entry.rank) {
     if entry.deed is :tank(index, size) { expected.push((names[index], size, tanks[index])) }
@@ -154,7 +155,7 @@ test "whatever is struck out or corrected, the tanks match the model's standing 
       false
     }
 
-    expect is_accepted == (next is some(entries) and tanks_from(entries) is not none)
+    expect is_accepted == (next is some(entries) and tanks_from(entries, new: number) is not none)
     if not is_accepted { continue }
     standing = next else panic("the model accepted it")
     if drawn.strikes is some(target) { marks[target] = number }
