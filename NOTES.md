@@ -24,7 +24,8 @@
    out its entries again, so a new or stricter rule can only apply to new entries.
 10. A log that has fewer entries than ballast.count says were confirmed isn't opened.
 11. The tanks hold exactly what the standing entries give in the order that they count as done, and
-    are never below zero or overfull on the way. An entry stands until it's struck out.
+    are never below zero or overfull on the way. An entry stands until it's struck out, and may be
+    cut to fit, but never by more than 10 kg of the amount entered. A new entry is never cut.
 12. After any crash, a late entry, a strike or a correction is there with all its effects, or with
     none.
 13. When an entry counts as done is settled as it's entered. No later entry changes that.
@@ -50,6 +51,8 @@
   depth decides.
 - A transfer can move up to 2 kg less than was asked, or nothing for a tiny amount. It's recorded
   with both figures. The destination needs room for the whole amount that was asked.
+- A transfer that lacks both water and room is cut by the larger lack, and then rounded as usual.
+  One that's cut to nothing still uses its tanks, so they can't be struck out.
 - Rounding can leave all of a trace of coastal water in the source of a transfer.
 - An exchange at any depth replaces all the water, fresh included, or with `--amount` a share that's
   rounded as a transfer's is. An empty tank can't be exchanged.
@@ -62,7 +65,8 @@
 - A refusal for being late names the first later entry in the order done, and not by number.
 - An entry's water has changed if it differs from the newest figure that the book has for it, which
   may be in another entry's line, even one that's struck out. A changed discharge that releases any
-  coastal water gets the warning, even if it had one before.
+  coastal water gets the warning, even if it had one before. A cut that leaves an entry's water as
+  it was gets no row.
 - A tank starts empty, and can't be renamed. Its name has to be typed exactly. One that's struck out
   and added again comes last in the soundings.
 - A new name can't be blank, start or end with a space or anything invisible, or have control

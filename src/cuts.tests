@@ -1,6 +1,6 @@
 // When the book is worked out again, an entry that lacks a few kilograms is cut to fit.
 import server/scenarios
-import ./scenes { ballast, enter_all, set_clock, with_no_book }
+import ./scenes { ballast, enter_all, refusal, set_clock, with_no_book }
 
 const at_sea = "--lat -10.5 --lon -30"
 
@@ -35,5 +35,62 @@ test "a kilogram of rounding doesn't block the correction of a depth" with scena
       """)
 
     expect ballast("check-discharge A 1t").exit_code == 5
+  })
+}
+
+test "an entry that lacks 10 kg is cut, and one that lacks 11 kg is impossible" with scenarios {
+  (command, verb) = each(
+    ("discharge A 100kg --place Hull", "released"),
+    ("transfer A B 100kg", "moved"),
+    ("exchange A {at_sea} --depth 4200 --amount 100kg", "replaced"),
+  )
+
+  with_two_tanks(() => {
+    enter_all(["uptake A 100kg --place Santos", command])
+    expect ballast("uptake A 89kg --place Santos --corrects 3 --reason gauge")
+      == refusal("entry 4 would then be impossible: A holds only 89 kg")
+    expect ballast("uptake A 90kg --place Santos --corrects 3 --reason gauge").stdout
+      .contains("entry 4 now {verb} 90 kg (90 coastal")
+  })
+}
+
+test "each cut is made afresh, so cuts don't add up, and can be undone" with scenarios {
+  with_two_tanks(() => {
+    enter_all(["uptake A 500t --place Santos"])
+    expect ballast("add-tank A 499994kg --corrects 1 --reason plan").stdout
+      .contains("entry 3 now took up 499,994 kg")
+    expect ballast("add-tank A 499989kg --corrects 4 --reason plan")
+      == refusal("entry 3 would then be impossible: A has room for only 499,989 kg")
+    expect ballast("add-tank A 600t --corrects 4 --reason plan").stdout
+      .contains("entry 3 now took up 500,000 kg")
+  })
+}
+
+test "a transfer that's cut to nothing still uses both of its tanks" with scenarios {
+  with_two_tanks(() => {
+    enter_all(["uptake A 10kg --place Santos", "transfer A B 10kg"])
+    expect ballast("strike 3 --reason 'never done'").stdout.contains("entry 4 now moved 0 kg (0 ")
+    (number, tank) = each((1, "A"), (2, "B"))
+    expect ballast("strike {number} --reason 'no such tank'")
+      == refusal("entry 4 would then be impossible: there's no tank {tank}")
+  })
+}
+
+test "a transfer that could be cut for its water is refused for its room" with scenarios {
+  with_two_tanks(() => {
+    enter_all(["uptake A 100kg --place Santos", "uptake B 499t --place Hull", "transfer A B 100kg"])
+    enter_all(["uptake A 95kg --place Santos --corrects 3 --reason gauge"])
+    expect ballast("uptake B 499911kg --place Hull --corrects 4 --reason gauge")
+      == refusal("entry 5 would then be impossible: B has room for only 89 kg")
+  })
+}
+
+test "the new entry is never cut, and nor is an exchange of all of an empty tank" with scenarios {
+  with_two_tanks(() => {
+    enter_all(["uptake A 5kg --place Santos", "exchange A {at_sea} --depth 4200"])
+    expect ballast("discharge A 6kg --place Hull --corrects 4 --reason typo")
+      == refusal("A holds only 5 kg")
+    expect ballast("strike 3 --reason 'never done'")
+      == refusal("entry 4 would then be impossible: A is empty")
   })
 }

@@ -55,12 +55,16 @@ expect_exit 0 "$PROGRAM" huge discharge B 1000000000000000t --place Hull
 expect_exit 0 "$PROGRAM" huge book
 expect_text out 'B holds 0 kg'
 
-# A late entry that leaves no room for the uptake after it, and then one that revises many lines.
+# A late entry that leaves too little room for the uptakes after it, one that has them cut, and then
+# one that revises many lines.
 early='--at 2020-01-01T00:00:00Z'
 expect_exit 1 "$PROGRAM" huge exchange A --lat 0 --lon 0 --depth 1 $early
 expect_text err 'add --late'
-expect_exit 1 "$PROGRAM" huge uptake A 1kg --place Santos $early --late
-expect_text err 'entry 4 would then be impossible: A has room for only 0 kg'
+expect_exit 1 "$PROGRAM" huge uptake A 12kg --place Santos $early --late
+expect_text err 'entry 3 would then be impossible: A has room for only 999,999,999,999,999,988 kg'
+expect_exit 0 "$PROGRAM" huge uptake A 11kg --place Santos $early --late
+expect_text out 'entry 3 now took up 999,999,999,999,999,989 kg'
+expect_text out 'entry 4 now took up 0 kg'
 
 expect_exit 0 "$PROGRAM" late add-tank A 1000000000000000t
 expect_exit 0 "$PROGRAM" late uptake A 1000000000000000t --place Santos $early
@@ -78,7 +82,7 @@ expect_exit 5 "$PROGRAM" late check-discharge A 1t
 expect_exit 0 "$PROGRAM" late uptake A 1000000000000000t --place Santos --generator \
   --corrects 2 --reason 'it was fresh'
 [ "$(grep -c 'now released 1,000 kg (0 coastal' out)" = 300 ] || { cat out; exit 1; }
-expect_exit 1 "$PROGRAM" late add-tank A 999999999999999999kg --corrects 1 --reason 'wrong plan'
+expect_exit 1 "$PROGRAM" late add-tank A 999999999999999989kg --corrects 1 --reason 'wrong plan'
 expect_text err 'entry 305 would then be impossible'
 expect_exit 1 "$PROGRAM" late strike 9223372036854775807 --reason typo
 expect_exit 0 "$PROGRAM" late book

@@ -52,7 +52,7 @@ fn redo(edit ship: Ship, lines: [Line], events: [Event]) -> List<Revision> fails
   for event in events {
     line = lines[event.index]
     operation = line.entry.operation
-    water = ship.apply(operation, line.entry.heeds_depth) catch reason {
+    water = ship.apply_again(operation, line.entry.heeds_depth) catch reason {
       fail Untimely.conflicts(line.number, reason)
     }
 

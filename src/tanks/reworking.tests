@@ -86,9 +86,9 @@ test "a late entry is refused if it or a later one couldn't have been done" {
 
   // A has room for this both then and now, but not in between.
   expect book.enter(
-    on_day(15, :uptake("A", 601, :coastal, "Suez")),
+    on_day(15, :uptake("A", 611, :coastal, "Suez")),
     may_be_late: true,
-  ) fails Untimely.conflicts(7, :too_little_room("A", 399))
+  ) fails Untimely.conflicts(7, :too_little_room("A", 389))
   expect book == voyage()
 }
 

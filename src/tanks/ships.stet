@@ -120,6 +120,48 @@ pub fn Ship.apply(edit self, operation: Operation, heeds_depth: Bool = true) -> 
   }
 }
 
+// A different mix rounds differently, so an entry that was possible can come to lack this much
+// water or room when the book is worked out again.
+const max_cut = 10
+
+// Carries out an operation that's already in the book, with its amount cut to fit if need be.
+internal fn Ship.apply_again(edit self, operation: Operation, heeds_depth: Bool) -> Mix
+    fails Refusal {
+  @apply(operation, heeds_depth) catch _ {
+    rest = @cut_to_fit(operation) else return Mix {}
+    @apply(rest, heeds_depth)
+  }
+}
+
+// The operation without what its tanks lack, or none if that leaves nothing of it.
+fn Ship.cut_to_fit(self, operation: Operation) -> Operation? {
+  match operation {
+    :uptake(tank, amount, supply, place) =>
+      :uptake(tank, try Amount.of(@cut_for_room(tank, amount)), supply, place)
+    :transfer(source, destination, amount) => {
+      rest = min(@cut_for_water(source, amount), @cut_for_room(destination, amount))
+      :transfer(source, destination, try Amount.of(rest))
+    }
+    :exchange(tank, some(amount), position, depth) =>
+      :exchange(tank, try Amount.of(@cut_for_water(tank, amount)), position, depth)
+    :discharge(tank, amount, place) =>
+      :discharge(tank, try Amount.of(@cut_for_water(tank, amount)), place)
+    :exchange(_, none, _, _) | :add_tank(_, _) | :strike => operation
+  }
+}
+
+fn Ship.cut_for_water(self, name: Name, amount: Amount) -> Kg {
+  level = @tank(name).level()
+  if amount - level > max_cut { fail Refusal.too_little_water(name, level) }
+  min(amount, level)
+}
+
+fn Ship.cut_for_room(self, name: Name, amount: Amount) -> Kg {
+  room = @tank(name).room()
+  if amount - room > max_cut { fail Refusal.too_little_room(name, room) }
+  min(amount, room)
+}
+
 // Whether the tank is the same size as it was, and has lost `lost` and gained `gained`, by origin.
 spec fn has_changed(was: Ship, now: Ship, name: Name, lost: Mix, gained: Mix) -> Bool {
   was.tanks.get(name) is some(before)
