@@ -2,7 +2,7 @@
 import random
 import server/scenarios { CommandResult }
 import tanks/model { Step, Tanks, capacity, draw_step, model_rework, names }
-import ./scenes { ballast, check_tanks, command_for, refusal, set_clock, with_no_book }
+import ./scenes { ballast, check_tanks, command_for, enter_all, refusal, set_clock, with_no_book }
 
 const at_sea = "--lat 10 --lon -30 --depth 4200"
 
@@ -294,5 +294,14 @@ test "in whatever order entries are made, the tanks are worked out in the order 
         in_date_order(recorded) else panic("the book has a step that can't have been done")
       )
     }
+  })
+}
+
+test "a mistyped year in a correction doesn't wash out an uptake" with scenarios {
+  with_exchanged_tank(() => {
+    enter_all(["uptake 1P 50t --place Hull --at 2027-01-05T08:00:00Z"])
+    correction = "uptake 1P 55t --place Hull --corrects 5 --reason gauge"
+    expect ballast("{correction} --at 2026-01-05T08:00:00Z") == refused_as_late(3)
+    expect ballast("check-discharge 1P 1t").exit_code == 5
   })
 }
