@@ -23,7 +23,8 @@ type LinesBack = Int where 0 <= it <= 9
 
 data Turn {
   step: Step,
-  ago: MinutesAgo?,      // The entry has --at, and --late unless it's a correction.
+  ago: MinutesAgo?,      // The entry has --at,
+  says_late: Bool,       // and may have --late too.
   mend: Mend?,           // A strike has no use for the step or the time.
   mishaps: Mishaps,      // The officer gives the entry once for each of these,
   is_given_again: Bool,  // and may then give it in peace, or else just looks at the book.
@@ -125,6 +126,15 @@ fn work_out(earlier: [Done], new: Done?, struck: Done?) -> Outcome? {
   Outcome { done, tanks, rows }
 }
 
+// The first entry on its tanks that the new one would move past, from where the struck one was or
+// else from the end of the book. `done` is in the order done.
+fn first_passed(done: [Done], new: Done, struck: Done?) -> Done? {
+  from = done.find_where(entry => entry.number == struck?.number) else done.size
+  others = done.filter(entry => entry.number != struck?.number)
+  to = others.count(entry => (entry.minute, entry.rank) < (new.minute, new.rank))
+  others[min(from, to)..max(from, to)].first_where(entry => share_a_tank(entry.step, new.step))
+}
+
 fn lost(was: [Int; 3], now: [Int; 3]) -> [Int; 3] {
   [was[0] - now[0], was[1] - now[1], was[2] - now[2]]
 }
@@ -180,6 +190,7 @@ type Voyage {
   lines: List<Text> = [],
   kept_unseen: Int = 0,
   lost_unseen: Int = 0,
+  refused_as_late: Int = 0,
   checkpoints: Set<Int> = Set(),  // how many lines each one held
 }
 
@@ -196,6 +207,7 @@ fn plan_step(turn: Turn, number: Int, now: Int, target: Int?, struck: Done?) -> 
   var command = command_for(turn.step, place)
   var top = "{number}. 2027-04-01 {clock_at(minute)} UTC  {heading(turn.step, place)}\n"
   if turn.ago is not none { command += " --at 2027-04-01T{clock_at(minute)}:00Z" }
+  if turn.ago is not none and turn.says_late { command += " --late" }
   if turn.ago is not none or target is not none {
     top += "    entered 2027-04-01 {clock_at(now)} UTC\n"
   }
@@ -203,8 +215,6 @@ fn plan_step(turn: Turn, number: Int, now: Int, target: Int?, struck: Done?) -> 
   if target is some(corrected) {
     command += " --corrects {corrected} --reason typo"
     top += "    corrects entry {corrected}: typo\n"
-  } else if turn.ago is not none {
-    command += " --late"
   }
 
   Plan {
@@ -241,7 +251,12 @@ fn Voyage.take_turn(edit self, turn: Turn, turns_taken: Int) {
   }
 
   command = "{plan.command} --entry {number}"
-  outcome = if struck?.number == target { work_out(@done, plan.new, struck) } else { none }
+  var outcome: Outcome? = none, passed: Done? = none
+  if struck?.number == target {
+    if plan.new is some(new) and not turn.says_late { passed = first_passed(@done, new, struck) }
+    if passed is none { outcome = work_out(@done, plan.new, struck) }
+  }
+
   is_allowed = outcome is not none
   line = if outcome is some(allowed) { plan.top + allowed.rows } else { "" }
 
@@ -250,6 +265,12 @@ fn Voyage.take_turn(edit self, turn: Turn, turns_taken: Int) {
     result = ballast(command)
     expect result.exit_code == if is_allowed { 0 } else { 1 }
     expect result.stdout.ends_with(line)
+    expect result.stderr.contains("--late") == (passed is not none)
+    if passed is some(entry) {
+      expect result.stderr.contains("refused: entry {entry.number} is on the same tank")
+      @refused_as_late += 1
+    }
+
     told.push(if is_allowed { :recorded } else { :not_recorded })
   }
 
@@ -298,6 +319,7 @@ fn sail(turns: [Turn]) -> Voyage {
   calm = loading.map(step => Turn {
     step,
     ago: none,
+    says_late: false,
     mend: none,
     mishaps: [],
     is_given_again: false,
@@ -343,6 +365,7 @@ test "a long voyage matches it through several checkpoints" with scenarios {
   turns = List.filled_by(150, index => Turn {
     step: draw_step(edit rng),
     ago: if rng.below(3) == 0 { rng.below(21) } else { none },
+    says_late: index % 3 != 1,
     mend: if has_mends and index % 10 != 0 { draw_mend(edit rng) } else { none },
     mishaps: List.filled_by(rng.below(4), _ => draw_mishap(edit rng)),
     is_given_again: rng.below(3) == 0,
@@ -353,7 +376,7 @@ test "a long voyage matches it through several checkpoints" with scenarios {
   with_no_book(() => {
     voyage = sail(turns)
     expect voyage.lines.size >= 50 and voyage.checkpoints.size >= 3
-    expect voyage.kept_unseen > 0 and voyage.lost_unseen > 0
+    expect voyage.kept_unseen > 0 and voyage.lost_unseen > 0 and voyage.refused_as_late > 0
     expect voyage.book().count("\n    entry ") >= 10
     expect voyage.book().contains("WARNING: the depth")
     if has_mends {

@@ -42,6 +42,17 @@ fn tanks_from(standing: [Standing], new: Int?) -> Tanks? {
   tanks
 }
 
+// The numbers of the entries on the step's tanks that are done before the one with this number.
+fn done_before(standing: [Standing], number: Int, step: Step) -> List<Int> {
+  var numbers = List<Int>()
+  for entry in standing.sorted_by(entry => (entry.done_at, entry.rank)) {
+    if entry.number == number { break }
+    if entry.deed is :step(other) and share_a_tank(other, step) { numbers.push(entry.number) }
+  }
+
+  numbers
+}
+
 // The entries that stand after a new one, unless it's refused before any water is worked out.
 fn standing_after(standing: [Standing], drawn: Drawn, number: Int) -> List<Standing>? {
   date = drawn.at else drawn.clock
@@ -62,6 +73,13 @@ fn standing_after(standing: [Standing], drawn: Drawn, number: Int) -> List<Stand
     new.rank = struck.rank
     if drawn.at is none {
       new = Standing { ..new, date: struck.date, done_at: struck.done_at }
+    }
+
+    // Without --late, a correction follows just the entries that the struck one did.
+    if drawn.deed is :step(step)
+        and not drawn.may_be_late
+        and done_before(rest + [new], number, step) != done_before(standing, target, step) {
+      return none
     }
 
     return rest + [new]
