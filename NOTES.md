@@ -41,7 +41,8 @@
   with 1.
 - A correction without `--at` keeps even a date that's after the clock. A repeat of it by `--entry`
   has to leave `--at` out too.
-- `--late` changes nothing on a correction, and still needs `--at`.
+- A correction moves from where the struck entry counts as done, and can pass an entry in a tie. Only
+  its own tanks count, and not the struck entry's. A tank's correction never needs `--late`.
 - A correction of a correction stands in a tie where the first entry would.
 - A corrected tank's own "holds" row shows it empty, as it was at the start.
 - An exchange in less than 200 m takes in coastal water, wherever it's made. Its line has a warning,
@@ -62,7 +63,7 @@
 - An uptake is coastal wherever it's made, unless it's from the generator.
 - The book is in the order of entry, and shows times in UTC to the minute. An entry without
   `--at` is never late, since the ship's clock may be wrong after a power cut.
-- A refusal for being late names the first later entry in the order done, and not by number.
+- A refusal for want of `--late` names the first entry passed in the order done, and not by number.
 - An entry's water has changed if it differs from the newest figure that the book has for it, which
   may be in another entry's line, even one that's struck out. A changed discharge that releases any
   coastal water gets the warning, even if it had one before. A cut that leaves an entry's water as

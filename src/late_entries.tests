@@ -305,3 +305,47 @@ test "a mistyped year in a correction doesn't wash out an uptake" with scenarios
     expect ballast("check-discharge 1P 1t").exit_code == 5
   })
 }
+
+test "a correction that moves on past an entry needs --late too" with scenarios {
+  correction =
+    "exchange A {at_sea} --amount 100t --at 2026-12-05T08:00:00Z --corrects 6 --reason day"
+  with_no_book(() => {
+    set_clock("2027-01-07T14:23:30Z")
+    enter_all([
+      "add-tank A 500t",
+      "add-tank B 500t",
+      "uptake A 300t --place Santos --at 2026-12-01T08:00:00Z",
+      "transfer A B 100t --at 2026-12-03T08:00:00Z",
+      "discharge B 100t --place Hull --at 2026-12-04T08:00:00Z",
+      "exchange A {at_sea} --amount 100t --at 2026-12-02T08:00:00Z --late",
+    ])
+
+    expect ballast(correction) == refusal(
+      "entry 4 is on the same tank, and would then count as done before this one. Check the date, "
+        + "and if it's right, add --late"
+    )
+
+    expect ballast("check-discharge A 200001kg") == CommandResult {
+      exit_code: 5,
+      stdout: """
+        YES: it would release 133,334 kg of coastal water that was never exchanged
+            A would release 200,001 kg (133,334 coastal, 66,667 exchanged, 0 fresh)
+
+        """,
+    }
+
+    expect ballast("{correction} --late").stdout.contains("entry 5 now released 100,000 kg")
+  })
+}
+
+test "a correction needs no --late if it passes nothing on its own tanks" with scenarios {
+  correction = each(
+    "uptake A 1t --place Hull --corrects 3 --at 2026-01-01T00:00:00Z",
+    "uptake A 1t --place Hull --corrects 3 --at 2027-01-05T12:00:59Z",
+    "uptake A 1t --place Hull --corrects 4 --at 2027-01-01T12:00:00Z",
+    "uptake B 1t --place Hull --corrects 4 --at 2026-01-01T00:00:00Z",
+    "add-tank A 400t --corrects 1 --at 2027-01-06T00:00:00Z",
+  )
+
+  with_two_uptakes(() => enter_all(["{correction} --reason typo"]))
+}

@@ -243,7 +243,7 @@ test "a refused correction says why, and strikes nothing out" with scenarios {
       ("uptake 1P 1t --place Hull --corrects 4", "entry 5 would then be impossible: 1S is empty"),
       ("uptake 1S 501t --place Hull --corrects 4", "1S has room for only 500,000 kg"),
       (
-        "uptake 1S 1t --place Hull --corrects 4 --at 2026-12-04T00:00:00Z",
+        "uptake 1S 1t --place Hull --corrects 4 --at 2026-12-04T00:00:00Z --late",
         "entry 5 would then be impossible: 1S is empty",
       ),
       (

@@ -362,10 +362,12 @@ test "a long voyage matches it through several checkpoints" with scenarios {
   set_time_limit(120s)
   var rng = random.new(each(1..=6))
   has_mends = each(false, true)
-  turns = List.filled_by(150, index => Turn {
+
+  // The last turns all have --at, and half of them lack --late.
+  turns = List.filled_by(190, index => Turn {
     step: draw_step(edit rng),
-    ago: if rng.below(3) == 0 { rng.below(21) } else { none },
-    says_late: index % 3 != 1,
+    ago: if rng.below(3) == 0 or index >= 150 { rng.below(21) } else { none },
+    says_late: index < 150 or index % 2 == 0,
     mend: if has_mends and index % 10 != 0 { draw_mend(edit rng) } else { none },
     mishaps: List.filled_by(rng.below(4), _ => draw_mishap(edit rng)),
     is_given_again: rng.below(3) == 0,

@@ -56,7 +56,7 @@ pub type EntryNumber = Int where it >= 1
 pub data Stamp {
   at: PrintableTime?,   // when it was done, as in 2027-01-07T08:00:00Z, if that isn't now
   entry: EntryNumber?,  // the number that it should get, which makes the command safe to repeat
-  late: Bool,           // it was done before others on its tanks, so work those out again
+  late: Bool,           // --at moves it past others on its tanks, so work those out again
   corrects: Int?,       // the mistaken entry that it strikes out, and takes the place of
   reason: NewName?,     // why that entry is corrected
 }

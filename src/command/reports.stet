@@ -3,7 +3,7 @@ pub module
 
 import time
 import unicode
-import tanks/books { Book, Entry, Line, Rework, Untimely }
+import tanks/books { Book, Entry, Line, Passed, Rework, Untimely }
 import tanks/operations { Degrees, Kind, min_depth }
 import tanks/ships { Refusal, Ship }
 import tanks/striking { Unstrikable }
@@ -166,13 +166,16 @@ pub fn refusal(reason: Refusal) -> Text {
   }
 }
 
+fn lateness(passed: Passed) -> Text {
+  order = if passed.is_earlier { "would then count as done before" } else { "counts as done after" }
+  "entry {passed.number} is on the same tank, and {order} this one. Check the date, and if it's "
+    + "right, add --late"
+}
+
 pub fn untimely(reason: Untimely) -> Text {
   match reason {
     :in_future(clock) => "--at is after the ship's clock, which says {utc(clock)}"
-    :late(first_after) => {
-      "entry {first_after} is on the same tank, and counts as done after this one. Check the date, "
-        + "and if it's right, add --late"
-    }
+    :late(passed) => lateness(passed)
     :conflicts(number, cause) => "entry {number} would then be impossible: {refusal(cause)}"
   }
 }

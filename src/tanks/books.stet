@@ -57,8 +57,14 @@ pub data Revision { number: Size, kind: Kind, water: Mix }
 // Why a new entry can't have the time that was given for it.
 pub type Untimely =
   | in_future(clock: Moment)
-  | late(first_after: Int)
+  | late(Passed)
   | conflicts(number: Int, reason: Refusal)  // That line would then be refused.
+
+// A standing line that a new entry would move past.
+pub data Passed {
+  number: Int,
+  is_earlier: Bool,  // It would then count as done first, which only a correction can bring about.
+}
 
 pub type Book {
   pub readonly ship: Ship,
@@ -121,8 +127,13 @@ pub fn Book.enter(edit self, entry: Entry, may_be_late: Bool) -> Line
     Book.record called
   }
 
-  // A strike or a correction is never late, and a struck line never makes another entry late.
-  claim if fails Untimely.late(number) { entry.strikes is none and not @struck_by.has(number) }
+  // Only an operation with --at can be late, and a struck line never makes it so.
+  claim if fails Untimely.late(passed) {
+    entry.operation.moves_water()
+      and entry.performed_at is not none
+      and not may_be_late
+      and not @struck_by.has(passed.number)
+  }
 
   // Only a line that's in the book, still stands and isn't a strike can be struck out.
   claim if succeeds and entry.strikes is some(strike) {
@@ -148,9 +159,10 @@ pub fn Book.enter(edit self, entry: Entry, may_be_late: Bool) -> Line
 
   if timeline.is_in_future(entry) { fail Untimely.in_future(entry.entered_at) }
   if striking.refusal(self, entry) is some(reason) { fail reason }
-  if entry.strikes is none {
-    first_after = timeline.first_after(self, entry) else return @record(entry)
-    if not may_be_late { fail Untimely.late(first_after) }
+  if timeline.first_passed(self, entry) is some(passed) {
+    if not may_be_late { fail Untimely.late(passed) }
+  } else if entry.strikes is none {
+    return @record(entry)
   }
 
   line = reworking.new_line(self, entry)

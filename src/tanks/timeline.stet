@@ -1,5 +1,5 @@
 // The order in which the book's operations were done, which needn't be the order of its lines.
-import ./books { Book, Entry, Line }
+import ./books { Book, Entry, Line, Passed }
 import ./operations { Name }
 
 // The book shows times to the minute, so nothing finer may decide their order.
@@ -12,6 +12,10 @@ internal fn is_in_future(entry: Entry) -> Bool { minute(entry.date()) > minute(e
 internal data Event { index: Size, done_at: Moment, rank: Size }
 
 fn Event.order(self) -> (Moment, Size) { (@done_at, @rank) }
+
+fn Event.is_between(self, a: (Moment, Size), b: (Moment, Size)) -> Bool {
+  a < @order() < b or b < @order() < a
+}
 
 // The event of a correction that takes this one's place.
 fn Event.corrected(self, index: Size, entry: Entry) -> Event {
@@ -177,15 +181,26 @@ internal spec fn share_water(line: Line, entry: Entry) -> Bool {
     and line.soundings.any(held => entry.operation.tanks().has(held.tank))
 }
 
-// If a new entry is late, the number of the first standing line on its tanks that counts as done
-// after it.
-internal fn first_after(book: Book, entry: Entry) -> Int? {
+// The first standing line on its tanks that a new entry's --at would move it past. A correction
+// moves from the struck line's place, and any other entry from the end of the book.
+internal fn first_passed(book: Book, entry: Entry) -> Passed? {
   if not entry.operation.moves_water() { return none }
   done_at = minute(try entry.performed_at)
   tanks = entry.operation.tanks()
-  first = try in_order(book).first_where(event => {
-    event.done_at > done_at and book.lines[event.index].soundings.any(held => tanks.has(held.tank))
+  events = in_order(book)
+  struck = events.first_where(event => event.index + 1 == entry.strikes?.number)
+  first = try events.first_where(event => {
+    is_passed = if struck is some(from) {
+      event.is_between(from.order(), (done_at, from.rank))
+    } else {
+      event.done_at > done_at
+    }
+
+    is_passed and book.lines[event.index].soundings.any(held => tanks.has(held.tank))
   })
 
-  book.lines[first.index].number
+  Passed {
+    number: book.lines[first.index].number,
+    is_earlier: struck is some(from) and from.done_at < done_at,
+  }
 }
