@@ -23,6 +23,7 @@ type LinesBack = Int where 0 <= it <= 9
 
 data Turn {
   step: Step,
+  behind: MinutesAgo?,   // The ship's clock is slow for this turn.
   ago: MinutesAgo?,      // The entry has --at,
   says_late: Bool,       // and may have --late too.
   mend: Mend?,           // A strike has no use for the step or the time.
@@ -75,8 +76,9 @@ fn heading(step: Step, place: Str) -> Text {
   }
 }
 
-// An entry that the model has accepted, with the row that the book last gave its water.
-data Done { number: Int, minute: Int, rank: Int, step: Step, water: Text = "" }
+// An entry that the model has accepted, with the row that the book last gave its water. It counts
+// as done at `minute`.
+data Done { number: Int, date: Int, minute: Int, rank: Int, step: Step, water: Text = "" }
 
 // What would follow from a new entry, and the rows of figures that its line should have.
 data Outcome { done: List<Done>, tanks: Tanks, rows: Text }
@@ -201,11 +203,19 @@ fn Voyage.book(self) -> Text { @lines.join("") }
 // A turn's command, the rows that its line starts with, and the entry that it adds to the model.
 data Plan { command: Text, top: Text, new: Done? }
 
-fn plan_step(turn: Turn, number: Int, now: Int, target: Int?, struck: Done?) -> Plan {
+fn plan_step(turn: Turn, number: Int, now: Int, target: Int?, done: [Done]) -> Plan {
   place = if turn.is_wordy { "x".repeat(9000) } else { "Hull" }
-  minute = if turn.ago is some(ago) { now - ago } else { struck?.minute else now }
+  struck = done.first_where(entry => entry.number == target)
+  date = if turn.ago is some(ago) { now - ago } else { struck?.date else now }
+  latest = done.last_where(entry => share_a_tank(entry.step, turn.step))?.minute else date
+  minute = if turn.ago is none { struck?.minute else max(date, latest) } else { date }
   var command = command_for(turn.step, place)
-  var top = "{number}. 2027-04-01 {clock_at(minute)} UTC  {heading(turn.step, place)}\n"
+  var top = "{number}. 2027-04-01 {clock_at(date)} UTC  {heading(turn.step, place)}\n"
+  if minute > date {
+    top += "    WARNING: this counts as done at 2027-04-01 {clock_at(minute)} UTC until it's "
+      + "corrected with --at\n"
+  }
+
   if turn.ago is not none { command += " --at 2027-04-01T{clock_at(minute)}:00Z" }
   if turn.ago is not none and turn.says_late { command += " --late" }
   if turn.ago is not none or target is not none {
@@ -220,7 +230,7 @@ fn plan_step(turn: Turn, number: Int, now: Int, target: Int?, struck: Done?) -> 
   Plan {
     command,
     top,
-    new: Done { number, minute, rank: struck?.rank else number, step: turn.step },
+    new: Done { number, date, minute, rank: struck?.rank else number, step: turn.step },
   }
 }
 
@@ -234,7 +244,7 @@ fn plan_strike(number: Int, now: Int, target: Int) -> Plan {
 
 // The first turn is an hour into the day, so that a late entry is on the same date.
 fn Voyage.take_turn(edit self, turn: Turn, turns_taken: Int) {
-  now = 60 + turns_taken
+  now = 60 + turns_taken - (turn.behind else 0)
   set_clock("2027-04-01T{clock_at(now)}:30Z")
   number = @lines.size + 1
 
@@ -247,7 +257,7 @@ fn Voyage.take_turn(edit self, turn: Turn, turns_taken: Int) {
   plan = if turn.mend is some(:strike(_)) and target is some(mistaken) {
     plan_strike(number, now, mistaken)
   } else {
-    plan_step(turn, number, now, target, struck)
+    plan_step(turn, number, now, target, @done)
   }
 
   command = "{plan.command} --entry {number}"
@@ -268,6 +278,7 @@ fn Voyage.take_turn(edit self, turn: Turn, turns_taken: Int) {
     expect result.stderr.contains("--late") == (passed is not none)
     if passed is some(entry) {
       expect result.stderr.contains("refused: entry {entry.number} is on the same tank")
+      expect result.stderr.contains("{clock_at(entry.minute)} UTC") == (entry.minute > entry.date)
       @refused_as_late += 1
     }
 
@@ -318,6 +329,7 @@ fn sail(turns: [Turn]) -> Voyage {
 
   calm = loading.map(step => Turn {
     step,
+    behind: none,
     ago: none,
     says_late: false,
     mend: none,
@@ -366,6 +378,7 @@ test "a long voyage matches it through several checkpoints" with scenarios {
   // The last turns all have --at, and half of them lack --late.
   turns = List.filled_by(190, index => Turn {
     step: draw_step(edit rng),
+    behind: if index % 5 == 2 { index % 21 } else { none },
     ago: if rng.below(3) == 0 or index >= 150 { rng.below(21) } else { none },
     says_late: index < 150 or index % 2 == 0,
     mend: if has_mends and index % 10 != 0 { draw_mend(edit rng) } else { none },
@@ -381,6 +394,7 @@ test "a long voyage matches it through several checkpoints" with scenarios {
     expect voyage.kept_unseen > 0 and voyage.lost_unseen > 0 and voyage.refused_as_late > 0
     expect voyage.book().count("\n    entry ") >= 10
     expect voyage.book().contains("WARNING: the depth")
+    expect voyage.book().contains("WARNING: this counts as done")
     if has_mends {
       expect voyage.book().count("struck out: ") >= 3 and voyage.book().count("corrects entry") >= 3
     }

@@ -1,5 +1,9 @@
 // An entry that doesn't count as it reads has a warning, and so does a NO while that entry stands.
+import random
+import log/journal
 import server/scenarios { CommandResult }
+import tanks/books { Entry, Strike }
+import tanks/model { Step, Tanks, capacity, draw_step, model_rework, names, operation_for }
 import ./scenes { ballast, enter_all, refusal, set_clock, with_no_book }
 
 const exchange = "exchange A --lat -10.5 --lon -30 --depth 4200"
@@ -48,5 +52,84 @@ test "an exchange that counts as done in 2099 says so, and is named as the one t
 
     enter_all(["{exchange} --corrects 3 --reason clock --at 2027-01-03T08:00:00Z --late"])
     expect ballast("check-discharge A 1t").exit_code == 5
+  })
+}
+
+// A standing entry as an inspector reads it, with its printed date in minutes.
+data Read { number: Int, date: Int, rank: Int, step: Step }
+
+// Enters a step by a clock that shows `date`, or corrects an entry to it with --at and --late.
+fn try_step(edit standing: List<Read>, step: Step, date: Int, corrects: Read? = none) {
+  moment = Moment.from_seconds(date * 60 + 30)
+  entry = Entry {
+    operation: operation_for(step),
+    entered_at: moment,
+    performed_at: corrects.map(_ => moment),
+    strikes: corrects.map(struck => Box.of(Strike { number: struck.number, reason: "warned" })),
+    heeds_depth: true,
+  }
+
+  accepted: Int? = scenarios.main_host().run_function(() => {
+    _ = journal.record("book", entry, may_be_late: true) catch _ { return none }
+    journal.read("book").lines.size
+  })
+
+  number = accepted else return
+  standing.retain(other => other.number != corrects?.number)
+  standing.push(Read { number, date, rank: corrects?.rank else number, step })
+}
+
+// The standing entries that have a warning in the printed book until they're corrected.
+fn warned_in(book: Str) -> List<Int> {
+  var warned = List<Int>(), number = 0
+  for row in book.lines() {
+    if not row.starts_with(" ") {
+      number = row.cut('.').0.to_int() else panic("it's a heading")
+    }
+
+    if row.contains("until it's corrected") { warned.push_unique(number) }
+    if row.contains("STRUCK OUT") { warned.retain(other => other != number) }
+  }
+
+  warned
+}
+
+fn by_printed_dates(standing: [Read]) -> Tanks {
+  var tanks: Tanks = [[0; 3]; 3]
+  for entry in standing.sorted_by(entry => (entry.date, entry.rank)) {
+    expect model_rework(edit tanks, entry.step, is_new: false)
+  }
+
+  tanks
+}
+
+// Nothing here knows when an entry counts as done. The officer only goes by the warnings.
+test "a NO lists the entries that have a warning, or else is true of the book as it reads"
+    with scenarios {
+  set_time_limit(120s)
+  var rng = random.new(each(1..=40)), standing = List<Read>(), warned = List<Int>()
+  with_no_book(() => {
+    enter_all(names.map(name => "add-tank {name} {capacity}kg"))
+    for minute in 0..40 {
+      if not warned.is_empty() and rng.below(2) == 0 {
+        chosen = warned[rng.below(warned.size)]
+        entry: Read = standing.first_where(entry => entry.number == chosen) else panic("it stands")
+        try_step(edit standing, entry.step, entry.date, corrects: entry)
+      } else {
+        slip = if rng.below(6) == 0 { rng.below(21) - 10 } else { 0 }
+        try_step(edit standing, draw_step(edit rng), minute + slip)
+      }
+
+      warned = warned_in(ballast("book").stdout)
+      for index, name in names {
+        told = ballast("check-discharge {name} 1kg")
+        if told.exit_code == 0 and not warned.is_empty() {
+          expect told.stdout.ends_with(" corrected: {warned.map(n => "{n}").join(", ")}\n")
+        } else {
+          expect not told.stdout.contains("WARNING")
+          if told.exit_code == 0 { expect by_printed_dates(standing)[index][0] == 0 }
+        }
+      }
+    }
   })
 }
