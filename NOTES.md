@@ -20,8 +20,9 @@
    out exactly when one later line gives the reason.
 7. An entry is dated by the ship's clock, as well as by any time that the officer gives.
 8. A command never says that it did nothing if it may have added its entry.
-9. A book that an earlier build wrote still opens, with the same lines and tanks. Opening it carries
-   out its entries again, so a new or stricter rule can only apply to new entries.
+9. A book that an earlier build wrote still opens, with the same lines and tanks, and only gains
+   warnings. Opening it carries out its entries again, so a new or stricter rule can only apply to
+   new entries.
 10. A log that has fewer entries than ballast.count says were confirmed isn't opened.
 11. The tanks hold exactly what the standing entries give in the order that they count as done, and
     are never below zero or overfull on the way. An entry stands until it's struck out, and may be
@@ -32,6 +33,7 @@
 14. An exchange in less than 200 m never leaves a tank with less coastal water, or more exchanged
     water, than it had. By rule 9, that leaves out those that an earlier build counted.
 15. An exchange at any depth leaves the tank's level as it was.
+16. A `NO` always has its warning while an entry stands that counts as done later than its date.
 
 ## Other rules that a user would notice
 

@@ -82,7 +82,12 @@ test "an entry by a clock that has gone back counts as done no earlier than thos
     expect ballast("transfer A B 10t").exit_code == 0
     expect ballast("exchange B {at_sea}").exit_code == 0
     set_clock("2027-01-07T12:00:30Z")
-    expect ballast("uptake B 1t --place Hull --at 2027-01-05T11:59:00Z") == refused_as_late(5)
+    expect ballast("uptake B 1t --place Hull --at 2027-01-05T11:59:00Z") == refusal(
+      "entry 5 is on the same tank, and counts as done after this one. It counts as done at "
+        + "2027-01-05 12:00 UTC, which is later than its date, so correct entry 5 with --at instead "
+        + "of adding --late"
+    )
+
     expect ballast("uptake B 1t --place Hull --at 2027-01-05T12:00:00Z").exit_code == 0
   })
 }

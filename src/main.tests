@@ -36,6 +36,7 @@ test "an entry is dated by the ship's clock, even one that has gone back" with s
       "2. 2028-02-28 23:15 UTC  Uptake of 1,000 kg into 1P at Santos",
       "    entered 2028-02-29 00:00 UTC",
       "3. 2000-01-01 00:07 UTC  Discharge of 1,000 kg from 1P at Hull",
+      "    WARNING: this counts as done at 2028-02-28 23:15 UTC until it's corrected with --at",
     ]
   })
 }

@@ -29,6 +29,28 @@ fn saved(book: Str, file: Str) -> List<u8> {
 
 fn printed(book: Str, file: Str) -> Text { saved(book, file).utf8_lossy() }
 
+// The entries that an earlier build took out of order, and when they count as done.
+table delayed_to(book: Str, number: Int) -> Str? {
+  "2027-01-07-recovered"    | 14 or 25      => "2027-01-07 13:13"
+  "2027-01-07-recovered"    | 28..=32       => "9999-12-31 23:59"
+  "2027-01-07-checkpointed" | 14 or 26      => "2027-01-07 13:19"
+  "2027-01-07-checkpointed" | 25 or 29..=33 => "9999-12-31 23:59"
+  _                         | _             => none
+}
+
+// Every row that the book's own build printed, and the warnings that it has gained since.
+fn with_warnings(book: Str) -> Text {
+  var text = ""
+  for row in printed(book, "book.txt").lines() {
+    text += "{row}\n"
+    if row.cut('.').0.to_int() is some(number) and delayed_to(book, number) is some(time) {
+      text += "    WARNING: this counts as done at {time} UTC until it's corrected with --at\n"
+    }
+  }
+
+  text
+}
+
 fn with_old_book(book: Str, scene: fn()) {
   with_no_book(() => {
     for (name, contents) in saved_files {
@@ -41,10 +63,10 @@ fn with_old_book(book: Str, scene: fn()) {
   })
 }
 
-test "an old book prints as it did" with scenarios {
+test "an old book prints as it did, and only gains warnings" with scenarios {
   book = each(old_books)
   with_old_book(book, () => {
-    expect ballast("book") == CommandResult { stdout: printed(book, "book.txt") }
+    expect ballast("book") == CommandResult { stdout: with_warnings(book) }
     expect ballast("soundings") == CommandResult { stdout: printed(book, "soundings.txt") }
   })
 }
@@ -62,7 +84,7 @@ test "one old book has a checkpoint, and then more lines" with scenarios {
 test "an old book takes new entries, and keeps its lines through a checkpoint" with scenarios {
   book = each(old_books)
   with_old_book(book, () => {
-    var expected = printed(book, "book.txt")
+    var expected = with_warnings(book)
 
     // The long name makes a checkpoint due, even after the one that the book may have.
     for command in ["uptake 1S 1t --place {"x".repeat(30_000)}", "transfer 1P 1S 100t"] {
@@ -91,7 +113,7 @@ test "an old book takes a late entry, which doesn't put its other entries in ord
     }
 
     cut_power(0)
-    expect ballast("book").stdout.starts_with(printed(book, "book.txt"))
+    expect ballast("book").stdout.starts_with(with_warnings(book))
     expect ballast("soundings") == CommandResult { stdout: printed(book, "soundings.txt") }
     expect ballast("mix 1P").stdout == before
   })

@@ -94,7 +94,7 @@ test "a struck entry that's given again shows its mark, and stays struck out" wi
 // The entry that makes a new one on the tank late, if it's given this time.
 fn first_after(tank: Str, time: Str) -> Int? {
   message = ballast("uptake {tank} 1kg --place Suez --at {time}").stderr
-  if not message.contains("add --late") { return none }
+  if not message.contains("--late") { return none }
   message.words().get(3)?.to_int()
 }
 

@@ -55,6 +55,24 @@ test "an exchange that counts as done in 2099 says so, and is named as the one t
   })
 }
 
+test "the warning follows the heading wherever it's printed, and outlasts a strike" with scenarios {
+  correction = "{exchange} --corrects 3 --reason typo --entry 5"
+  with_held_exchange(() => {
+    // Without --at, the correction counts as done in 2099 too.
+    for start in ["Confirmed", "Already confirmed"] {
+      told = ballast(correction).stdout
+      expect told.starts_with(start) and told.contains("depth 4,200 m\n{in_2099}    entered ")
+    }
+
+    enter_all(["add-tank B 1t", "uptake B 1t --place Hull --generator"])
+    expect ballast("check-discharge B 1t").stdout.ends_with("are corrected: 5\n")
+
+    enter_all(["strike 5 --reason 'never done'"])
+    expect ballast("book").stdout.count(in_2099) == 2
+    expect not ballast("check-discharge B 1t").stdout.contains("WARNING")
+  })
+}
+
 // A standing entry as an inspector reads it, with its printed date in minutes.
 data Read { number: Int, date: Int, rank: Int, step: Step }
 

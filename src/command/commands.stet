@@ -4,9 +4,9 @@ pub module
 import io
 import system
 import log/journal
-import tanks/books { Entry, Strike }
+import tanks/books { Book, Entry, Strike }
 import tanks/operations { Amount, Name, Operation, Position, Supply }
-import tanks/ships { Ship }
+import tanks/ships
 import ./arguments { Command, Stamp }
 import ./reports
 
@@ -74,7 +74,7 @@ fn carry_out(folder: Path, command: Command) -> Exit {
 
       enter(folder, :strike, stamp)
     }
-    :check_discharge(tank, amount) => check_discharge(journal.read(folder).ship, tank, amount.kg)
+    :check_discharge(tank, amount) => check_discharge(journal.read(folder), tank, amount.kg)
     :mix(tank) => print(reports.origins(journal.read(folder).ship.tank(tank).contents))
     :soundings => print(reports.soundings(journal.read(folder).ship))
     :book => print(reports.book(journal.read(folder)))
@@ -106,9 +106,8 @@ fn enter(folder: Path, operation: Operation, stamp: Stamp) -> Exit {
   }
 
   (number, answer) = match journal.record(folder, entry, stamp.entry, stamp.late) {
-    :added(line) => (line.number, "Confirmed entry {reports.entry(line, struck_by: none)}")
-    :found(line, struck_by) =>
-      (line.number, "Already confirmed entry {reports.entry(line, struck_by)}")
+    :added(line, book) => (line.number, "Confirmed entry {reports.confirmed(line, book)}")
+    :found(line, book) => (line.number, "Already confirmed entry {reports.confirmed(line, book)}")
   }
 
   io.write_stdout(answer) catch e {
@@ -118,9 +117,9 @@ fn enter(folder: Path, operation: Operation, stamp: Stamp) -> Exit {
   :done
 }
 
-fn check_discharge(ship: Ship, name: Name, amount: Amount) -> Exit {
+fn check_discharge(book: Book, name: Name, amount: Amount) -> Exit {
   // It never passes a tank that has any coastal water in it, and never flags one that has none.
-  claim if succeeds and ship.tanks.get(name) is some(tank) {
+  claim if succeeds and book.ship.tanks.get(name) is some(tank) {
     result is :unavailable or result == if tank.contents.coastal > 0 { :coastal } else { :done }
   }
 
@@ -128,12 +127,12 @@ fn check_discharge(ship: Ship, name: Name, amount: Amount) -> Exit {
 
   // So does the printed answer, which is what the officer reads.
   claim before io.write_stdout(answer) {
-    ship.tanks.get(name) is some(tank)
+    book.ship.tanks.get(name) is some(tank)
       and answer.starts_with(if tank.contents.coastal > 0 { "YES" } else { "NO" })
   }
 
-  released = ship.plan_discharge(name, amount)
-  exit = print(reports.planned_discharge(name, released))
+  released = book.ship.plan_discharge(name, amount)
+  exit = print(reports.planned_discharge(name, released, book))
   if exit is :done and released.coastal > 0 { :coastal } else { exit }
 }
 

@@ -76,10 +76,14 @@ fn warning(kind: Kind, water: Mix) -> Str {
 }
 
 // One entry of the book, with the figures that an inspector needs to check it against the last.
-pub fn entry(line: Line, struck_by: Int?) -> Text {
+fn entry(line: Line, struck_by: Int?, delayed_to: Moment?) -> Text {
   operation = line.entry.operation
   date = utc(line.date())
   var text = "{line.number}. {date}  {heading(line.entry)}\n"
+  if delayed_to is some(done_at) {
+    text += "    WARNING: this counts as done at {utc(done_at)} until it's corrected with --at\n"
+  }
+
   corrects = if operation is :strike { none } else { line.entry.strikes }
   if line.entry.performed_at is not none or corrects is not none {
     text += "    entered {utc(line.entry.entered_at)}\n"
@@ -120,8 +124,16 @@ fn effects(rework: Rework) -> Text {
   text
 }
 
+// What a confirmation shows of one of the book's lines.
+pub fn confirmed(line: Line, whole: Book) -> Text {
+  entry(line, whole.struck_by.get(line.number), whole.delays().get(line.number))
+}
+
 pub fn book(whole: Book) -> Text {
-  whole.lines.map(line => entry(line, whole.struck_by.get(line.number))).join("")
+  delays = whole.delays()
+  whole.lines
+    .map(line => entry(line, whole.struck_by.get(line.number), delays.get(line.number)))
+    .join("")
 }
 
 pub fn soundings(ship: Ship) -> Text {
@@ -145,14 +157,20 @@ pub fn origins(mix: Mix) -> Text {
   unicode.format_table(rows, [:left, :right, :right])
 }
 
-pub fn planned_discharge(tank: Str, released: Mix) -> Text {
-  answer = if released.coastal > 0 {
-    "YES: it would release {kg(released.coastal)} of coastal water that was never exchanged"
+pub fn planned_discharge(tank: Str, released: Mix, whole: Book) -> Text {
+  figures = "    {tank} would release {by_origin(released)}\n"
+  if released.coastal > 0 {
+    "YES: it would release {kg(released.coastal)} of coastal water that was never exchanged\n{figures}"
   } else {
-    "NO: it would release no coastal water that was never exchanged"
+    "NO: it would release no coastal water that was never exchanged\n{figures}{doubts(whole.doubtful())}"
   }
+}
 
-  "{answer}\n    {tank} would release {by_origin(released)}\n"
+// The last row of a NO, if any entries are doubtful.
+fn doubts(numbers: [Int]) -> Text {
+  if numbers.is_empty() { return "" }
+  listed = numbers.map(number => "{number}").join(", ")
+  "    WARNING: this may be wrong until these entries are corrected: {listed}\n"
 }
 
 pub fn refusal(reason: Refusal) -> Text {
@@ -168,8 +186,14 @@ pub fn refusal(reason: Refusal) -> Text {
 
 fn lateness(passed: Passed) -> Text {
   order = if passed.is_earlier { "would then count as done before" } else { "counts as done after" }
-  "entry {passed.number} is on the same tank, and {order} this one. Check the date, and if it's "
-    + "right, add --late"
+  advice = if passed.delayed_to is some(done_at) {
+    "It counts as done at {utc(done_at)}, which is later than its date, so correct entry "
+      + "{passed.number} with --at instead of adding --late"
+  } else {
+    "Check the date, and if it's right, add --late"
+  }
+
+  "entry {passed.number} is on the same tank, and {order} this one. {advice}"
 }
 
 pub fn untimely(reason: Untimely) -> Text {

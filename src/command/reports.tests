@@ -62,7 +62,7 @@ test "an entry that was made later shows both times" {
     performed_at: Moment.epoch() + 90m,
   })
 
-  expect entry(line, struck_by: none) == """
+  expect confirmed(line, book) == """
     1. 1970-01-01 01:30 UTC  New tank 1P, with a capacity of 9 kg
         entered 1970-01-02 01:00 UTC
         1P holds 0 kg (0 coastal, 0 exchanged, 0 fresh)

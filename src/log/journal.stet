@@ -81,9 +81,10 @@ fn lock_folder(folder: Path, may_create: Bool) -> io.Lock {
 // entry that a killed command never synced, which the next power cut would take back.
 pub fn read(folder: Path) -> Book fails Failure { open(folder, may_create: false).book }
 
+// An entry's line, and the book that it's in, which has its marks and warnings.
 pub type Receipt =
-  | added(Line)
-  | found(Line, struck_by: Int?)  // An earlier run had recorded it.
+  | added(Line, Book)
+  | found(Line, Book)  // An earlier run had recorded it.
 
 // Whether no record can have stayed in the log. The log has to vouch for each append that failed,
 // either in its failure or by a repair.
@@ -100,20 +101,20 @@ pub spec fn has_left_no_record() -> Bool {
 // crash came before or after the entry was saved can give it again, whatever the clock then says.
 pub fn record(folder: Path, entry: Entry, number: Int? = none, may_be_late: Bool = false) -> Receipt
     fails Failure {
-  claim if succeeds and result is :added(line) {
+  claim if succeeds and result is :added(line, _) {
     line.entry == entry
       and any wal.BlockingLog.append(_, saved) returned _ { saved == records.encode_line(line) }
   }
 
   // A new line has met the rules about its time.
-  claim if succeeds and result is :added(line) {
+  claim if succeeds and result is :added(line, _) {
     any Book.enter(_, _, is_allowed) returned entered {
       entered == line and is_allowed == may_be_late
     }
   }
 
   // A line is only returned once it's counted.
-  claim if succeeds and result is :added(line) | :found(line, _) {
+  claim if succeeds and result is :added(line, _) | :found(line, _) {
     any counts.save(_, count) returned _ { line.number <= count }
       or any open returned opened { line.number <= opened.count }
   }
@@ -128,15 +129,13 @@ pub fn record(folder: Path, entry: Entry, number: Int? = none, may_be_late: Bool
   }
 
   // A numbered entry is only ever on that line, and is only found there if it says the same.
-  claim if succeeds and result is :added(line) { number is none or number == line.number }
-  claim if succeeds and result is :found(line, struck_by) {
+  claim if succeeds and result is :added(line, _) { number is none or number == line.number }
+  claim if succeeds and result is :found(line, book) {
     number == line.number
       and line.entry.operation == entry.operation
       and line.entry.performed_at == entry.performed_at
       and line.entry.strikes == entry.strikes
-      and any open returned opened {
-        opened.book.lines.has(line) and struck_by == opened.book.struck_by.get(line.number)
-      }
+      and any open returned opened { opened.book.lines.has(line) and identical(book, opened.book) }
   }
 
   // A checkpoint has the book as it was replayed, and so nothing that hasn't been confirmed.
@@ -169,7 +168,7 @@ pub fn record(folder: Path, entry: Entry, number: Int? = none, may_be_late: Bool
   if number is some(wanted) and wanted != next {
     found = opened.book.find_repeat(wanted, entry) else fail Failure.wrong_number(next)
     if opened.count < found.number { count_up_to(folder, found.number) }
-    return :found(found, opened.book.struck_by.get(found.number))
+    return :found(found, take opened.book)
   }
 
   // A checkpoint goes before the entry, so that it can't hold up the confirmation.
@@ -196,7 +195,7 @@ pub fn record(folder: Path, entry: Entry, number: Int? = none, may_be_late: Bool
   }
 
   count_up_to(folder, line.number)
-  :added(line)
+  :added(line, take opened.book)
 }
 
 fn count_up_to(folder: Path, number: Int) fails Failure {

@@ -6,7 +6,7 @@ import tanks/water { Mix }
 with Fs, Disk, FileInfo, FileControl = FakeDisk.new()
 
 fn enter(operation: Operation) -> Line {
-  :added(line) = record("book", Entry { operation, entered_at: Moment.epoch() })
+  :added(line, _) = record("book", Entry { operation, entered_at: Moment.epoch() })
     else panic("an entry with no number is always new")
   line
 }

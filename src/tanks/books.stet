@@ -64,6 +64,7 @@ pub type Untimely =
 pub data Passed {
   number: Int,
   is_earlier: Bool,  // It would then count as done first, which only a correction can bring about.
+  delayed_to: Moment?,  // when it counts as done, if that's later than its date
 }
 
 pub type Book {
@@ -95,6 +96,20 @@ pub Book is Bytes
 pub fn Book.new() -> Book { Book { ship: Ship.new(), lines: [] } }
 
 pub fn Book.next_number(self) -> Int { @lines.size + 1 }
+
+// The lines that count as done later than their dates, by number, and when they do.
+pub fn Book.delays(self) -> Map<Int, Moment> { timeline.delays(self) }
+
+// The numbers of the standing lines that don't count as they read, and so may hide coastal water.
+pub fn Book.doubtful(self) -> List<Int> {
+  delays = @delays()
+  var numbers = List<Int>()
+  for line in @lines {
+    if delays.has(line.number) and not @struck_by.has(line.number) { numbers.push(line.number) }
+  }
+
+  numbers
+}
 
 // The line with this number, if it says the same as the entry, whenever it was entered and by
 // whichever build.

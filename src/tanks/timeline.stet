@@ -41,49 +41,70 @@ internal fn in_order(book: Book) -> List<Event> {
       }
   }
 
-  var events = List<Event>(), struck_events = Map<Int, Event>(), holds = Holds {}
+  var events = events_of(book)
+  events.retain(event => {
+    book.lines[event.index].entry.operation.moves_water()
+      and not book.struck_by.has(event.index + 1)
+  })
+
+  events.sort_by(event => event.order())
+  events
+}
+
+// Every line's event, in the order of entry, even if it's struck out or moves no water.
+fn events_of(book: Book) -> List<Event> {
+  claim result.size == book.lines.size
+  claim every index, event in result { is_event_of(book.lines, index, event) }
+
+  var events = List<Event>(), holds = Holds {}
+  events.reserve(book.lines.size)
   for index, line in book.lines {
-    invariant every event in events {
-      is_dated(book.lines, event.done_at) and not book.struck_by.has(event.index + 1)
-    }
-
-    invariant every number, event in struck_events {
-      is_dated(book.lines, event.done_at)
-        and 1 <= number <= index
-        and event.done_at >= minute(book.lines[number - 1].date())
-    }
-
+    invariant events.size == index
+    invariant every at, event in events { is_event_of(book.lines, at, event) }
     invariant every moment: Moment {
       if holds.has(moment) { is_dated(book.lines, moment) }
     }
 
-    invariant every at in 0..index {
-      not book.lines[at].entry.operation.moves_water()
-        or book.struck_by.has(at + 1)
-        or any event in events {
-          event.index == at and event.done_at >= minute(book.lines[at].date())
-        }
-    }
-
-    if not line.entry.operation.moves_water() { continue }
-
     var event = Event { index, done_at: minute(line.date()), rank: index }
-    if line.entry.strikes is some(strike) {
-      struck = struck_events.get(strike.number) else panic("both entries move water")
-      event = struck.corrected(index, line.entry)
-    } else if line.rework is none {
-      // It was worked out after those that then stood on its tanks, and so counts as done no
-      // earlier. The clock may have gone back, and earlier builds took any --at.
-      event.done_at = holds.delay(event.done_at, line)
+    if line.entry.operation.moves_water() {
+      if line.entry.strikes is some(strike) {
+        event = events[strike.number - 1].corrected(index, line.entry)
+      } else if line.rework is none {
+        // It was worked out after those that then stood on its tanks, and so counts as done no
+        // earlier. The clock may have gone back, and earlier builds took any --at.
+        event.done_at = holds.delay(event.done_at, line)
+      }
+
+      holds.add(event.done_at, line, book.struck_by.get(line.number))
     }
 
-    struck_by = book.struck_by.get(line.number)
-    holds.add(event.done_at, line, struck_by)
-    if struck_by is none { events.push(event) } else { struck_events[line.number] = event }
+    events.push(event)
   }
 
-  events.sort_by(event => event.order())
   events
+}
+
+// A line counts as done at its own date, or at a later one that another line has.
+spec fn is_event_of(lines: [Line], index: Int, event: Event) -> Bool {
+  event.index == index
+    and lines.get(index) is some(line)
+    and event.done_at >= minute(line.date())
+    and is_dated(lines, event.done_at)
+}
+
+// When the event counts as done, if that's later than its line's date.
+fn Event.delayed_to(self, book: Book) -> Moment? {
+  if @done_at > minute(book.lines[@index].date()) { @done_at } else { none }
+}
+
+// When each line that's delayed counts as done, by its number, even if it's struck out.
+internal fn delays(book: Book) -> Map<Int, Moment> {
+  var times = Map<Int, Moment>()
+  for event in events_of(book) {
+    if event.delayed_to(book) is some(done_at) { times[event.index + 1] = done_at }
+  }
+
+  times
 }
 
 // The events that would stand with a new entry, and how many of them count as done before it.
@@ -202,5 +223,6 @@ internal fn first_passed(book: Book, entry: Entry) -> Passed? {
   Passed {
     number: book.lines[first.index].number,
     is_earlier: struck is some(from) and from.done_at < done_at,
+    delayed_to: first.delayed_to(book),
   }
 }
