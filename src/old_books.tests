@@ -149,6 +149,26 @@ test "a repeat of an old shallow exchange finds it as it was" with scenarios {
   })
 }
 
+const still_counts = "    WARNING: the depth was less than 200 m, but this counts as an exchange until it's corrected\n"
+
+test "an old shallow exchange has a warning, and a NO lists those that stand" with scenarios {
+  with_old_book(shallow_counted, () => {
+    expect ballast("check-discharge 1P 1t") == CommandResult {
+      stdout: """
+        NO: it would release no coastal water that was never exchanged
+            1P would release 1,000 kg (0 coastal, 1,000 exchanged, 0 fresh)
+            WARNING: this may be wrong until these entries are corrected: 5, 6, 7, 11, 12, 13
+
+        """,
+    }
+
+    set_clock("2027-02-01T00:00:30Z")
+    expect ballast("strike 12 --reason 'never done'").exit_code == 0
+    expect ballast("check-discharge 1P 1t").stdout.ends_with("corrected: 5, 6, 7, 11, 13\n")
+    expect ballast("book").stdout.count(still_counts) == 6
+  })
+}
+
 test "an old shallow exchange still counts when the book is worked out again" with scenarios {
   change = each(
     "uptake 1P 1t --place Santos --at 2027-01-05T12:00:00Z --late",
