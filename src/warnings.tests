@@ -77,14 +77,20 @@ test "the warning follows the heading wherever it's printed, and outlasts a stri
 data Read { number: Int, date: Int, rank: Int, step: Step }
 
 // Enters a step by a clock that shows `date`, or corrects an entry to it with --at and --late.
-fn try_step(edit standing: List<Read>, step: Step, date: Int, corrects: Read? = none) {
+fn try_step(
+  edit standing: List<Read>,
+  step: Step,
+  date: Int,
+  is_old: Bool,
+  corrects: Read? = none,
+) {
   moment = Moment.from_seconds(date * 60 + 30)
   entry = Entry {
     operation: operation_for(step),
     entered_at: moment,
     performed_at: corrects.map(_ => moment),
     strikes: corrects.map(struck => Box.of(Strike { number: struck.number, reason: "warned" })),
-    heeds_depth: true,
+    heeds_depth: not is_old,
   }
 
   accepted: Int? = scenarios.main_host().run_function(() => {
@@ -112,7 +118,8 @@ fn warned_in(book: Str) -> List<Int> {
   warned
 }
 
-fn by_printed_dates(standing: [Read]) -> Tanks {
+// What the tanks would hold, going by the dates and depths that the book prints.
+fn as_printed(standing: [Read]) -> Tanks {
   var tanks: Tanks = [[0; 3]; 3]
   for entry in standing.sorted_by(entry => (entry.date, entry.rank)) {
     expect model_rework(edit tanks, entry.step, is_new: false)
@@ -121,21 +128,24 @@ fn by_printed_dates(standing: [Read]) -> Tanks {
   tanks
 }
 
-// Nothing here knows when an entry counts as done. The officer only goes by the warnings.
+// Nothing here knows when an entry counts as done, or that a shallow exchange can count. The
+// officer only goes by the warnings.
 test "a NO lists the entries that have a warning, or else is true of the book as it reads"
     with scenarios {
   set_time_limit(120s)
   var rng = random.new(each(1..=40)), standing = List<Read>(), warned = List<Int>()
+  old_minutes = each(0, 20)  // An earlier build makes the entries until then.
   with_no_book(() => {
     enter_all(names.map(name => "add-tank {name} {capacity}kg"))
     for minute in 0..40 {
+      is_old = minute < old_minutes
       if not warned.is_empty() and rng.below(2) == 0 {
         chosen = warned[rng.below(warned.size)]
         entry: Read = standing.first_where(entry => entry.number == chosen) else panic("it stands")
-        try_step(edit standing, entry.step, entry.date, corrects: entry)
+        try_step(edit standing, entry.step, entry.date, is_old, corrects: entry)
       } else {
         slip = if rng.below(6) == 0 { rng.below(21) - 10 } else { 0 }
-        try_step(edit standing, draw_step(edit rng), minute + slip)
+        try_step(edit standing, draw_step(edit rng), minute + slip, is_old)
       }
 
       warned = warned_in(ballast("book").stdout)
@@ -145,7 +155,7 @@ test "a NO lists the entries that have a warning, or else is true of the book as
           expect told.stdout.ends_with(" corrected: {warned.map(n => "{n}").join(", ")}\n")
         } else {
           expect not told.stdout.contains("WARNING")
-          if told.exit_code == 0 { expect by_printed_dates(standing)[index][0] == 0 }
+          if told.exit_code == 0 { expect as_printed(standing)[index][0] == 0 }
         }
       }
     }
