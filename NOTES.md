@@ -2,10 +2,7 @@
 
 ## Open questions about the spec
 
-- **Should a shallow exchange that an earlier build recorded stop counting by itself?** For now it
-  still counts, and has no warning, since rule 9 keeps an old book's lines and tanks as they were
-  confirmed. So `check-discharge` still passes the tank that was exchanged in 12 m off Santos, until
-  that entry is corrected. Giving it again with `--corrects` and the same figures is enough.
+None.
 
 ## Rules that must always hold
 
@@ -33,7 +30,8 @@
 14. An exchange in less than 200 m never leaves a tank with less coastal water, or more exchanged
     water, than it had. By rule 9, that leaves out those that an earlier build counted.
 15. An exchange at any depth leaves the tank's level as it was.
-16. A `NO` always has its warning while an entry stands that counts as done later than its date.
+16. A `NO` always has its warning while an entry stands that counts as done later than its date, or
+    that's a shallow exchange which an earlier build counted.
 
 ## Other rules that a user would notice
 
@@ -50,8 +48,7 @@
 - An exchange in less than 200 m takes in coastal water, wherever it's made. Its line has a warning,
   even if its share rounds down to nothing. An "entry N now replaced" row has none.
 - A shallow exchange that an earlier build counted still counts when the book is worked out again,
-  and a repeat of it by `--entry` finds it as it was. A correction of it is a new entry, so its
-  depth decides.
+  and a repeat of it by `--entry` finds it. A correction of it is a new entry, so its depth decides.
 - A transfer can move up to 2 kg less than was asked, or nothing for a tiny amount. It's recorded
   with both figures. The destination needs room for the whole amount that was asked.
 - A transfer that lacks both water and room is cut by the larger lack, and then rounded as usual.

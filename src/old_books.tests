@@ -38,12 +38,25 @@ table delayed_to(book: Str, number: Int) -> Str? {
   _                         | _             => none
 }
 
+const still_counts = "    WARNING: the depth was less than 200 m, but this counts as an exchange until it's corrected\n"
+
+// The shallow exchanges that an earlier build counted.
+table is_counted(book: Str, number: Int) -> Bool {
+  "2027-01-07-recovered"         | 12               => true
+  "2027-01-07-checkpointed"      | 12               => true
+  "2027-01-07-late-checkpointed" | 12               => true
+  "2027-01-07-shallow-counted"   | 5..=7 or 11..=13 => true
+  _                              | _                => false
+}
+
 // Every row that the book's own build printed, and the warnings that it has gained since.
 fn with_warnings(book: Str) -> Text {
-  var text = ""
+  var text = "", number = 0
   for row in printed(book, "book.txt").lines() {
     text += "{row}\n"
-    if row.cut('.').0.to_int() is some(number) and delayed_to(book, number) is some(time) {
+    if row.starts_with("    1P holds") and is_counted(book, number) { text += still_counts }
+    number = row.cut('.').0.to_int() else continue
+    if delayed_to(book, number) is some(time) {
       text += "    WARNING: this counts as done at {time} UTC until it's corrected with --at\n"
     }
   }
@@ -137,19 +150,18 @@ test "an old tank with such a name can be corrected" with scenarios {
 
 const off_santos = "exchange 1P --lat -24 --lon -46.3 --depth 12"
 
-test "a repeat of an old shallow exchange finds it as it was" with scenarios {
+test "a repeat of an old shallow exchange finds it with its figures, and warns" with scenarios {
   with_old_book(shallow_counted, () => {
     expect ballast("{off_santos} --at 2027-01-06T08:00:00Z --entry 11").stdout == """
       Already confirmed entry 11. 2027-01-06 08:00 UTC  Exchange of all the water in 1P at 24 S 46.3 W, depth 12 m
           entered 2027-01-07 15:57 UTC
           replaced 400,006 kg (161,115 coastal, 238,891 exchanged, 0 fresh)
           1P holds 400,006 kg (0 coastal, 400,006 exchanged, 0 fresh)
+          WARNING: the depth was less than 200 m, but this counts as an exchange until it's corrected
 
       """
   })
 }
-
-const still_counts = "    WARNING: the depth was less than 200 m, but this counts as an exchange until it's corrected\n"
 
 test "an old shallow exchange has a warning, and a NO lists those that stand" with scenarios {
   with_old_book(shallow_counted, () => {

@@ -98,7 +98,10 @@ fn entry(line: Line, struck_by: Int?, delayed_to: Moment?) -> Text {
     text += "    {sounding.tank} holds {by_origin(sounding.contents)}\n"
   }
 
-  if line.entry.heeds_depth and operation.is_shallow_exchange() {
+  if line.entry.counts_though_shallow() {
+    text += "    WARNING: the depth was less than {min_depth} m, but this counts as an exchange until "
+      + "it's corrected\n"
+  } else if operation.is_shallow_exchange() {
     text += "    WARNING: the depth was less than {min_depth} m, so the water taken in is coastal\n"
   }
 

@@ -25,6 +25,11 @@ pub data Strike { number: Int, reason: Name }
 // A correction's line may have another date, which is why this isn't for printing.
 internal fn Entry.date(self) -> Moment { @performed_at else @entered_at }
 
+// Whether it's an exchange that an earlier build counted, though it was too shallow.
+pub fn Entry.counts_though_shallow(self) -> Bool {
+  not @heeds_depth and @operation.is_shallow_exchange()
+}
+
 pub data Sounding { tank: Name, contents: Mix }
 
 internal fn sound(ship: Ship, tanks: [Name]) -> List<Sounding> {
@@ -105,7 +110,8 @@ pub fn Book.doubtful(self) -> List<Int> {
   delays = @delays()
   var numbers = List<Int>()
   for line in @lines {
-    if delays.has(line.number) and not @struck_by.has(line.number) { numbers.push(line.number) }
+    has_warning = delays.has(line.number) or line.entry.counts_though_shallow()
+    if has_warning and not @struck_by.has(line.number) { numbers.push(line.number) }
   }
 
   numbers
