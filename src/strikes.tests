@@ -357,3 +357,27 @@ test "striking out a tank's correction takes the tank away" with scenarios {
     expect tanks_listed() == ["1P", "1S"]
   })
 }
+
+test "a correction with a mistyped number shows the entry that it struck out" with scenarios {
+  correction = "uptake B 55t --place Hull --corrects 5 --reason gauge --entry 7"
+  struck = "\nStruck out: 5. 2026-12-02 08:00 UTC  Uptake of 50,000 kg into A at Hull\n"
+  with_no_book(() => {
+    set_clock("2026-12-02T08:00:30Z")
+    enter_all([
+      "add-tank A 500t",
+      "add-tank B 500t",
+      "uptake A 100t --place Santos --generator",
+      "uptake B 100t --place Santos --generator",
+      "uptake A 50t --place Hull",
+      "uptake B 50t --place Hull",
+    ])
+
+    set_clock("2027-01-07T14:23:30Z")
+    expect ballast(correction).stdout.ends_with(" fresh){struck}")
+    expect not ballast("book").stdout.contains("Struck out:")
+
+    // A repeat has it too, even after the correction's own mark.
+    enter_all(["strike 7 --reason 'wrong number'"])
+    expect ballast(correction).stdout.ends_with("    STRUCK OUT by entry 8{struck}")
+  })
+}
