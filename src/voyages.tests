@@ -200,6 +200,12 @@ fn clock_at(minute: Int) -> Text { "{(minute / 60).zero_pad(2)}:{(minute % 60).z
 
 fn Voyage.book(self) -> Text { @lines.join("") }
 
+// The last row of a confirmation, which is the first of the line that it strikes out.
+fn Voyage.struck_row(self, target: Int?) -> Text {
+  number = target else return ""
+  "Struck out: {@lines[number - 1].lines()[0]}\n"
+}
+
 // A turn's command, the rows that its line starts with, and the entry that it adds to the model.
 data Plan { command: Text, top: Text, new: Done? }
 
@@ -274,7 +280,7 @@ fn Voyage.take_turn(edit self, turn: Turn, turns_taken: Int) {
   if turn.is_given_again or told.is_empty() {
     result = ballast(command)
     expect result.exit_code == if is_allowed { 0 } else { 1 }
-    expect result.stdout.ends_with(line)
+    expect result.stdout.ends_with(if is_allowed { line + @struck_row(target) } else { "" })
     expect result.stderr.contains("--late") == (passed is not none)
     if passed is some(entry) {
       expect result.stderr.contains("refused: entry {entry.number} is on the same tank")
