@@ -198,8 +198,9 @@ test "an old shallow exchange still counts when the book is worked out again" wi
 test "an old shallow exchange stops counting once it's corrected" with scenarios {
   with_old_book(shallow_counted, () => {
     set_clock("2027-02-01T00:00:30Z")
-    expect ballast("{off_santos} --corrects 11 --reason 'too shallow'").stdout
-      .ends_with("    1P now holds 400,006 kg (400,006 coastal, 0 exchanged, 0 fresh)\n")
+    expect ballast("{off_santos} --corrects 11 --reason 'too shallow'").stdout.contains(
+      "    1P now holds 400,006 kg (400,006 coastal, 0 exchanged, 0 fresh)\nStruck out: 11. "
+    )
     expect ballast("check-discharge 1P 1t").exit_code == 5
   })
 }

@@ -97,6 +97,7 @@ test "the warning comes before a correction's effects, and not with a revision" 
             WARNING: the depth was less than 200 m, so the water taken in is coastal
             entry 4 now replaced 150,000 kg (50,000 coastal, 0 exchanged, 100,000 fresh)
             1P now holds 300,000 kg (200,000 coastal, 0 exchanged, 100,000 fresh)
+        Struck out: 3. 2026-12-02 08:00 UTC  Exchange of 100,000 kg in 1P at 24 S 46.3 W, depth 1,990 m
 
         """
   })

@@ -30,9 +30,10 @@ test "a struck exchange no longer passes its tank as clean, and stays in the boo
 
       """
 
+    struck = "Struck out: 5. 2026-12-03 08:00 UTC  Exchange of all the water in 1S at 10.5 S 30 W, depth 4,200 m\n"
     expect ballast("check-discharge 1S 500t").exit_code == 0
     expect ballast("strike 5 --reason 'wrong tank'")
-      == CommandResult { stdout: "Confirmed entry {line}" }
+      == CommandResult { stdout: "Confirmed entry {line}{struck}" }
     expect ballast("check-discharge 1S 500t").exit_code == 5
     expect ballast("book").stdout == "{before}    STRUCK OUT by entry 6\n{line}"
   })
@@ -46,6 +47,7 @@ test "a strike shows each entry whose water it changes, with any warning" with s
           entry 6 now released 100,000 kg (100,000 coastal, 0 exchanged, 0 fresh)
           WARNING: this released coastal water that was never exchanged
           1S now holds 400,000 kg (400,000 coastal, 0 exchanged, 0 fresh)
+      Struck out: 5. 2026-12-03 08:00 UTC  Exchange of all the water in 1S at 10.5 S 30 W, depth 4,200 m
 
       """
   })
@@ -145,6 +147,7 @@ test "a tank can be struck out once no standing entry uses it, and its name is t
     enter_all(["strike 3 --reason 'not ballast'"])
     expect ballast("strike 1 --reason 'not a ballast tank'").stdout
       == "Confirmed entry 9. 2027-01-07 14:23 UTC  Entry 1 struck out: not a ballast tank\n"
+        + "Struck out: 1. 2027-01-07 14:23 UTC  New tank 1P, with a capacity of 500,000 kg\n"
     expect tanks_listed() == ["1S", "2P", "2S"]
     expect ballast("uptake 1P 1t --place Hull") == refusal("there's no tank 1P")
 
@@ -216,6 +219,7 @@ test "a correction shows what its own tanks and the struck entry's now hold" wit
           1P holds 200,000 kg (0 coastal, 200,000 exchanged, 0 fresh)
           1P now holds 200,000 kg (0 coastal, 200,000 exchanged, 0 fresh)
           1S now holds 500,000 kg (500,000 coastal, 0 exchanged, 0 fresh)
+      Struck out: 5. 2026-12-03 08:00 UTC  Exchange of all the water in 1S at 10.5 S 30 W, depth 4,200 m
 
       """
   })
@@ -322,6 +326,7 @@ test "a tank's corrected capacity holds from the start, and the tank keeps its p
           corrects entry 1: wrong plan
           1P holds 0 kg (0 coastal, 0 exchanged, 0 fresh)
           1P now holds 50,000 kg (50,000 coastal, 0 exchanged, 0 fresh)
+      Struck out: 1. 2027-01-07 14:23 UTC  New tank 1P, with a capacity of 500,000 kg
 
       """
 

@@ -34,7 +34,7 @@ fn degrees(angle: Degrees, positive: Str, negative: Str) -> Text {
   "{angle.abs().text().without_trailing_zeros()} {if angle < 0 { negative } else { positive }}"
 }
 
-fn heading(made: Entry) -> Text {
+fn description(made: Entry) -> Text {
   match made.operation {
     :add_tank(tank, capacity) => "New tank {tank}, with a capacity of {kg(capacity)}"
     :uptake(tank, amount, :coastal, place) => "Uptake of {kg(amount)} into {tank} at {place}"
@@ -55,6 +55,10 @@ fn heading(made: Entry) -> Text {
       "Entry {strike.number} struck out: {strike.reason}"
     }
   }
+}
+
+fn heading(line: Line) -> Text {
+  "{line.number}. {utc(line.date())}  {description(line.entry)}\n"
 }
 
 // What happened to an entry's water. A new tank or a strike has none.
@@ -78,8 +82,7 @@ fn warning(kind: Kind, water: Mix) -> Str {
 // One entry of the book, with the figures that an inspector needs to check it against the last.
 fn entry(line: Line, struck_by: Int?, delayed_to: Moment?) -> Text {
   operation = line.entry.operation
-  date = utc(line.date())
-  var text = "{line.number}. {date}  {heading(line.entry)}\n"
+  var text = heading(line)
   if delayed_to is some(done_at) {
     text += "    WARNING: this counts as done at {utc(done_at)} until it's corrected with --at\n"
   }
@@ -127,9 +130,11 @@ fn effects(rework: Rework) -> Text {
   text
 }
 
-// What a confirmation shows of one of the book's lines.
+// What a confirmation shows of one of the book's lines. Its last row gives away a mistyped number.
 pub fn confirmed(line: Line, whole: Book) -> Text {
-  entry(line, whole.struck_by.get(line.number), whole.delays().get(line.number))
+  text = entry(line, whole.struck_by.get(line.number), whole.delays().get(line.number))
+  strike = line.entry.strikes else return text
+  "{text}Struck out: {heading(whole.lines[strike.number - 1])}"
 }
 
 pub fn book(whole: Book) -> Text {
