@@ -131,6 +131,15 @@ fn check_discharge(book: Book, name: Name, amount: Amount) -> Exit {
       and answer.starts_with(if tank.contents.coastal > 0 { "YES" } else { "NO" })
   }
 
+  // A NO always ends with its warning while a doubtful entry stands.
+  claim before io.write_stdout(answer) {
+    every number: Int {
+      if answer.starts_with("NO") and books.is_doubtful(book, number) {
+        book.doubtful().has(number) and answer.ends_with(reports.doubts(book.doubtful()))
+      }
+    }
+  }
+
   released = book.ship.plan_discharge(name, amount)
   exit = print(reports.planned_discharge(name, released, book))
   if exit is :done and released.coastal > 0 { :coastal } else { exit }

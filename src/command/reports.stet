@@ -175,7 +175,9 @@ pub fn planned_discharge(tank: Str, released: Mix, whole: Book) -> Text {
 }
 
 // The last row of a NO, if any entries are doubtful.
-fn doubts(numbers: [Int]) -> Text {
+pub fn doubts(numbers: [Int]) -> Text {
+  claim numbers.is_empty() or result.starts_with("    WARNING: this may be wrong")
+
   if numbers.is_empty() { return "" }
   listed = numbers.map(number => "{number}").join(", ")
   "    WARNING: this may be wrong until these entries are corrected: {listed}\n"

@@ -113,6 +113,11 @@ pub fn record(folder: Path, entry: Entry, number: Int? = none, may_be_late: Bool
     }
   }
 
+  // It comes with the book that it was entered in, so that its warnings are that book's.
+  claim if succeeds and result is :added(line, book) {
+    any open returned opened { book.lines == opened.book.lines + [line] }
+  }
+
   // A line is only returned once it's counted.
   claim if succeeds and result is :added(line, _) | :found(line, _) {
     any counts.save(_, count) returned _ { line.number <= count }

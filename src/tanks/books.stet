@@ -107,6 +107,9 @@ pub fn Book.delays(self) -> Map<Int, Moment> { timeline.delays(self) }
 
 // The numbers of the standing lines that don't count as they read, and so may hide coastal water.
 pub fn Book.doubtful(self) -> List<Int> {
+  claim every number: Int { result.has(number) == is_doubtful(self, number) }
+  claim every at in 1..result.size { result[at - 1] < result[at] }
+
   delays = @delays()
   var numbers = List<Int>()
   for line in @lines {
@@ -115,6 +118,16 @@ pub fn Book.doubtful(self) -> List<Int> {
   }
 
   numbers
+}
+
+// Whether the line stands, and either is delayed or counted as an exchange in less than 200 m.
+pub spec fn is_doubtful(book: Book, number: Int) -> Bool {
+  book.lines.get(number - 1) is some(line)
+    and not book.struck_by.has(number)
+    and (book.delays().has(number)
+      or line.entry.operation is :exchange(_, _, _, depth)
+        and depth < 200
+        and not line.entry.heeds_depth)
 }
 
 // The line with this number, if it says the same as the entry, whenever it was entered and by
@@ -168,6 +181,22 @@ pub fn Book.enter(edit self, entry: Entry, may_be_late: Bool) -> Line
     every line in old @lines {
       if timeline.share_water(line, entry) and not (old @struck_by).has(line.number) {
         line.date().round_down(1m) <= at
+      }
+    }
+  }
+
+  // The harm of a mistyped date in a correction: it jumps over another operation, unquestioned.
+  claim if succeeds
+      and not may_be_late
+      and entry.strikes is some(strike)
+      and entry.performed_at is some(at) {
+    every index, line in old @lines {
+      if timeline.share_water(line, entry)
+          and not (old @struck_by).has(line.number)
+          and timeline.shown_time(old @lines, (old self).delays(), index) is some(other)
+          and timeline.shown_time(old @lines, (old self).delays(), strike.number - 1)
+            is some(from) {
+        not (at.round_down(1m) < other < from or from < other < at.round_down(1m))
       }
     }
   }

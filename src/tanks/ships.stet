@@ -127,6 +127,36 @@ const max_cut = 10
 // Carries out an operation that's already in the book, with its amount cut to fit if need be.
 internal fn Ship.apply_again(edit self, operation: Operation, heeds_depth: Bool) -> Mix
     fails Refusal {
+  claim if fails { identical(self, old self) }
+
+  // It's impossible just when it lacks more than 10 kg, and otherwise it's cut by what it lacks.
+  claim match operation {
+    :uptake(name, amount, _, _) => succeeds == has_room(old self, name, amount - 10)
+      and if succeeds { result.total() == min(amount, (old self).tank(name).room()) }
+    :discharge(name, amount, _) => succeeds == has_water(old self, name, amount - 10)
+      and if succeeds { result.total() == min(amount, (old self).tank(name).level()) }
+    :exchange(name, some(amount), _, _) => succeeds == has_water(old self, name, amount - 10)
+    :exchange(name, none, _, _) => succeeds == has_water(old self, name, 1)
+    :transfer(source, destination, amount) =>
+      source == destination or succeeds == can_transfer(old self, source, destination, amount - 10)
+    :add_tank(_, _) | :strike => true
+  }
+
+  // A share is also rounded down, by up to 2 kg.
+  claim if succeeds and operation is :transfer(_, _, amount) | :exchange(_, some(amount), _, _) {
+    amount - 10 - 2 <= result.total() <= amount
+  }
+
+  // A transfer that's cut still neither makes nor loses water.
+  claim if succeeds and operation is :transfer(source, destination, _) {
+    has_changed(old self, self, source, lost: result, gained: Mix {})
+      and has_changed(old self, self, destination, lost: Mix {}, gained: result)
+  }
+
+  claim every name: Name {
+    operation.tanks().has(name) or @tanks.get(name) == (old @tanks).get(name)
+  }
+
   @apply(operation, heeds_depth) catch _ {
     rest = @cut_to_fit(operation) else return Mix {}
     @apply(rest, heeds_depth)

@@ -41,6 +41,11 @@ internal fn in_order(book: Book) -> List<Event> {
       }
   }
 
+  // No line counts as done at a time that can't be seen.
+  claim every event in result {
+    event.done_at == shown_time(book.lines, delays(book), event.index)
+  }
+
   var events = events_of(book)
   events.retain(event => {
     book.lines[event.index].entry.operation.moves_water()
@@ -99,12 +104,23 @@ fn Event.delayed_to(self, book: Book) -> Moment? {
 
 // When each line that's delayed counts as done, by its number, even if it's struck out.
 internal fn delays(book: Book) -> Map<Int, Moment> {
+  claim every index, event in events_of(book) { result.get(index + 1) == event.delayed_to(book) }
+
   var times = Map<Int, Moment>()
-  for event in events_of(book) {
+  events = events_of(book)
+  for at, event in events {
+    invariant every number, _ in times { number <= at }
+    invariant every index in 0..at { times.get(index + 1) == events[index].delayed_to(book) }
+
     if event.delayed_to(book) is some(done_at) { times[event.index + 1] = done_at }
   }
 
   times
+}
+
+// The time in a line's warning, or else its date.
+internal spec fn shown_time(lines: [Line], delayed: Map<Int, Moment>, index: Int) -> Moment? {
+  delayed.get(index + 1) else minute((try lines.get(index)).date())
 }
 
 // The events that would stand with a new entry, and how many of them count as done before it.
