@@ -19,6 +19,7 @@ const old_books: List<Text> = [
   "2027-01-07-struck",
   shallow_counted,
   "2027-01-07-shallow",
+  "2027-01-07-cut",
 ]
 
 fn saved(book: Str, file: Str) -> List<u8> {

@@ -94,3 +94,11 @@ expect_exit 0 "$PROGRAM" late exchange A --lat 0 --lon 0 --depth 199 $early --la
 [ "$(grep -c 'now released 1,000 kg (1,000 coastal' out)" = 300 ] || { cat out; exit 1; }
 expect_text out 'A holds 1,000,000,000,000,000,000 kg (1,000,000,000,000,000,000 coastal'
 expect_exit 5 "$PROGRAM" late check-discharge A 1t
+
+# A correction needs --late to move before the uptake, which it cuts. It shows what it struck out.
+moved='uptake A 10kg --place Santos --corrects 306 --reason typo --at 2019-01-01T00:00:00Z'
+expect_exit 1 "$PROGRAM" late $moved
+expect_text err 'entry 305 is on the same tank'
+expect_exit 0 "$PROGRAM" late $moved --late
+expect_text out 'entry 305 now took up 999,999,999,999,999,990 kg'
+expect_text out 'Struck out: 306. 2020-01-01 00:00 UTC  Exchange of all the water in A'

@@ -105,3 +105,16 @@ shoals 2 2026-12
 enter uptake 1S 1kg --place "$(printf '%17000s' '' | tr ' ' x)"
 shoals 8 2027-01
 finish
+
+# Entries that are cut for their water, to nothing and for their room, either side of a checkpoint.
+start cut
+enter uptake 1P 300t --place Santos
+enter exchange 1P --lat -10.5 --lon -30 --depth 4200 --amount 300t
+enter transfer 1P 1S 10kg
+enter discharge 1S 10kg --place Hull
+enter uptake 1P 299990kg --place Santos --corrects 3 --reason 'misread gauge'
+enter strike 5 --reason 'never done'
+enter add-tank 2P 1t
+enter uptake 2P 1t --place "$(printf '%17000s' '' | tr ' ' x)"
+enter add-tank 2P 990kg --corrects 9 --reason 'wrong plan'
+finish
