@@ -102,8 +102,8 @@ fn entry(line: Line, struck_by: Int?, delayed_to: Moment?) -> Text {
   }
 
   if line.entry.counts_though_shallow() {
-    text += "    WARNING: the depth was less than {min_depth} m, but this counts as an exchange until "
-      + "it's corrected\n"
+    text += "    WARNING: the depth was less than {min_depth} m, but this counts as an exchange "
+      + "until it's corrected\n"
   } else if operation.is_shallow_exchange() {
     text += "    WARNING: the depth was less than {min_depth} m, so the water taken in is coastal\n"
   }
@@ -168,9 +168,11 @@ pub fn origins(mix: Mix) -> Text {
 pub fn planned_discharge(tank: Str, released: Mix, whole: Book) -> Text {
   figures = "    {tank} would release {by_origin(released)}\n"
   if released.coastal > 0 {
-    "YES: it would release {kg(released.coastal)} of coastal water that was never exchanged\n{figures}"
+    "YES: it would release {kg(released.coastal)} of coastal water that was never exchanged\n"
+      + figures
   } else {
-    "NO: it would release no coastal water that was never exchanged\n{figures}{doubts(whole.doubtful())}"
+    "NO: it would release no coastal water that was never exchanged\n{figures}"
+      + doubts(whole.doubtful())
   }
 }
 

@@ -68,7 +68,7 @@ pub type Untimely =
 // A standing line that a new entry would move past.
 pub data Passed {
   number: Int,
-  is_earlier: Bool,  // It would then count as done first, which only a correction can bring about.
+  is_earlier: Bool,     // It would then count as done before the new entry, a correction.
   delayed_to: Moment?,  // when it counts as done, if that's later than its date
 }
 
@@ -102,7 +102,7 @@ pub fn Book.new() -> Book { Book { ship: Ship.new(), lines: [] } }
 
 pub fn Book.next_number(self) -> Int { @lines.size + 1 }
 
-// The lines that count as done later than their dates, by number, and when they do.
+// The lines that are delayed, which is to count as done later than their dates, and when they do.
 pub fn Book.delays(self) -> Map<Int, Moment> { timeline.delays(self) }
 
 // The numbers of the standing lines that don't count as they read, and so may hide coastal water.
