@@ -41,8 +41,8 @@ None.
   with 1.
 - A correction without `--at` keeps even a date that's after the clock. A repeat of it by `--entry`
   has to leave `--at` out too.
-- A correction moves from where the struck entry counts as done, and can pass an entry in a tie. Only
-  its own tanks count, and not the struck entry's. A tank's correction never needs `--late`.
+- A correction moves from where the struck entry counts as done, and can pass an entry in a tie.
+  Only its own tanks count, and not the struck entry's. A tank's correction never needs `--late`.
 - A correction of a correction stands in a tie where the first entry would.
 - A corrected tank's own "holds" row shows it empty, as it was at the start.
 - An exchange in less than 200 m takes in coastal water, wherever it's made. Its line has a warning,
@@ -53,6 +53,7 @@ None.
   with both figures. The destination needs room for the whole amount that was asked.
 - A transfer that lacks both water and room is cut by the larger lack, and then rounded as usual.
   One that's cut to nothing still uses its tanks, so they can't be struck out.
+- A coastal uptake that's cut to nothing leaves no trace, so its tank can get a plain `NO`.
 - Rounding can leave all of a trace of coastal water in the source of a transfer.
 - An exchange at any depth replaces all the water, fresh included, or with `--amount` a share that's
   rounded as a transfer's is. An empty tank can't be exchanged.
