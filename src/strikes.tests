@@ -100,7 +100,7 @@ fn first_after(tank: Str, time: Str) -> Int? {
   message.words().get(3)?.to_int()
 }
 
-test "a struck entry doesn't hold a new one back, or make it late" with scenarios {
+test "a struck entry doesn't delay a new one, or make it late" with scenarios {
   with_wrong_tank(() => {
     enter_all(["strike 5 --reason 'wrong tank'"])
     set_clock("2026-12-02T08:00:30Z")
@@ -111,7 +111,7 @@ test "a struck entry doesn't hold a new one back, or make it late" with scenario
   })
 }
 
-test "an entry that a struck one held back still counts as done when it did" with scenarios {
+test "an entry that a struck one delayed still counts as done when it did" with scenarios {
   with_wrong_tank(() => {
     set_clock("2026-12-02T08:00:30Z")
     enter_all(["discharge 1S 1t --place Hull", "strike 5 --reason 'wrong tank'"])
@@ -291,8 +291,7 @@ test "a correction, and one of that, stand in a tie where the first entry would"
   })
 }
 
-test "a far-off date is corrected with --at, and so is each entry that it held back"
-    with scenarios {
+test "a far-off date is corrected with --at, and so is each entry that it delayed" with scenarios {
   with_wrong_tank(() => {
     set_clock("2099-01-01T00:00:30Z")
     enter_all(["uptake 1P 1t --place Hull"])

@@ -11,9 +11,9 @@ const exchange = "exchange A --lat -10.5 --lon -30 --depth 4200"
 const in_2099 =
   "    WARNING: this counts as done at 2099-01-01 08:00 UTC until it's corrected with --at\n"
 
-// Entry 2, an uptake, was made with the clock at 2099, and held back entry 3, an exchange on
+// Entry 2, an uptake, was made with the clock at 2099, and delayed entry 3, an exchange on
 // 3 January. Entry 4 then corrected the uptake to the 1st.
-fn with_held_exchange(scene: fn()) {
+fn with_delayed_exchange(scene: fn()) {
   with_no_book(() => {
     set_clock("2099-01-01T08:00:30Z")
     enter_all(["add-tank A 500t", "uptake A 100t --place Santos"])
@@ -32,7 +32,7 @@ const uptake_at_hull = "uptake A 50t --place Hull --at 2027-01-06T08:00:00Z"
 
 test "an exchange that counts as done in 2099 says so, and is named as the one to correct"
     with scenarios {
-  with_held_exchange(() => {
+  with_delayed_exchange(() => {
     expect ballast("book").stdout.contains("depth 4,200 m\n{in_2099}    replaced ")
     expect ballast(uptake_at_hull) == refusal(
       "entry 3 is on the same tank, and counts as done after this one. It counts as done at "
@@ -57,7 +57,7 @@ test "an exchange that counts as done in 2099 says so, and is named as the one t
 
 test "the warning follows the heading wherever it's printed, and outlasts a strike" with scenarios {
   correction = "{exchange} --corrects 3 --reason typo --entry 5"
-  with_held_exchange(() => {
+  with_delayed_exchange(() => {
     // Without --at, the correction counts as done in 2099 too.
     for start in ["Confirmed", "Already confirmed"] {
       told = ballast(correction).stdout

@@ -1,6 +1,9 @@
 // The order in which the book's operations were done, which needn't be the order of its lines.
+//
+// A line usually counts as done at its date. It's *delayed* if it counts as done later than that,
+// as when it was entered by a clock that had gone back.
 import ./books { Book, Entry, Line, Passed }
-import ./operations { Name }
+import ./latest_times { LatestTimes }
 
 // The book shows times to the minute, so nothing finer may decide their order.
 internal fn minute(moment: Moment) -> Moment { moment.round_down(1m) }
@@ -61,13 +64,13 @@ fn events_of(book: Book) -> List<Event> {
   claim result.size == book.lines.size
   claim every index, event in result { is_event_of(book.lines, index, event) }
 
-  var events = List<Event>(), holds = Holds {}
+  var events = List<Event>(), latest = LatestTimes.new()
   events.reserve(book.lines.size)
   for index, line in book.lines {
     invariant events.size == index
     invariant every at, event in events { is_event_of(book.lines, at, event) }
     invariant every moment: Moment {
-      if holds.has(moment) { is_dated(book.lines, moment) }
+      if latest.has(moment) { is_dated(book.lines, moment) }
     }
 
     var event = Event { index, done_at: minute(line.date()), rank: index }
@@ -77,10 +80,10 @@ fn events_of(book: Book) -> List<Event> {
       } else if line.rework is none {
         // It was worked out after those that then stood on its tanks, and so counts as done no
         // earlier. The clock may have gone back, and earlier builds took any --at.
-        event.done_at = holds.delay(event.done_at, line)
+        event.done_at = latest.delay(event.done_at, line)
       }
 
-      holds.add(event.done_at, line, book.struck_by.get(line.number))
+      latest.add(event.done_at, line, book.struck_by.get(line.number))
     }
 
     events.push(event)
@@ -135,76 +138,6 @@ internal fn around(book: Book, entry: Entry) -> (List<Event>, Size) {
 
   place = events.partition_point(event => event.order() < new.order())
   (events, place)
-}
-
-// When the lines so far on each tank count as done. One that's struck out has still held back those
-// that were entered while it stood, and their times mustn't change.
-type Holds {
-  standing: Map<Name, Moment> = Map(),  // only the latest
-  struck: Map<Name, Heap<Hold>> = Map(),
-}
-
-data Hold { done_at: Moment, struck_by: Int }
-
-fn is_later(a: Hold, b: Hold) -> Bool { a.done_at > b.done_at }
-
-spec fn Holds.has(self, moment: Moment) -> Bool {
-  (any _, latest in @standing { latest == moment }) or any _, heap in @struck {
-    any hold in heap.items() { hold.done_at == moment }
-  }
-}
-
-fn Holds.add(edit self, done_at: Moment, line: Line, struck_by: Int?) {
-  claim every moment: Moment {
-    if @has(moment) { moment == done_at or (old self).has(moment) }
-  }
-
-  for sounding in line.soundings {
-    invariant every moment: Moment {
-      if @has(moment) { moment == done_at or (old self).has(moment) }
-    }
-
-    if struck_by is some(by) {
-      @struck.get_or_insert(sounding.tank, Heap<Hold>())
-        .push(Hold { done_at, struck_by: by }, is_later)
-    } else {
-      @standing[sounding.tank] = max(done_at, @standing.get(sounding.tank) else done_at)
-    }
-  }
-}
-
-// The earliest time from `date` on that the line can count as done. The lines have to be taken in
-// the order of entry.
-fn Holds.delay(edit self, date: Moment, line: Line) -> Moment {
-  claim result == date or result > date and (old self).has(result)
-  claim every moment: Moment {
-    if @has(moment) { (old self).has(moment) }
-  }
-
-  var earliest = date
-  for sounding in line.soundings {
-    invariant earliest == date or earliest > date and (old self).has(earliest)
-    invariant every moment: Moment {
-      if @has(moment) { (old self).has(moment) }
-    }
-
-    earliest = max(earliest, @standing.get(sounding.tank) else earliest)
-    edit heap = @struck.get(sounding.tank) else continue
-    earliest = max(earliest, latest_hold(edit heap, line.number) else earliest)
-  }
-
-  earliest
-}
-
-// Drops the holds that ended before the line with this number, until it finds one that hadn't.
-fn latest_hold(edit heap: Heap<Hold>, number: Int) -> Moment? {
-  claim every hold in heap.items() { (old heap).items().has(hold) }
-  claim if result is some(moment) {
-    any hold in (old heap).items() { hold.done_at == moment }
-  }
-
-  while heap.peek() is some(hold) and hold.struck_by < number { heap.pop(is_later) }
-  heap.peek()?.done_at
 }
 
 spec fn is_dated(lines: [Line], moment: Moment) -> Bool {
