@@ -134,7 +134,7 @@ fn effects(rework: Rework) -> Text {
 pub fn confirmed(line: Line, whole: Book) -> Text {
   text = entry(line, whole.struck_by.get(line.number), whole.delays().get(line.number))
   strike = line.entry.strikes else return text
-  "{text}Struck out: {heading(whole.lines[strike.number - 1])}"
+  "{text}Struck out: {heading(whole.line(strike.number))}"
 }
 
 pub fn book(whole: Book) -> Text {

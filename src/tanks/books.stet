@@ -102,6 +102,16 @@ pub fn Book.new() -> Book { Book { ship: Ship.new(), lines: [] } }
 
 pub fn Book.next_number(self) -> Int { @lines.size + 1 }
 
+pub fn Book.has_line(self, number: Int) -> Bool { 1 <= number <= @lines.size }
+
+pub fn Book.line(self, number: Int) -> read Line {
+  require @has_line(number)
+
+  @lines[number - 1]
+}
+
+pub fn Book.is_struck(self, number: Int) -> Bool { @struck_by.has(number) }
+
 // The lines that are delayed, which is to count as done later than their dates, and when they do.
 pub fn Book.delays(self) -> Map<Int, Moment> { timeline.delays(self) }
 
@@ -114,7 +124,7 @@ pub fn Book.doubtful(self) -> List<Int> {
   var numbers = List<Int>()
   for line in @lines {
     has_warning = delays.has(line.number) or line.entry.counts_though_shallow()
-    if has_warning and not @struck_by.has(line.number) { numbers.push(line.number) }
+    if has_warning and not @is_struck(line.number) { numbers.push(line.number) }
   }
 
   numbers
@@ -133,8 +143,8 @@ pub spec fn is_doubtful(book: Book, number: Int) -> Bool {
 // The line with this number, if it says the same as the entry, whenever it was entered and by
 // whichever build.
 pub fn Book.find_repeat(self, number: Int, entry: Entry) -> Line? {
-  if not (1 <= number <= @lines.size) { return none }
-  line = @lines[number - 1]
+  if not @has_line(number) { return none }
+  line = @line(number)
   as_then = Entry {
     ..entry,
     entered_at: line.entry.entered_at,
@@ -190,12 +200,11 @@ pub fn Book.enter(edit self, entry: Entry, may_be_late: Bool) -> Line
       and not may_be_late
       and entry.strikes is some(strike)
       and entry.performed_at is some(at) {
-    every index, line in old @lines {
+    every line in old @lines {
       if timeline.share_water(line, entry)
           and not (old @struck_by).has(line.number)
-          and timeline.shown_time(old @lines, (old self).delays(), index) is some(other)
-          and timeline.shown_time(old @lines, (old self).delays(), strike.number - 1)
-            is some(from) {
+          and timeline.shown_time(old self, (old self).delays(), line.number) is some(other)
+          and timeline.shown_time(old self, (old self).delays(), strike.number) is some(from) {
         not (at.round_down(1m) < other < from or from < other < at.round_down(1m))
       }
     }
@@ -267,7 +276,7 @@ pub fn Book.add_reworked(edit self, line: Line) -> Bool {
 
   var ship = @ship
   if line.entry.strikes is some(strike) {
-    ship.refit(@lines[strike.number - 1].entry.operation, line.entry.operation)
+    ship.refit(@line(strike.number).entry.operation, line.entry.operation)
   }
 
   spec refitted = ship

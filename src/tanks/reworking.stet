@@ -12,13 +12,13 @@ internal fn new_line(book: Book, entry: Entry) -> Line fails Refusal | Untimely 
 
   var ship = book.ship.emptied(), named = Set.of(entry.operation.tanks())
   if entry.strikes is some(strike) {
-    struck = book.lines[strike.number - 1].entry.operation
+    struck = book.line(strike.number).entry.operation
     ship.refit(struck, entry.operation)
     named.extend(struck.tanks())
   }
 
   (events, place) = timeline.around(book, entry)
-  var revisions = redo(edit ship, book.lines, events[..place])
+  var revisions = redo(edit ship, book, events[..place])
   water = if entry.operation.moves_water() {
     ship.apply(entry.operation, entry.heeds_depth)
   } else {
@@ -26,10 +26,10 @@ internal fn new_line(book: Book, entry: Entry) -> Line fails Refusal | Untimely 
   }
 
   soundings = sound(ship, entry.operation.tanks())
-  revisions.append(redo(edit ship, book.lines, events[place..]))
+  revisions.append(redo(edit ship, book, events[place..]))
 
   for revision in revisions {
-    named.extend(book.lines[revision.number - 1].entry.operation.tanks())
+    named.extend(book.line(revision.number).entry.operation.tanks())
   }
 
   present = sound(ship, ship.tanks.keys().filter(tank => named.has(tank)))
@@ -41,16 +41,16 @@ internal fn new_line(book: Book, entry: Entry) -> Line fails Refusal | Untimely 
 // Whether the standing entries, in the order done, give the book's newest figures and its tanks.
 internal fn adds_up(book: Book) -> Bool {
   var ship = book.ship.emptied()
-  revisions = redo(edit ship, book.lines, timeline.in_order(book)) catch _ { return false }
+  revisions = redo(edit ship, book, timeline.in_order(book)) catch _ { return false }
   revisions.is_empty() and ship == book.ship
 }
 
 // Carries out the events again. Returns those whose water isn't what the book last showed for them.
-fn redo(edit ship: Ship, lines: [Line], events: [Event]) -> List<Revision> fails Untimely {
-  revised = revised_water(lines)
+fn redo(edit ship: Ship, book: Book, events: [Event]) -> List<Revision> fails Untimely {
+  revised = revised_water(book.lines)
   var revisions = List<Revision>()
   for event in events {
-    line = lines[event.index]
+    line = book.line(event.number)
     operation = line.entry.operation
     water = ship.apply_again(operation, line.entry.heeds_depth) catch reason {
       fail Untimely.conflicts(line.number, reason)

@@ -15,9 +15,9 @@ pub type Unstrikable =
 // Why a new entry can't strike out the line that it names, whatever that would do to the tanks.
 internal fn refusal(book: Book, entry: Entry) -> Unstrikable? {
   number = (try entry.strikes).number
-  if not (1 <= number <= book.lines.size) { return :not_in_book(number) }
+  if not book.has_line(number) { return :not_in_book(number) }
   if book.struck_by.get(number) is some(by) { return :already_struck(number, by) }
-  match (book.lines[number - 1].entry.operation, entry.operation) {
+  match (book.line(number).entry.operation, entry.operation) {
     (:strike, _) => :is_strike(number)
     (_, :strike) => none
     (:add_tank(tank, _), :add_tank(again, _)) if again == tank => none
@@ -31,5 +31,5 @@ internal fn refusal(book: Book, entry: Entry) -> Unstrikable? {
 internal fn kept_date(book: Book, entry: Entry) -> Moment? {
   strike = try entry.strikes
   if entry.operation is :strike or entry.performed_at is not none { return none }
-  book.lines[strike.number - 1].date()
+  book.line(strike.number).date()
 }

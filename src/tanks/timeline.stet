@@ -10,21 +10,21 @@ internal fn minute(moment: Moment) -> Moment { moment.round_down(1m) }
 
 internal fn is_in_future(entry: Entry) -> Bool { minute(entry.date()) > minute(entry.entered_at) }
 
-// A line, by its index in the book, and when it counts as done. Ties go by rank, which is the index
-// too, except that a correction takes the rank of the line that it strikes out.
-internal data Event { index: Size, done_at: Moment, rank: Size }
+// A line, by its number, and when it counts as done. Ties go by rank, which is the number too,
+// except that a correction takes the rank of the line that it strikes out.
+internal data Event { number: Int, done_at: Moment, rank: Int }
 
-fn Event.order(self) -> (Moment, Size) { (@done_at, @rank) }
+fn Event.order(self) -> (Moment, Int) { (@done_at, @rank) }
 
-fn Event.is_between(self, a: (Moment, Size), b: (Moment, Size)) -> Bool {
+fn Event.is_between(self, a: (Moment, Int), b: (Moment, Int)) -> Bool {
   a < @order() < b or b < @order() < a
 }
 
 // The event of a correction that takes this one's place.
-fn Event.corrected(self, index: Size, entry: Entry) -> Event {
+fn Event.corrected(self, number: Int, entry: Entry) -> Event {
   Event {
     ..self,
-    index,
+    number,
     done_at: if entry.performed_at is some(at) { minute(at) } else { @done_at },
   }
 }
@@ -33,26 +33,23 @@ fn Event.corrected(self, index: Size, entry: Entry) -> Event {
 internal fn in_order(book: Book) -> List<Event> {
   claim every at in 1..result.size { result[at - 1].done_at <= result[at].done_at }
   claim every event in result {
-    is_dated(book.lines, event.done_at) and not book.struck_by.has(event.index + 1)
+    is_dated(book.lines, event.done_at) and not book.is_struck(event.number)
   }
 
-  claim every index, line in book.lines {
-    not line.entry.operation.moves_water()
-      or book.struck_by.has(line.number)
-      or any event in result {
-        event.index == index and event.done_at >= minute(line.date())
-      }
+  claim every line in book.lines {
+    not line.entry.operation.moves_water() or book.is_struck(line.number) or any event in result {
+      event.number == line.number and event.done_at >= minute(line.date())
+    }
   }
 
   // No line counts as done at a time that can't be seen.
   claim every event in result {
-    event.done_at == shown_time(book.lines, delays(book), event.index)
+    event.done_at == shown_time(book, delays(book), event.number)
   }
 
   var events = events_of(book)
   events.retain(event => {
-    book.lines[event.index].entry.operation.moves_water()
-      and not book.struck_by.has(event.index + 1)
+    book.line(event.number).entry.operation.moves_water() and not book.is_struck(event.number)
   })
 
   events.sort_by(event => event.order())
@@ -62,21 +59,21 @@ internal fn in_order(book: Book) -> List<Event> {
 // Every line's event, in the order of entry, even if it's struck out or moves no water.
 fn events_of(book: Book) -> List<Event> {
   claim result.size == book.lines.size
-  claim every index, event in result { is_event_of(book.lines, index, event) }
+  claim every at, event in result { is_event_of(book.lines[at], event, book.lines) }
 
   var events = List<Event>(), latest = LatestTimes.new()
   events.reserve(book.lines.size)
-  for index, line in book.lines {
-    invariant events.size == index
-    invariant every at, event in events { is_event_of(book.lines, at, event) }
+  for done, line in book.lines {
+    invariant events.size == done
+    invariant every at, event in events { is_event_of(book.lines[at], event, book.lines) }
     invariant every moment: Moment {
       if latest.has(moment) { is_dated(book.lines, moment) }
     }
 
-    var event = Event { index, done_at: minute(line.date()), rank: index }
+    var event = Event { number: line.number, done_at: minute(line.date()), rank: line.number }
     if line.entry.operation.moves_water() {
       if line.entry.strikes is some(strike) {
-        event = events[strike.number - 1].corrected(index, line.entry)
+        event = events[strike.number - 1].corrected(line.number, line.entry)
       } else if line.rework is none {
         // It was worked out after those that then stood on its tanks, and so counts as done no
         // earlier. The clock may have gone back, and earlier builds took any --at.
@@ -92,56 +89,56 @@ fn events_of(book: Book) -> List<Event> {
   events
 }
 
-// A line counts as done at its own date, or at a later one that another line has.
-spec fn is_event_of(lines: [Line], index: Int, event: Event) -> Bool {
-  event.index == index
-    and lines.get(index) is some(line)
+// A line counts as done at its own date, or at a later one that another of the lines has.
+spec fn is_event_of(line: Line, event: Event, lines: [Line]) -> Bool {
+  event.number == line.number
     and event.done_at >= minute(line.date())
     and is_dated(lines, event.done_at)
 }
 
+spec fn is_dated(lines: [Line], moment: Moment) -> Bool {
+  any line in lines { minute(line.date()) == moment }
+}
+
 // When the event counts as done, if that's later than its line's date.
 fn Event.delayed_to(self, book: Book) -> Moment? {
-  if @done_at > minute(book.lines[@index].date()) { @done_at } else { none }
+  if @done_at > minute(book.line(@number).date()) { @done_at } else { none }
 }
 
 // When each line that's delayed counts as done, by its number, even if it's struck out.
 internal fn delays(book: Book) -> Map<Int, Moment> {
-  claim every index, event in events_of(book) { result.get(index + 1) == event.delayed_to(book) }
+  claim every event in events_of(book) { result.get(event.number) == event.delayed_to(book) }
 
   var times = Map<Int, Moment>()
   events = events_of(book)
-  for at, event in events {
-    invariant every number, _ in times { number <= at }
-    invariant every index in 0..at { times.get(index + 1) == events[index].delayed_to(book) }
+  for done, event in events {
+    invariant every number, _ in times { number <= done }
+    invariant every at in 0..done { times.get(events[at].number) == events[at].delayed_to(book) }
 
-    if event.delayed_to(book) is some(done_at) { times[event.index + 1] = done_at }
+    if event.delayed_to(book) is some(done_at) { times[event.number] = done_at }
   }
 
   times
 }
 
 // The time in a line's warning, or else its date.
-internal spec fn shown_time(lines: [Line], delayed: Map<Int, Moment>, index: Int) -> Moment? {
-  delayed.get(index + 1) else minute((try lines.get(index)).date())
+internal spec fn shown_time(book: Book, delayed: Map<Int, Moment>, number: Int) -> Moment? {
+  if not book.has_line(number) { return none }
+  delayed.get(number) else minute(book.line(number).date())
 }
 
 // The events that would stand with a new entry, and how many of them count as done before it.
 internal fn around(book: Book, entry: Entry) -> (List<Event>, Size) {
-  index = book.lines.size
-  var events = in_order(book), new = Event { index, done_at: minute(entry.date()), rank: index }
+  number = book.next_number()
+  var events = in_order(book), new = Event { number, done_at: minute(entry.date()), rank: number }
   if entry.strikes is some(strike) {
     // A new tank has no event, and is there from the start.
-    at = events.find_where(event => event.index == strike.number - 1) else return (events, 0)
-    new = events.remove(at).corrected(index, entry)
+    at = events.find_where(event => event.number == strike.number) else return (events, 0)
+    new = events.remove(at).corrected(number, entry)
   }
 
   place = events.partition_point(event => event.order() < new.order())
   (events, place)
-}
-
-spec fn is_dated(lines: [Line], moment: Moment) -> Bool {
-  any line in lines { minute(line.date()) == moment }
 }
 
 // Whether both move water, and have a tank in common.
@@ -158,7 +155,7 @@ internal fn first_passed(book: Book, entry: Entry) -> Passed? {
   done_at = minute(try entry.performed_at)
   tanks = entry.operation.tanks()
   events = in_order(book)
-  struck = events.first_where(event => event.index + 1 == entry.strikes?.number)
+  struck = events.first_where(event => event.number == entry.strikes?.number)
   first = try events.first_where(event => {
     is_passed = if struck is some(from) {
       event.is_between(from.order(), (done_at, from.rank))
@@ -166,11 +163,11 @@ internal fn first_passed(book: Book, entry: Entry) -> Passed? {
       event.done_at > done_at
     }
 
-    is_passed and book.lines[event.index].soundings.any(held => tanks.has(held.tank))
+    is_passed and book.line(event.number).soundings.any(held => tanks.has(held.tank))
   })
 
   Passed {
-    number: book.lines[first.index].number,
+    number: first.number,
     is_earlier: struck is some(from) and from.done_at < done_at,
     delayed_to: first.delayed_to(book),
   }
