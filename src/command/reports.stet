@@ -3,10 +3,11 @@ pub module
 
 import time
 import unicode
-import tanks/books { Book, Entry, Line, Passed, Rework, Untimely }
+import tanks/books { Book, Entry, Line, Rework, Untimely }
 import tanks/operations { Degrees, Kind, min_depth }
 import tanks/ships { Refusal, Ship }
 import tanks/striking { Unstrikable }
+import tanks/timeline { Passed }
 import tanks/water { Mix }
 
 fn kg(amount: Int) -> Text { "{amount.with_commas()} kg" }
@@ -197,7 +198,11 @@ pub fn refusal(reason: Refusal) -> Text {
 }
 
 fn lateness(passed: Passed) -> Text {
-  order = if passed.is_earlier { "would then count as done before" } else { "counts as done after" }
+  order = match passed.direction {
+    :to_earlier => "counts as done after"
+    :to_later => "would then count as done before"
+  }
+
   advice = if passed.delayed_to is some(done_at) {
     "It counts as done at {utc(done_at)}, which is later than its date, so correct entry "
       + "{passed.number} with --at instead of adding --late"

@@ -6,7 +6,7 @@ import ./operations { Kind, Name, Operation }
 import ./reworking
 import ./ships { Refusal, Ship }
 import ./striking { Unstrikable }
-import ./timeline
+import ./timeline { Passed }
 import ./water { Mix }
 
 pub data Entry {
@@ -64,13 +64,6 @@ pub type Untimely =
   | in_future(clock: Moment)
   | late(Passed)
   | conflicts(number: Int, reason: Refusal)  // That line would then be refused.
-
-// A standing line that a new entry would move past.
-pub data Passed {
-  number: Int,
-  is_earlier: Bool,     // It would then count as done before the new entry, a correction.
-  delayed_to: Moment?,  // when it counts as done, if that's later than its date
-}
 
 pub type Book {
   pub readonly ship: Ship,
@@ -187,27 +180,11 @@ pub fn Book.enter(edit self, entry: Entry, may_be_late: Bool) -> Line
   }
 
   // The harm of a forgotten operation: it's carried out on water that came later.
-  claim if succeeds and result.rework is none and entry.performed_at is some(at) {
-    every line in old @lines {
-      if timeline.share_water(line, entry) and not (old @struck_by).has(line.number) {
-        line.date().round_down(1m) <= at
-      }
-    }
-  }
+  claim if succeeds and result.rework is none { timeline.follows_all_on_its_tanks(old self, entry) }
 
   // The harm of a mistyped date in a correction: it jumps over another operation, unquestioned.
-  claim if succeeds
-      and not may_be_late
-      and entry.strikes is some(strike)
-      and entry.performed_at is some(at) {
-    every line in old @lines {
-      if timeline.share_water(line, entry)
-          and not (old @struck_by).has(line.number)
-          and timeline.shown_time(old self, (old self).delays(), line.number) is some(other)
-          and timeline.shown_time(old self, (old self).delays(), strike.number) is some(from) {
-        not (at.round_down(1m) < other < from or from < other < at.round_down(1m))
-      }
-    }
+  claim if succeeds and not may_be_late {
+    timeline.jumps_nothing(old self, (old self).delays(), entry)
   }
 
   claim if succeeds and result.rework is none { last Book.record returned line and line == result }

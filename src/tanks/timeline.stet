@@ -2,7 +2,9 @@
 //
 // A line usually counts as done at its date. It's *delayed* if it counts as done later than that,
 // as when it was entered by a clock that had gone back.
-import ./books { Book, Entry, Line, Passed }
+pub module
+
+import ./books { Book, Entry, Line }
 import ./latest_times { LatestTimes }
 
 // The book shows times to the minute, so nothing finer may decide their order.
@@ -15,10 +17,6 @@ internal fn is_in_future(entry: Entry) -> Bool { minute(entry.date()) > minute(e
 internal data Event { number: Int, done_at: Moment, rank: Int }
 
 fn Event.order(self) -> (Moment, Int) { (@done_at, @rank) }
-
-fn Event.is_between(self, a: (Moment, Int), b: (Moment, Int)) -> Bool {
-  a < @order() < b or b < @order() < a
-}
 
 // The event of a correction that takes this one's place.
 fn Event.corrected(self, number: Int, entry: Entry) -> Event {
@@ -33,7 +31,9 @@ fn Event.corrected(self, number: Int, entry: Entry) -> Event {
 internal fn in_order(book: Book) -> List<Event> {
   claim every at in 1..result.size { result[at - 1].done_at <= result[at].done_at }
   claim every event in result {
-    is_dated(book.lines, event.done_at) and not book.is_struck(event.number)
+    is_dated(book.lines, event.done_at)
+      and not book.is_struck(event.number)
+      and event.rank < book.next_number()
   }
 
   claim every line in book.lines {
@@ -92,6 +92,7 @@ fn events_of(book: Book) -> List<Event> {
 // A line counts as done at its own date, or at a later one that another of the lines has.
 spec fn is_event_of(line: Line, event: Event, lines: [Line]) -> Bool {
   event.number == line.number
+    and event.rank <= event.number
     and event.done_at >= minute(line.date())
     and is_dated(lines, event.done_at)
 }
@@ -122,53 +123,93 @@ internal fn delays(book: Book) -> Map<Int, Moment> {
 }
 
 // The time in a line's warning, or else its date.
-internal spec fn shown_time(book: Book, delayed: Map<Int, Moment>, number: Int) -> Moment? {
+spec fn shown_time(book: Book, delayed: Map<Int, Moment>, number: Int) -> Moment? {
   if not book.has_line(number) { return none }
   delayed.get(number) else minute(book.line(number).date())
 }
 
+// Where a new entry that moves water goes in the order done. A correction moves there from the
+// event that it strikes out, and any other entry from the end of the book.
+data Move { from: Event?, to: Event }
+
+fn move_of(entry: Entry, number: Int, events: [Event]) -> Move {
+  if events.first_where(event => event.number == entry.strikes?.number) is some(struck) {
+    Move { from: struck, to: struck.corrected(number, entry) }
+  } else {
+    Move { from: none, to: Event { number, done_at: minute(entry.date()), rank: number } }
+  }
+}
+
+fn Move.passes(self, event: Event) -> Bool {
+  from = @from else return event.order() > @to.order()
+  from.order() < event.order() < @to.order() or @to.order() < event.order() < from.order()
+}
+
 // The events that would stand with a new entry, and how many of them count as done before it.
 internal fn around(book: Book, entry: Entry) -> (List<Event>, Size) {
-  number = book.next_number()
-  var events = in_order(book), new = Event { number, done_at: minute(entry.date()), rank: number }
-  if entry.strikes is some(strike) {
-    // A new tank has no event, and is there from the start.
-    at = events.find_where(event => event.number == strike.number) else return (events, 0)
-    new = events.remove(at).corrected(number, entry)
-  }
+  var events = in_order(book)
+  move = move_of(entry, book.next_number(), events)
+  if move.from is some(struck) { events.retain(event => event.number != struck.number) }
 
-  place = events.partition_point(event => event.order() < new.order())
+  // A tank is there from the start, and a strike does nothing that needs a place.
+  if not entry.operation.moves_water() { return (events, 0) }
+  place = events.partition_point(event => event.order() < move.to.order())
   (events, place)
 }
 
-// Whether both move water, and have a tank in common.
-internal spec fn share_water(line: Line, entry: Entry) -> Bool {
-  line.entry.operation.moves_water()
-    and entry.operation.moves_water()
-    and line.soundings.any(held => entry.operation.tanks().has(held.tank))
+// A standing line that a new entry would move past.
+pub data Passed {
+  number: Int,
+  direction: Direction,  // which way the new entry moves
+  delayed_to: Moment?,   // when the standing line counts as done, if that's later than its date
 }
 
-// The first standing line on its tanks that a new entry's --at would move it past. A correction
-// moves from the struck line's place, and any other entry from the end of the book.
-internal fn first_passed(book: Book, entry: Entry) -> Passed? {
-  if not entry.operation.moves_water() { return none }
-  done_at = minute(try entry.performed_at)
-  tanks = entry.operation.tanks()
-  events = in_order(book)
-  struck = events.first_where(event => event.number == entry.strikes?.number)
-  first = try events.first_where(event => {
-    is_passed = if struck is some(from) {
-      event.is_between(from.order(), (done_at, from.rank))
-    } else {
-      event.done_at > done_at
-    }
+// Only a correction can move to a later time, since any other entry starts from the end.
+pub type Direction = to_earlier | to_later
 
-    is_passed and book.line(event.number).soundings.any(held => tanks.has(held.tank))
+// The first standing line on its tanks that a new entry's --at would move it past.
+internal fn first_passed(book: Book, entry: Entry) -> Passed? {
+  if not entry.operation.moves_water() or entry.performed_at is none { return none }
+  events = in_order(book)
+  move = move_of(entry, book.next_number(), events)
+  tanks = entry.operation.tanks()
+  first = try events.first_where(event => {
+    move.passes(event) and book.line(event.number).soundings.any(held => tanks.has(held.tank))
   })
 
   Passed {
     number: first.number,
-    is_earlier: struck is some(from) and from.done_at < done_at,
+    direction: if move.to.order() < first.order() { :to_earlier } else { :to_later },
     delayed_to: first.delayed_to(book),
+  }
+}
+
+// Whether the line stands, and both it and the entry move water in the same tank.
+spec fn shares_water(book: Book, line: Line, entry: Entry) -> Bool {
+  not book.is_struck(line.number)
+    and line.entry.operation.moves_water()
+    and entry.operation.moves_water()
+    and line.soundings.any(held => entry.operation.tanks().has(held.tank))
+}
+
+// Whether no standing operation on the entry's tanks is dated in a later minute than its --at.
+internal spec fn follows_all_on_its_tanks(book: Book, entry: Entry) -> Bool {
+  at = entry.performed_at else return true
+  every line in book.lines {
+    if shares_water(book, line, entry) { line.date().round_down(1m) <= at }
+  }
+}
+
+// Whether a correction's --at leaves it on the same side of each standing operation on its tanks,
+// going by the times that the book shows.
+internal spec fn jumps_nothing(book: Book, delayed: Map<Int, Moment>, entry: Entry) -> Bool {
+  strike = entry.strikes else return true
+  at = entry.performed_at else return true
+  every line in book.lines {
+    if shares_water(book, line, entry)
+        and shown_time(book, delayed, line.number) is some(other)
+        and shown_time(book, delayed, strike.number) is some(from) {
+      not (at.round_down(1m) < other < from or from < other < at.round_down(1m))
+    }
   }
 }
