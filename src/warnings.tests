@@ -2,7 +2,7 @@
 import random
 import log/journal
 import server/scenarios { CommandResult }
-import tanks/books { Entry, Strike }
+import tanks/entries { Entry, Strike }
 import tanks/model { Step, Tanks, capacity, draw_step, model_rework, names, operation_for }
 import ./scenes { ballast, enter_all, refusal, set_clock, with_no_book }
 

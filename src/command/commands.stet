@@ -4,9 +4,11 @@ pub module
 import io
 import system
 import log/journal
-import tanks/books { Book, Entry, Strike }
+import tanks/books { Book }
+import tanks/entries { Entry, Strike }
 import tanks/operations { Amount, Name, Operation, Position, Supply }
 import tanks/ships
+import tanks/warnings
 import ./arguments { Command, Stamp }
 import ./reports
 
@@ -131,11 +133,12 @@ fn check_discharge(book: Book, name: Name, amount: Amount) -> Exit {
       and answer.starts_with(if tank.contents.coastal > 0 { "YES" } else { "NO" })
   }
 
-  // A NO always ends with its warning while a doubtful entry stands.
+  // A NO always ends with its warning while a misleading entry stands.
   claim before io.write_stdout(answer) {
     every number: Int {
-      if answer.starts_with("NO") and books.is_doubtful(book, number) {
-        book.doubtful().has(number) and answer.ends_with(reports.doubts(book.doubtful()))
+      if answer.starts_with("NO") and warnings.is_misleading(book, number) {
+        warnings.misleading_numbers(book).has(number)
+          and answer.ends_with(reports.misleading_warning(warnings.misleading_numbers(book)))
       }
     }
   }

@@ -3,11 +3,15 @@ pub module
 
 import time
 import unicode
-import tanks/books { Book, Entry, Line, Rework, Untimely }
+import tanks/books { Book, Untimely }
+import tanks/entries { Entry }
+import tanks/lines { Line }
 import tanks/operations { Degrees, Kind, min_depth }
+import tanks/reworking { Rework }
 import tanks/ships { Refusal, Ship }
 import tanks/striking { Unstrikable }
 import tanks/timeline { Passed }
+import tanks/warnings
 import tanks/water { Mix }
 
 fn kg(amount: Int) -> Text { "{amount.with_commas()} kg" }
@@ -59,7 +63,7 @@ fn description(made: Entry) -> Text {
 }
 
 fn heading(line: Line) -> Text {
-  "{line.number}. {utc(line.date())}  {description(line.entry)}\n"
+  "{line.number}. {utc(line.printed_date())}  {description(line.entry)}\n"
 }
 
 // What happened to an entry's water. A new tank or a strike has none.
@@ -133,13 +137,13 @@ fn effects(rework: Rework) -> Text {
 
 // What a confirmation shows of one of the book's lines. Its last row gives away a mistyped number.
 pub fn confirmed(line: Line, whole: Book) -> Text {
-  text = entry(line, whole.struck_by.get(line.number), whole.delays().get(line.number))
+  text = entry(line, whole.struck_by.get(line.number), timeline.delays(whole).get(line.number))
   strike = line.entry.strikes else return text
   "{text}Struck out: {heading(whole.line(strike.number))}"
 }
 
 pub fn book(whole: Book) -> Text {
-  delays = whole.delays()
+  delays = timeline.delays(whole)
   whole.lines
     .map(line => entry(line, whole.struck_by.get(line.number), delays.get(line.number)))
     .join("")
@@ -173,12 +177,12 @@ pub fn planned_discharge(tank: Str, released: Mix, whole: Book) -> Text {
       + figures
   } else {
     "NO: it would release no coastal water that was never exchanged\n{figures}"
-      + doubts(whole.doubtful())
+      + misleading_warning(warnings.misleading_numbers(whole))
   }
 }
 
-// The last row of a NO, if any entries are doubtful.
-pub fn doubts(numbers: [Int]) -> Text {
+// The last row of a NO, if any entries are misleading.
+pub fn misleading_warning(numbers: [Int]) -> Text {
   claim numbers.is_empty() or result.starts_with("    WARNING: this may be wrong")
 
   if numbers.is_empty() { return "" }

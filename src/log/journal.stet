@@ -4,7 +4,9 @@ pub module
 
 import io
 import server/wal
-import tanks/books { Book, Entry, Line, Untimely }
+import tanks/books { Book, Untimely }
+import tanks/entries { Entry }
+import tanks/lines { Line }
 import tanks/ships { Refusal }
 import tanks/striking { Unstrikable }
 import ./counts

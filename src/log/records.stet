@@ -1,6 +1,8 @@
 // The log's records as bytes, and how replaying them rebuilds the book.
 import bytes { Bytes }
-import tanks/books { Book, Entry, Line }
+import tanks/books { Book }
+import tanks/entries { Entry }
+import tanks/lines { Line }
 
 type Record =
   | line(Line)

@@ -1,7 +1,9 @@
 import system { FakeDisk }
 import server/wal
-import tanks/books { Revision, Rework, Sounding, Strike }
+import tanks/entries { Strike }
+import tanks/lines { Sounding }
 import tanks/operations { Name, Operation }
+import tanks/reworking { Revision, Rework }
 import tanks/water { Mix, max_kg }
 import ./journal
 

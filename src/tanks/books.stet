@@ -2,62 +2,13 @@
 pub module
 
 import bytes { Bytes }
-import ./operations { Kind, Name, Operation }
+import ./entries { Entry }
+import ./lines { Line, Sounding, sound }
+import ./operations { Name }
 import ./reworking
 import ./ships { Refusal, Ship }
 import ./striking { Unstrikable }
 import ./timeline { Passed }
-import ./water { Mix }
-
-pub data Entry {
-  operation: Operation,
-  entered_at: Moment,            // by the ship's clock
-  performed_at: Moment? = none,  // if the officer gave a time
-  strikes: Box<Strike>? = none,  // boxed, since few entries strike out another
-  // Every new entry does. Earlier builds counted an exchange at any depth, and their entries keep
-  // the figures that were confirmed.
-  heeds_depth: Bool = false,
-} where operation is not :strike or strikes is not none
-
-// The number of the entry that's struck out, and why.
-pub data Strike { number: Int, reason: Name }
-
-// A correction's line may have another date, which is why this isn't for printing.
-internal fn Entry.date(self) -> Moment { @performed_at else @entered_at }
-
-// Whether it's an exchange that an earlier build counted, though it was too shallow.
-pub fn Entry.counts_though_shallow(self) -> Bool {
-  not @heeds_depth and @operation.is_shallow_exchange()
-}
-
-pub data Sounding { tank: Name, contents: Mix }
-
-internal fn sound(ship: Ship, tanks: [Name]) -> List<Sounding> {
-  tanks.map(name => {
-    tank = ship.tanks.get(name) else panic("an accepted operation names only the ship's tanks")
-    Sounding { tank: name, contents: tank.contents }
-  })
-}
-
-pub data Line {
-  number: Size,
-  entry: Entry,
-  water: Mix,                   // what was taken up, moved or put overboard
-  soundings: List<Sounding>,    // what the tanks that it names held afterwards
-  rework: Box<Rework>? = none,  // if it was late or struck out another, and boxed since few do
-}
-
-pub fn Line.date(self) -> Moment { @rework?.kept_date else @entry.date() }
-
-// What an entry changed, when the book was worked out again for it. Other lines stay as written.
-pub data Rework {
-  revisions: List<Revision>,  // in the order done
-  soundings: List<Sounding>,  // what the tanks that it touched held once it was entered
-  kept_date: Moment? = none,  // the struck line's, if it's a correction without --at
-}
-
-// The new figure for an earlier line whose water has changed.
-pub data Revision { number: Size, kind: Kind, water: Mix }
 
 // Why a new entry can't have the time that was given for it.
 pub type Untimely =
@@ -83,7 +34,7 @@ pub type Book {
     if line.entry.strikes is some(strike) and line.entry.operation is not :strike {
       @lines.get(strike.number - 1) is some(struck)
         and struck.entry.operation.moves_water() == line.entry.operation.moves_water()
-        and line.date() == (line.entry.performed_at else struck.date())
+        and line.printed_date() == (line.entry.performed_at else struck.printed_date())
     }
   }
   // Lines are only ever added.
@@ -105,34 +56,6 @@ pub fn Book.line(self, number: Int) -> read Line {
 
 pub fn Book.is_struck(self, number: Int) -> Bool { @struck_by.has(number) }
 
-// The lines that are delayed, which is to count as done later than their dates, and when they do.
-pub fn Book.delays(self) -> Map<Int, Moment> { timeline.delays(self) }
-
-// The numbers of the standing lines that don't count as they read, and so may hide coastal water.
-pub fn Book.doubtful(self) -> List<Int> {
-  claim every number: Int { result.has(number) == is_doubtful(self, number) }
-  claim every at in 1..result.size { result[at - 1] < result[at] }
-
-  delays = @delays()
-  var numbers = List<Int>()
-  for line in @lines {
-    has_warning = delays.has(line.number) or line.entry.counts_though_shallow()
-    if has_warning and not @is_struck(line.number) { numbers.push(line.number) }
-  }
-
-  numbers
-}
-
-// Whether the line stands, and either is delayed or counted as an exchange in less than 200 m.
-pub spec fn is_doubtful(book: Book, number: Int) -> Bool {
-  book.lines.get(number - 1) is some(line)
-    and not book.struck_by.has(number)
-    and (book.delays().has(number)
-      or line.entry.operation is :exchange(_, _, _, depth)
-        and depth < 200
-        and not line.entry.heeds_depth)
-}
-
 // The line with this number, if it says the same as the entry, whenever it was entered and by
 // whichever build.
 pub fn Book.find_repeat(self, number: Int, entry: Entry) -> Line? {
@@ -153,14 +76,14 @@ pub fn Book.enter(edit self, entry: Entry, may_be_late: Bool) -> Line
     fails Refusal | Untimely | Unstrikable {
   claim if fails { identical(self, old self) }
   claim if succeeds { @lines == old @lines + [result] and result.entry == entry }
-  claim if succeeds { entry.date().round_down(1m) <= entry.entered_at }
-  claim if succeeds and entry.strikes is none { result.date() == entry.date() }
+  claim if succeeds { entry.own_date().round_down(1m) <= entry.entered_at }
+  claim if succeeds and entry.strikes is none { result.printed_date() == entry.own_date() }
 
   // No time stands in the way of an entry without --at, or of one that's the latest in the book.
   claim if entry.strikes is none and entry.performed_at is none { Book.record called }
   claim if entry.strikes is none
-      and entry.date() <= entry.entered_at
-      and (old @lines).all(line => line.date() <= entry.date()) {
+      and entry.own_date() <= entry.entered_at
+      and (old @lines).all(line => line.printed_date() <= entry.own_date()) {
     Book.record called
   }
 
@@ -184,7 +107,7 @@ pub fn Book.enter(edit self, entry: Entry, may_be_late: Bool) -> Line
 
   // The harm of a mistyped date in a correction: it jumps over another operation, unquestioned.
   claim if succeeds and not may_be_late {
-    timeline.jumps_nothing(old self, (old self).delays(), entry)
+    timeline.jumps_nothing(old self, timeline.delays(old self), entry)
   }
 
   claim if succeeds and result.rework is none { last Book.record returned line and line == result }

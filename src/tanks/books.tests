@@ -3,6 +3,8 @@ import ./model {
   Step, Tanks, at_any_depth, capacity, draw_step, model_rework, model_step, names, operation_for,
   share_a_tank,
 }
+import ./operations { Operation }
+import ./water { Mix }
 
 fn entry(operation: Operation) -> Entry {
   Entry { operation, entered_at: Moment.epoch(), heeds_depth: true }

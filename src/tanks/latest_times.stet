@@ -1,6 +1,6 @@
 // The latest time at which any line on each tank counts as done, as the book is read in the order
 // of entry. That's what can delay the next line on the tank.
-import ./books { Line }
+import ./lines { Line }
 import ./operations { Name }
 
 // A line that's never struck out can delay every line after it, so only the latest such time

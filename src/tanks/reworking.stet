@@ -1,10 +1,25 @@
 // Works a book out again from empty tanks, in the order done, to give a late entry or a
 // correction its true place, and to leave out an entry that's struck.
-import ./books { Book, Entry, Line, Revision, Rework, Untimely, sound }
+pub module
+
+import ./books { Book, Untimely }
+import ./entries { Entry }
+import ./lines { Line, Sounding, sound }
+import ./operations { Kind }
 import ./ships { Refusal, Ship }
 import ./striking
 import ./timeline { Event }
 import ./water { Mix }
+
+// What an entry changed, when the book was worked out again for it. Other lines stay as written.
+pub data Rework {
+  revisions: List<Revision>,  // in the order done
+  soundings: List<Sounding>,  // what the tanks that it touched held once it was entered
+  kept_date: Moment? = none,  // the struck line's, if it's a correction without --at
+}
+
+// The new figure for an earlier line whose water has changed.
+pub data Revision { number: Size, kind: Kind, water: Mix }
 
 // The line that the entry would get, with all that it changes.
 internal fn new_line(book: Book, entry: Entry) -> Line fails Refusal | Untimely {

@@ -1,4 +1,4 @@
-import ./books { Sounding, Strike }
+import ./entries { Strike }
 import ./operations { Operation, Position }
 
 const at_sea = Position { latitude: 0, longitude: 0 }

@@ -1,7 +1,8 @@
 // Which entries can be struck out, and what a correction keeps of them.
 pub module
 
-import ./books { Book, Entry }
+import ./books { Book }
+import ./entries { Entry }
 import ./operations { Name }
 
 // Why an entry can't be struck out. Each has that entry's number.
@@ -31,5 +32,5 @@ internal fn refusal(book: Book, entry: Entry) -> Unstrikable? {
 internal fn kept_date(book: Book, entry: Entry) -> Moment? {
   strike = try entry.strikes
   if entry.operation is :strike or entry.performed_at is not none { return none }
-  book.line(strike.number).date()
+  book.line(strike.number).printed_date()
 }

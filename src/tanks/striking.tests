@@ -1,6 +1,6 @@
 // Drawn entries, strikes and corrections, with a clock that jumps, against a plain model of them.
 import random
-import ./books { Strike }
+import ./entries { Strike }
 import ./model {
   Step, Tanks, at_any_depth, capacity, draw_step, model_rework, names, operation_for, share_a_tank,
 }
@@ -181,7 +181,7 @@ test "whatever is struck out or corrected, the tanks match the model's standing 
     check_ship(book, standing)
     expect book.struck_by == marks and book.reworked_lines_add_up()
     for entry in standing {
-      expect book.lines[entry.number - 1].date().seconds().floor_div(60) == entry.date
+      expect book.lines[entry.number - 1].printed_date().seconds().floor_div(60) == entry.date
     }
   }
 

@@ -4,13 +4,17 @@
 // as when it was entered by a clock that had gone back.
 pub module
 
-import ./books { Book, Entry, Line }
+import ./books { Book }
+import ./entries { Entry }
 import ./latest_times { LatestTimes }
+import ./lines { Line }
 
 // The book shows times to the minute, so nothing finer may decide their order.
 internal fn minute(moment: Moment) -> Moment { moment.round_down(1m) }
 
-internal fn is_in_future(entry: Entry) -> Bool { minute(entry.date()) > minute(entry.entered_at) }
+internal fn is_in_future(entry: Entry) -> Bool {
+  minute(entry.own_date()) > minute(entry.entered_at)
+}
 
 // A line, by its number, and when it counts as done. Ties go by rank, which is the number too,
 // except that a correction takes the rank of the line that it strikes out.
@@ -38,7 +42,7 @@ internal fn in_order(book: Book) -> List<Event> {
 
   claim every line in book.lines {
     not line.entry.operation.moves_water() or book.is_struck(line.number) or any event in result {
-      event.number == line.number and event.done_at >= minute(line.date())
+      event.number == line.number and event.done_at >= minute(line.printed_date())
     }
   }
 
@@ -70,7 +74,12 @@ fn events_of(book: Book) -> List<Event> {
       if latest.has(moment) { is_dated(book.lines, moment) }
     }
 
-    var event = Event { number: line.number, done_at: minute(line.date()), rank: line.number }
+    var event = Event {
+      number: line.number,
+      done_at: minute(line.printed_date()),
+      rank: line.number,
+    }
+
     if line.entry.operation.moves_water() {
       if line.entry.strikes is some(strike) {
         event = events[strike.number - 1].corrected(line.number, line.entry)
@@ -93,21 +102,21 @@ fn events_of(book: Book) -> List<Event> {
 spec fn is_event_of(line: Line, event: Event, lines: [Line]) -> Bool {
   event.number == line.number
     and event.rank <= event.number
-    and event.done_at >= minute(line.date())
+    and event.done_at >= minute(line.printed_date())
     and is_dated(lines, event.done_at)
 }
 
 spec fn is_dated(lines: [Line], moment: Moment) -> Bool {
-  any line in lines { minute(line.date()) == moment }
+  any line in lines { minute(line.printed_date()) == moment }
 }
 
 // When the event counts as done, if that's later than its line's date.
 fn Event.delayed_to(self, book: Book) -> Moment? {
-  if @done_at > minute(book.line(@number).date()) { @done_at } else { none }
+  if @done_at > minute(book.line(@number).printed_date()) { @done_at } else { none }
 }
 
 // When each line that's delayed counts as done, by its number, even if it's struck out.
-internal fn delays(book: Book) -> Map<Int, Moment> {
+pub fn delays(book: Book) -> Map<Int, Moment> {
   claim every event in events_of(book) { result.get(event.number) == event.delayed_to(book) }
 
   var times = Map<Int, Moment>()
@@ -125,7 +134,7 @@ internal fn delays(book: Book) -> Map<Int, Moment> {
 // The time in a line's warning, or else its date.
 spec fn shown_time(book: Book, delayed: Map<Int, Moment>, number: Int) -> Moment? {
   if not book.has_line(number) { return none }
-  delayed.get(number) else minute(book.line(number).date())
+  delayed.get(number) else minute(book.line(number).printed_date())
 }
 
 // Where a new entry that moves water goes in the order done. A correction moves there from the
@@ -136,7 +145,7 @@ fn move_of(entry: Entry, number: Int, events: [Event]) -> Move {
   if events.first_where(event => event.number == entry.strikes?.number) is some(struck) {
     Move { from: struck, to: struck.corrected(number, entry) }
   } else {
-    Move { from: none, to: Event { number, done_at: minute(entry.date()), rank: number } }
+    Move { from: none, to: Event { number, done_at: minute(entry.own_date()), rank: number } }
   }
 }
 
@@ -196,7 +205,7 @@ spec fn shares_water(book: Book, line: Line, entry: Entry) -> Bool {
 internal spec fn follows_all_on_its_tanks(book: Book, entry: Entry) -> Bool {
   at = entry.performed_at else return true
   every line in book.lines {
-    if shares_water(book, line, entry) { line.date().round_down(1m) <= at }
+    if shares_water(book, line, entry) { line.printed_date().round_down(1m) <= at }
   }
 }
 
