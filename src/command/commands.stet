@@ -43,7 +43,7 @@ pub fn run(folder: Path, command: Command) -> u8 {
   exit = carry_out(folder, command) catch e {
     match e {
       journal.Failure(failure) => explain(failure)
-      ships.Refusal(reason) => explain(:refused(reason))
+      ships.Impossible(reason) => explain(:refused(:impossible(reason)))
     }
   }
 
@@ -160,8 +160,6 @@ fn explain(failure: journal.Failure) -> Exit {
   match failure {
     :no_book => complain(:refused, "there's no record book in that folder. add-tank starts one")
     :refused(reason) => complain(:refused, "refused: {reports.refusal(reason)}")
-    :untimely(reason) => complain(:refused, "refused: {reports.untimely(reason)}")
-    :unstrikable(reason) => complain(:refused, "refused: {reports.unstrikable(reason)}")
     :wrong_number(next) =>
       complain(:refused, "refused: --entry doesn't match the book, whose next entry is {next}")
     :unavailable(reason) =>

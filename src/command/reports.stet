@@ -3,12 +3,13 @@ pub module
 
 import time
 import unicode
-import tanks/books { Book, Untimely }
+import tanks/books { Book }
 import tanks/entries { Entry }
 import tanks/lines { Line }
 import tanks/operations { Degrees, Kind, min_depth }
+import tanks/refusals { Refusal }
 import tanks/reworking { Rework }
-import tanks/ships { Refusal, Ship }
+import tanks/ships { Impossible, Ship }
 import tanks/striking { Unstrikable }
 import tanks/timeline { Passed }
 import tanks/warnings
@@ -192,6 +193,17 @@ pub fn misleading_warning(numbers: [Int]) -> Text {
 
 pub fn refusal(reason: Refusal) -> Text {
   match reason {
+    :in_future(clock) => "--at is after the ship's clock, which says {utc(clock)}"
+    :unstrikable(cause) => unstrikable(cause)
+    :needs_late(passed) => lateness(passed)
+    :impossible(cause) => impossible(cause)
+    :makes_impossible(number, cause) =>
+      "entry {number} would then be impossible: {impossible(cause)}"
+  }
+}
+
+fn impossible(reason: Impossible) -> Text {
+  match reason {
     :unknown_tank(tank) => "there's no tank {tank}"
     :duplicate_tank(tank) => "there's already a tank {tank}"
     :same_tank(tank) => "{tank} can't be both the source and the destination"
@@ -217,15 +229,7 @@ fn lateness(passed: Passed) -> Text {
   "entry {passed.number} is on the same tank, and {order} this one. {advice}"
 }
 
-pub fn untimely(reason: Untimely) -> Text {
-  match reason {
-    :in_future(clock) => "--at is after the ship's clock, which says {utc(clock)}"
-    :late(passed) => lateness(passed)
-    :conflicts(number, cause) => "entry {number} would then be impossible: {refusal(cause)}"
-  }
-}
-
-pub fn unstrikable(reason: Unstrikable) -> Text {
+fn unstrikable(reason: Unstrikable) -> Text {
   match reason {
     :not_in_book(number) => "there's no entry {number}"
     :is_strike(number) => "entry {number} is a strike, which can't be struck out or corrected"

@@ -4,11 +4,10 @@ pub module
 
 import io
 import server/wal
-import tanks/books { Book, Untimely }
+import tanks/books { Book }
 import tanks/entries { Entry }
 import tanks/lines { Line }
-import tanks/ships { Refusal }
-import tanks/striking { Unstrikable }
+import tanks/refusals { Refusal }
 import ./counts
 import ./records
 
@@ -20,8 +19,6 @@ const checkpoint_bytes = 16_384
 pub type Failure =
   | no_book
   | refused(Refusal)
-  | untimely(Untimely)
-  | unstrikable(Unstrikable)
   | wrong_number(next: Int)
   | unavailable(reason: Text)             // Nothing was recorded.
   | in_doubt(number: Int, reason: Text)   // The disk failed, and the entry may be on it.
@@ -151,10 +148,10 @@ pub fn record(folder: Path, entry: Entry, number: Int? = none, may_be_late: Bool
   }
 
   claim if succeeds and result is :found(_, _) { wal.BlockingLog.append never called }
-  claim if fails Failure.refused(_) { wal.BlockingLog.append never called }
-  claim if fails Failure.wrong_number(_) { wal.BlockingLog.append never called }
-  claim if fails Failure.untimely(_) { wal.BlockingLog.append never called }
-  claim if fails Failure.unstrikable(_) { wal.BlockingLog.append never called }
+  claim if fails failure and failure is :refused(_) | :wrong_number(_) {
+    wal.BlockingLog.append never called
+  }
+
   claim wal.BlockingLog.append.calls.size <= 1
 
   // Only these two failures can leave the entry in the log.
@@ -182,14 +179,7 @@ pub fn record(folder: Path, entry: Entry, number: Int? = none, may_be_late: Bool
   opened.log.set_checkpoint_size(checkpoint_bytes)
   opened.log.checkpoint_if_due(put => put(records.encode_checkpoint(opened.book)))
 
-  line = opened.book.enter(entry, may_be_late) catch e {
-    match e {
-      Refusal(reason) => fail Failure.refused(reason)
-      Untimely(reason) => fail Failure.untimely(reason)
-      Unstrikable(reason) => fail Failure.unstrikable(reason)
-    }
-  }
-
+  line = opened.book.enter(entry, may_be_late) catch reason { fail Failure.refused(reason) }
   opened.log.append(records.encode_line(line)) catch e {
     if e.had_no_effect() { fail Failure.unavailable(e.operator_message()) }
 

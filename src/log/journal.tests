@@ -13,7 +13,9 @@ fn enter(operation: Operation) -> Line {
 
 test "confirmed entries outlast a power cut, and a refused one leaves no line" {
   tank = enter(:add_tank("A", 1000))
-  expect enter(:uptake("A", 1001, :coastal, "Santos")) fails :refused(:too_little_room("A", 1000))
+  expect enter(:uptake("A", 1001, :coastal, "Santos")) fails :refused(
+    :impossible(:too_little_room("A", 1000))
+  )
   uptake = enter(:uptake("A", 600, :coastal, "Santos"))
   Disk.restart(each(0..10))
   expect read("book").lines == [tank, uptake]

@@ -5,16 +5,11 @@ import bytes { Bytes }
 import ./entries { Entry }
 import ./lines { Line, Sounding, sound }
 import ./operations { Name }
+import ./refusals { Refusal }
 import ./reworking
-import ./ships { Refusal, Ship }
-import ./striking { Unstrikable }
-import ./timeline { Passed }
-
-// Why a new entry can't have the time that was given for it.
-pub type Untimely =
-  | in_future(clock: Moment)
-  | late(Passed)
-  | conflicts(number: Int, reason: Refusal)  // That line would then be refused.
+import ./ships { Impossible, Ship }
+import ./striking
+import ./timeline
 
 pub type Book {
   pub readonly ship: Ship,
@@ -72,8 +67,7 @@ pub fn Book.find_repeat(self, number: Int, entry: Entry) -> Line? {
 
 // Adds a new entry, if its time allows. Replay doesn't ask that, since earlier builds took entries
 // at any time, and their books wouldn't open.
-pub fn Book.enter(edit self, entry: Entry, may_be_late: Bool) -> Line
-    fails Refusal | Untimely | Unstrikable {
+pub fn Book.enter(edit self, entry: Entry, may_be_late: Bool) -> Line fails Refusal {
   claim if fails { identical(self, old self) }
   claim if succeeds { @lines == old @lines + [result] and result.entry == entry }
   claim if succeeds { entry.own_date().round_down(1m) <= entry.entered_at }
@@ -88,7 +82,7 @@ pub fn Book.enter(edit self, entry: Entry, may_be_late: Bool) -> Line
   }
 
   // Only an operation with --at can be late, and a struck line never makes it so.
-  claim if fails Untimely.late(passed) {
+  claim if fails Refusal.needs_late(passed) {
     entry.operation.moves_water()
       and entry.performed_at is not none
       and not may_be_late
@@ -116,12 +110,12 @@ pub fn Book.enter(edit self, entry: Entry, may_be_late: Bool) -> Line
       and has_effects(entry, rework.soundings, old self, @ship)
   }
 
-  if timeline.is_in_future(entry) { fail Untimely.in_future(entry.entered_at) }
-  if striking.refusal(self, entry) is some(reason) { fail reason }
+  if timeline.is_in_future(entry) { fail Refusal.in_future(entry.entered_at) }
+  if striking.obstacle(self, entry) is some(reason) { fail Refusal.unstrikable(reason) }
   if timeline.first_passed(self, entry) is some(passed) {
-    if not may_be_late { fail Untimely.late(passed) }
+    if not may_be_late { fail Refusal.needs_late(passed) }
   } else if entry.strikes is none {
-    return @record(entry)
+    return @record(entry) catch reason { fail Refusal.impossible(reason) }
   }
 
   line = reworking.new_line(self, entry)
@@ -168,7 +162,7 @@ pub fn Book.add_reworked(edit self, line: Line) -> Bool {
   }
 
   rework = line.rework else return false
-  if line.number != @next_number() or striking.refusal(self, line.entry) is not none {
+  if line.number != @next_number() or striking.obstacle(self, line.entry) is not none {
     return false
   }
 
@@ -198,7 +192,7 @@ pub fn Book.reworked_lines_add_up(self) -> Bool {
 }
 
 // Carries out the entry's operation on the tanks as they are now, and adds its line to the book.
-pub fn Book.record(edit self, entry: Entry) -> Line fails Refusal {
+pub fn Book.record(edit self, entry: Entry) -> Line fails Impossible {
   require entry.strikes is none
   claim if fails { identical(self, old self) }
   claim if succeeds { @lines == old @lines + [result] and result.entry == entry }

@@ -2,11 +2,12 @@
 // correction its true place, and to leave out an entry that's struck.
 pub module
 
-import ./books { Book, Untimely }
+import ./books { Book }
 import ./entries { Entry }
 import ./lines { Line, Sounding, sound }
 import ./operations { Kind }
-import ./ships { Refusal, Ship }
+import ./refusals { Refusal }
+import ./ships { Ship }
 import ./striking
 import ./timeline { Event }
 import ./water { Mix }
@@ -22,7 +23,7 @@ pub data Rework {
 pub data Revision { number: Size, kind: Kind, water: Mix }
 
 // The line that the entry would get, with all that it changes.
-internal fn new_line(book: Book, entry: Entry) -> Line fails Refusal | Untimely {
+internal fn new_line(book: Book, entry: Entry) -> Line fails Refusal {
   claim if succeeds { result.entry == entry }
 
   var ship = book.ship.emptied(), named = Set.of(entry.operation.tanks())
@@ -35,7 +36,7 @@ internal fn new_line(book: Book, entry: Entry) -> Line fails Refusal | Untimely 
   (events, place) = timeline.around(book, entry)
   var revisions = redo(edit ship, book, events[..place])
   water = if entry.operation.moves_water() {
-    ship.apply(entry.operation, entry.heeds_depth)
+    ship.apply(entry.operation, entry.heeds_depth) catch reason { fail Refusal.impossible(reason) }
   } else {
     Mix {}
   }
@@ -61,14 +62,14 @@ internal fn adds_up(book: Book) -> Bool {
 }
 
 // Carries out the events again. Returns those whose water isn't what the book last showed for them.
-fn redo(edit ship: Ship, book: Book, events: [Event]) -> List<Revision> fails Untimely {
+fn redo(edit ship: Ship, book: Book, events: [Event]) -> List<Revision> fails Refusal {
   revised = revised_water(book.lines)
   var revisions = List<Revision>()
   for event in events {
     line = book.line(event.number)
     operation = line.entry.operation
     water = ship.apply_again(operation, line.entry.heeds_depth) catch reason {
-      fail Untimely.conflicts(line.number, reason)
+      fail Refusal.makes_impossible(line.number, reason)
     }
 
     if water != (revised.get(line.number) else line.water) {

@@ -75,20 +75,19 @@ test "water has changed if it differs from its newest figure, even back to its f
 
 test "a late entry is refused if it or a later one couldn't have been done" {
   var book = voyage()
-  expect book.enter(
-    on_day(5, :discharge("B", 1, "Suez")),
-    may_be_late: true,
-  ) fails Refusal.too_little_water("B", 0)
+  expect book.enter(on_day(5, :discharge("B", 1, "Suez")), may_be_late: true) fails :impossible(
+    :too_little_water("B", 0)
+  )
   expect book.enter(
     on_day(15, :discharge("B", 600, "Suez")),
     may_be_late: true,
-  ) fails Untimely.conflicts(6, :empty_tank("B"))
+  ) fails :makes_impossible(6, :empty_tank("B"))
 
   // A has room for this both then and now, but not in between.
   expect book.enter(
     on_day(15, :uptake("A", 611, :coastal, "Suez")),
     may_be_late: true,
-  ) fails Untimely.conflicts(7, :too_little_room("A", 389))
+  ) fails :makes_impossible(7, :too_little_room("A", 389))
   expect book == voyage()
 }
 
@@ -143,7 +142,7 @@ test "striking out a late entry takes back the figures that it gave" {
 
 test "a strike is refused if a standing entry couldn't then have been done" {
   var book = voyage()
-  expect book.enter(strike(7), false) fails Untimely.conflicts(8, :too_little_water("A", 0))
+  expect book.enter(strike(7), false) fails :makes_impossible(8, :too_little_water("A", 0))
   expect book == voyage()
   expect revised_by(edit book, strike(8)) == []
   expect revised_by(edit book, strike(7)) == []

@@ -54,7 +54,8 @@ internal fn Ship.set_contents(edit self, name: Name, contents: Mix) -> Bool {
   true
 }
 
-pub type Refusal =
+// Why the tanks can't do an operation.
+pub type Impossible =
   | unknown_tank(Name)
   | duplicate_tank(Name)
   | same_tank(Name)
@@ -62,25 +63,26 @@ pub type Refusal =
   | too_little_water(tank: Name, level: Kg)
   | too_little_room(tank: Name, room: Kg)
 
-pub fn Ship.tank(self, name: Name) -> Tank fails Refusal {
-  @tanks.get(name) else fail Refusal.unknown_tank(name)
+pub fn Ship.tank(self, name: Name) -> Tank fails Impossible {
+  @tanks.get(name) else fail Impossible.unknown_tank(name)
 }
 
 fn Ship.tank_with_water(self, name: Name, amount: Amount) -> Tank {
   tank = @tank(name)
-  if amount > tank.level() { fail Refusal.too_little_water(name, tank.level()) }
+  if amount > tank.level() { fail Impossible.too_little_water(name, tank.level()) }
   tank
 }
 
 fn Ship.tank_with_room(self, name: Name, amount: Amount) -> Tank {
   tank = @tank(name)
-  if amount > tank.room() { fail Refusal.too_little_room(name, tank.room()) }
+  if amount > tank.room() { fail Impossible.too_little_room(name, tank.room()) }
   tank
 }
 
 // Carries out the operation, and returns the water that it took up, moved or put overboard.
 // Without `heeds_depth`, an exchange counts at any depth, as it did in earlier builds.
-pub fn Ship.apply(edit self, operation: Operation, heeds_depth: Bool = true) -> Mix fails Refusal {
+pub fn Ship.apply(edit self, operation: Operation, heeds_depth: Bool = true) -> Mix
+    fails Impossible {
   claim if fails { identical(self, old self) }
 
   claim if succeeds { accounts_for(old self, self, operation, heeds_depth, result) }
@@ -126,7 +128,7 @@ const max_cut = 10
 
 // Carries out an operation that's already in the book, with its amount cut to fit if need be.
 internal fn Ship.apply_again(edit self, operation: Operation, heeds_depth: Bool) -> Mix
-    fails Refusal {
+    fails Impossible {
   claim if fails { identical(self, old self) }
 
   // It's impossible just when it lacks more than 10 kg, and otherwise it's cut by what it lacks.
@@ -182,13 +184,13 @@ fn Ship.cut_to_fit(self, operation: Operation) -> Operation? {
 
 fn Ship.cut_for_water(self, name: Name, amount: Amount) -> Kg {
   level = @tank(name).level()
-  if amount - level > max_cut { fail Refusal.too_little_water(name, level) }
+  if amount - level > max_cut { fail Impossible.too_little_water(name, level) }
   min(amount, level)
 }
 
 fn Ship.cut_for_room(self, name: Name, amount: Amount) -> Kg {
   room = @tank(name).room()
-  if amount - room > max_cut { fail Refusal.too_little_room(name, room) }
+  if amount - room > max_cut { fail Impossible.too_little_room(name, room) }
   min(amount, room)
 }
 
@@ -265,7 +267,7 @@ fn Ship.add_tank(edit self, name: Name, capacity: Amount) {
   claim succeeds == not (old @tanks).has(name)
   claim if succeeds { @tanks.get(name) == Tank { capacity } }
 
-  if @tanks.has(name) { fail Refusal.duplicate_tank(name) }
+  if @tanks.has(name) { fail Impossible.duplicate_tank(name) }
   @tanks[name] = Tank { capacity }
 }
 
@@ -322,7 +324,7 @@ fn Ship.transfer(edit self, source: Name, destination: Name, amount: Amount) -> 
   claim @tanks.values().sum(tank => tank.contents.fresh)
     == (old @tanks).values().sum(tank => tank.contents.fresh)
 
-  if source == destination { fail Refusal.same_tank(source) }
+  if source == destination { fail Impossible.same_tank(source) }
   giver = @tank_with_water(source, amount)
   receiver = @tank_with_room(destination, amount)
   moved = giver.contents.share(amount)
@@ -348,7 +350,7 @@ fn Ship.exchange(edit self, name: Name, part: Amount?, is_shallow: Bool) -> Mix 
       and is_share_of(result, tank.contents, part else tank.contents.total())
   }
 
-  amount = part else Amount.of(@tank(name).level()) else fail Refusal.empty_tank(name)
+  amount = part else Amount.of(@tank(name).level()) else fail Impossible.empty_tank(name)
   tank = @tank_with_water(name, amount)
   replaced = tank.contents.share(amount)
   mass = replaced.total()
@@ -358,7 +360,7 @@ fn Ship.exchange(edit self, name: Name, part: Amount?, is_shallow: Bool) -> Mix 
 }
 
 // The water that a discharge would release. `discharge` takes exactly this out of the tank.
-pub fn Ship.plan_discharge(self, name: Name, amount: Amount) -> Mix fails Refusal {
+pub fn Ship.plan_discharge(self, name: Name, amount: Amount) -> Mix fails Impossible {
   claim succeeds == has_water(self, name, amount)
   claim if succeeds {
     @tanks.get(name) is some(tank)

@@ -14,7 +14,7 @@ pub type Unstrikable =
   | is_not_tank(number: Int)
 
 // Why a new entry can't strike out the line that it names, whatever that would do to the tanks.
-internal fn refusal(book: Book, entry: Entry) -> Unstrikable? {
+internal fn obstacle(book: Book, entry: Entry) -> Unstrikable? {
   number = (try entry.strikes).number
   if not book.has_line(number) { return :not_in_book(number) }
   if book.struck_by.get(number) is some(by) { return :already_struck(number, by) }
