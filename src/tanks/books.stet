@@ -3,10 +3,9 @@ pub module
 
 import bytes { Bytes }
 import ./entries { Entry }
-import ./lines { Line, Sounding, sound }
-import ./operations { Name }
+import ./lines { Line, sound }
 import ./refusals { Refusal }
-import ./reworking
+import ./reworking { has_effects, shows_changes }
 import ./ships { Impossible, Ship }
 import ./striking
 import ./timeline
@@ -65,15 +64,37 @@ pub fn Book.find_repeat(self, number: Int, entry: Entry) -> Line? {
   if line.entry == as_then { line } else { none }
 }
 
-// Adds a new entry, if its time allows. Replay doesn't ask that, since earlier builds took entries
-// at any time, and their books wouldn't open.
+// Adds a new entry, unless it's refused. Replay doesn't come this way, since earlier builds took
+// entries at any time, and their books wouldn't open.
 pub fn Book.enter(edit self, entry: Entry, may_be_late: Bool) -> Line fails Refusal {
+  // What it does: nothing, or add one line, whose figures are either `record`'s or a rework's.
   claim if fails { identical(self, old self) }
   claim if succeeds { @lines == old @lines + [result] and result.entry == entry }
+  claim if succeeds and result.rework is none { last Book.record returned line and line == result }
+  claim if succeeds and result.rework is some(rework) {
+    (may_be_late or entry.strikes is not none)
+      and has_effects(entry, rework.soundings, old self, @ship)
+  }
+
+  // Its date: never after the clock, and printed as it was given unless it's a correction's.
   claim if succeeds { entry.own_date().round_down(1m) <= entry.entered_at }
   claim if succeeds and entry.strikes is none { result.printed_date() == entry.own_date() }
 
-  // No time stands in the way of an entry without --at, or of one that's the latest in the book.
+  // What it can strike out: only a line that's in the book, still stands and isn't a strike.
+  claim if succeeds and entry.strikes is some(strike) {
+    (old @lines).get(strike.number - 1) is some(struck)
+      and struck.entry.operation is not :strike
+      and not (old @struck_by).has(strike.number)
+  }
+
+  // The harms that --late guards against: a forgotten operation that's carried out on water which
+  // came later, and a correction whose mistyped date jumps over another operation.
+  claim if succeeds and result.rework is none { timeline.follows_all_on_its_tanks(old self, entry) }
+  claim if succeeds and not may_be_late {
+    timeline.jumps_nothing(old self, timeline.delays(old self), entry)
+  }
+
+  // When --late isn't needed: without --at, for the latest entry in the book, or for a struck line.
   claim if entry.strikes is none and entry.performed_at is none { Book.record called }
   claim if entry.strikes is none
       and entry.own_date() <= entry.entered_at
@@ -81,7 +102,6 @@ pub fn Book.enter(edit self, entry: Entry, may_be_late: Bool) -> Line fails Refu
     Book.record called
   }
 
-  // Only an operation with --at can be late, and a struck line never makes it so.
   claim if fails Refusal.needs_late(passed) {
     entry.operation.moves_water()
       and entry.performed_at is not none
@@ -89,68 +109,19 @@ pub fn Book.enter(edit self, entry: Entry, may_be_late: Bool) -> Line fails Refu
       and not @struck_by.has(passed.number)
   }
 
-  // Only a line that's in the book, still stands and isn't a strike can be struck out.
-  claim if succeeds and entry.strikes is some(strike) {
-    (old @lines).get(strike.number - 1) is some(struck)
-      and struck.entry.operation is not :strike
-      and not (old @struck_by).has(strike.number)
-  }
-
-  // The harm of a forgotten operation: it's carried out on water that came later.
-  claim if succeeds and result.rework is none { timeline.follows_all_on_its_tanks(old self, entry) }
-
-  // The harm of a mistyped date in a correction: it jumps over another operation, unquestioned.
-  claim if succeeds and not may_be_late {
-    timeline.jumps_nothing(old self, timeline.delays(old self), entry)
-  }
-
-  claim if succeeds and result.rework is none { last Book.record returned line and line == result }
-  claim if succeeds and result.rework is some(rework) {
-    (may_be_late or entry.strikes is not none)
-      and has_effects(entry, rework.soundings, old self, @ship)
-  }
-
   if timeline.is_in_future(entry) { fail Refusal.in_future(entry.entered_at) }
   if striking.obstacle(self, entry) is some(reason) { fail Refusal.unstrikable(reason) }
-  if timeline.first_passed(self, entry) is some(passed) {
-    if not may_be_late { fail Refusal.needs_late(passed) }
-  } else if entry.strikes is none {
+  passed = timeline.first_passed(self, entry)
+  if passed is some(first) and not may_be_late { fail Refusal.needs_late(first) }
+
+  is_ordinary = passed is none and entry.strikes is none
+  if is_ordinary {
     return @record(entry) catch reason { fail Refusal.impossible(reason) }
   }
 
   line = reworking.new_line(self, entry)
   if not @add_reworked(line) { panic("the line was worked out for this book") }
   line
-}
-
-// Whether the tanks are as the soundings show, and a tank whose own line is struck out is gone or
-// has its corrected capacity.
-spec fn has_effects(entry: Entry, soundings: [Sounding], was: Book, now: Ship) -> Bool {
-  if entry.strikes is some(strike)
-      and was.lines.get(strike.number - 1) is some(struck)
-      and struck.entry.operation is :add_tank(name, _) {
-    shows_changes(soundings, was.ship, now, refitted: name) and match entry.operation {
-      :strike => not now.tanks.has(name)
-      :add_tank(again, capacity) => again == name and now.tanks.get(name)?.capacity == capacity
-      else => false
-    }
-  } else {
-    shows_changes(soundings, was.ship, now, refitted: none)
-  }
-}
-
-// Whether each tank holds what's shown for it. Unless it was refitted, it's the size that it was,
-// and holds what it held if nothing is shown.
-spec fn shows_changes(soundings: [Sounding], was: Ship, now: Ship, refitted: Name?) -> Bool {
-  every name: Name {
-    if soundings.any(sounding => sounding.tank == name) {
-      now.tanks.get(name) is some(tank)
-        and (name == refitted or was.tanks.get(name)?.capacity == tank.capacity)
-        and soundings.has(Sounding { tank: name, contents: tank.contents })
-    } else {
-      name == refitted or now.tanks.get(name) == was.tanks.get(name)
-    }
-  }
 }
 
 // Adds a line that was late or strikes out another, and gives the tanks the contents that it shows.

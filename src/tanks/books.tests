@@ -1,4 +1,5 @@
 import random
+import ./lines { Sounding }
 import ./model {
   Step, Tanks, at_any_depth, capacity, draw_step, model_rework, model_step, names, operation_for,
   share_a_tank,

@@ -5,7 +5,7 @@ pub module
 import ./books { Book }
 import ./entries { Entry }
 import ./lines { Line, Sounding, sound }
-import ./operations { Kind }
+import ./operations { Kind, Name }
 import ./refusals { Refusal }
 import ./ships { Ship }
 import ./striking
@@ -89,4 +89,39 @@ fn revised_water(lines: [Line]) -> Map<Int, Mix> {
   }
 
   revised
+}
+
+// Whether the tanks are as the soundings show, and a tank whose own line is struck out is gone or
+// has its corrected capacity.
+internal spec fn has_effects(entry: Entry, soundings: [Sounding], was: Book, now: Ship) -> Bool {
+  if entry.strikes is some(strike)
+      and was.lines.get(strike.number - 1) is some(struck)
+      and struck.entry.operation is :add_tank(name, _) {
+    shows_changes(soundings, was.ship, now, refitted: name) and match entry.operation {
+      :strike => not now.tanks.has(name)
+      :add_tank(again, capacity) => again == name and now.tanks.get(name)?.capacity == capacity
+      else => false
+    }
+  } else {
+    shows_changes(soundings, was.ship, now, refitted: none)
+  }
+}
+
+// Whether each tank holds what's shown for it. Unless it was refitted, it's the size that it was,
+// and holds what it held if nothing is shown.
+internal spec fn shows_changes(
+  soundings: [Sounding],
+  was: Ship,
+  now: Ship,
+  refitted: Name?,
+) -> Bool {
+  every name: Name {
+    if soundings.any(sounding => sounding.tank == name) {
+      now.tanks.get(name) is some(tank)
+        and (name == refitted or was.tanks.get(name)?.capacity == tank.capacity)
+        and soundings.has(Sounding { tank: name, contents: tank.contents })
+    } else {
+      name == refitted or now.tanks.get(name) == was.tanks.get(name)
+    }
+  }
 }
