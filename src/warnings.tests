@@ -2,6 +2,7 @@
 import random
 import log/journal
 import server/scenarios { CommandResult }
+import tanks/builds { Build }
 import tanks/entries { Entry, Strike }
 import tanks/model { Step, Tanks, capacity, draw_step, model_rework, names, operation_for }
 import ./scenes { ballast, enter_all, refusal, set_clock, with_no_book }
@@ -81,17 +82,17 @@ fn try_step(
   edit standing: List<Read>,
   step: Step,
   date: Int,
-  is_old: Bool,
+  build: Build,
   corrects: Read? = none,
 ) {
   moment = Moment.from_seconds(date * 60 + 30)
-  entry = Entry {
-    operation: operation_for(step),
+  entry = Entry(
+    operation_for(step),
     entered_at: moment,
     performed_at: corrects.map(_ => moment),
-    strikes: corrects.map(struck => Box.of(Strike { number: struck.number, reason: "warned" })),
-    heeds_depth: not is_old,
-  }
+    strikes: corrects.map(struck => Strike { number: struck.number, reason: "warned" }),
+    build: build,
+  )
 
   accepted: Int? = scenarios.main_host().run_function(() => {
     _ = journal.record("book", entry, may_be_late: true) catch _ { return none }
@@ -138,14 +139,14 @@ test "a NO lists the entries that have a warning, or else is true of the book as
   with_no_book(() => {
     enter_all(names.map(name => "add-tank {name} {capacity}kg"))
     for minute in 0..40 {
-      is_old = minute < old_minutes
+      build: Build = if minute < old_minutes { :earlier } else { :current }
       if not warned.is_empty() and rng.below(2) == 0 {
         chosen = warned[rng.below(warned.size)]
         entry: Read = standing.first_where(entry => entry.number == chosen) else panic("it stands")
-        try_step(edit standing, entry.step, entry.date, is_old, corrects: entry)
+        try_step(edit standing, entry.step, entry.date, build, corrects: entry)
       } else {
         slip = if rng.below(6) == 0 { rng.below(21) - 10 } else { 0 }
-        try_step(edit standing, draw_step(edit rng), minute + slip, is_old)
+        try_step(edit standing, draw_step(edit rng), minute + slip, build)
       }
 
       warned = warned_in(ballast("book").stdout)

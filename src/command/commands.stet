@@ -90,23 +90,18 @@ fn enter(folder: Path, operation: Operation, stamp: Stamp) -> Exit {
   // The entry has the clock's time and the depth rule, and otherwise just what the officer gave.
   claim before journal.record(_, entry, number, may_be_late) {
     last Clock.now returned now
-      and entry == Entry { ..entry, operation, entered_at: now, performed_at: stamp.at }
-      and entry.heeds_depth
+      and entry.operation == operation
+      and entry.entered_at == now
+      and entry.performed_at == stamp.at
+      and entry.build() is :current
       and entry.strikes?.number == stamp.corrects
       and entry.strikes?.reason == stamp.reason
       and number == stamp.entry
       and may_be_late == stamp.late
   }
 
-  strikes = stamp.corrects.map(number => Box.of(Strike { number, reason: stamp.reason else never }))
-  entry = Entry {
-    operation,
-    entered_at: Clock.now(),
-    performed_at: stamp.at,
-    strikes,
-    heeds_depth: true,
-  }
-
+  strikes = stamp.corrects.map(number => Strike { number, reason: stamp.reason else never })
+  entry = Entry(operation, Clock.now(), stamp.at, strikes)
   (number, answer) = match journal.record(folder, entry, stamp.entry, stamp.late) {
     :added(line, book) => (line.number, "Confirmed entry {reports.confirmed(line, book)}")
     :found(line, book) => (line.number, "Already confirmed entry {reports.confirmed(line, book)}")

@@ -15,7 +15,7 @@ fn voyage() -> Book {
 
   var book = Book.new()
   for hour, operation in operations {
-    _ = book.record(Entry { operation, entered_at: Moment.epoch() + 1h * hour })
+    _ = book.record(Entry(operation, entered_at: Moment.epoch() + 1h * hour))
   }
 
   book
@@ -56,11 +56,9 @@ test "the book shows each kind of operation" {
 
 test "an entry that was made later shows both times" {
   var book = Book.new()
-  line = book.record(Entry {
-    operation: :add_tank("1P", 9),
-    entered_at: Moment.epoch() + 25h,
-    performed_at: Moment.epoch() + 90m,
-  })
+  line = book.record(
+    Entry(:add_tank("1P", 9), entered_at: Moment.epoch() + 25h, performed_at: Moment.epoch() + 90m)
+  )
 
   expect confirmed(line, book) == """
     1. 1970-01-01 01:30 UTC  New tank 1P, with a capacity of 9 kg

@@ -1,12 +1,13 @@
 import random
 import system { FakeDisk }
-import tanks/operations { Name, Operation, Position }
+import tanks/operations { Name, Operation }
+import tanks/samples { at_sea }
 import tanks/water { Mix }
 
 with Fs, Disk, FileInfo, FileControl = FakeDisk.new()
 
 fn enter(operation: Operation) -> Line {
-  :added(line, _) = record("book", Entry { operation, entered_at: Moment.epoch() })
+  :added(line, _) = record("book", Entry(operation, entered_at: Moment.epoch()))
     else panic("an entry with no number is always new")
   line
 }
@@ -85,7 +86,7 @@ fn draw_operation(edit rng: random.Rng) -> Operation {
     0 => :uptake(tanks[at], load, :coastal, "Santos")
     1 => :uptake(tanks[at], load, :generator, "Santos")
     2 | 3 => :transfer(tanks[at], tanks[(at + 1 + rng.below(2)) % 3], load / 20)
-    else => :exchange(tanks[at], none, Position { latitude: 0, longitude: 0 }, 4200)
+    else => :exchange(tanks[at], none, at_sea, 4200)
   }
 }
 
@@ -100,15 +101,10 @@ test "a late exchange never makes a tank with coastal water look clean" {
   }
 
   for hour in 1..=12 {
-    entry = Entry { operation: draw_operation(edit rng), entered_at: Moment.epoch() + 1h * hour }
+    entry = Entry(draw_operation(edit rng), entered_at: Moment.epoch() + 1h * hour)
     _ = really.record(entry)
     if entry.operation is :exchange(_, _, _, _) and rng.below(3) > 0 {
-      written_up = Entry {
-        ..entry,
-        entered_at: Moment.epoch() + 24h,
-        performed_at: entry.entered_at,
-      }
-
+      written_up = Entry(entry.operation, Moment.epoch() + 24h, performed_at: entry.entered_at)
       late.insert(rng.below(late.size + 1), written_up)
     } else {
       _ = record("book", entry)

@@ -1,15 +1,14 @@
 import system { FakeDisk }
 import server/wal
-import tanks/entries { Strike }
+import tanks/builds { Build }
 import tanks/lines { Sounding }
 import tanks/operations { Name, Operation }
 import tanks/reworking { Revision, Rework }
+import tanks/samples { at_sea, entry, striking_out }
 import tanks/water { Mix, max_kg }
 import ./journal
 
 with Fs, Disk, FileInfo, FileControl = FakeDisk.new()
-
-fn entry(operation: Operation) -> Entry { Entry { operation, entered_at: Moment.epoch() } }
 
 fn sample_book() -> Book {
   var book = Book.new()
@@ -32,6 +31,12 @@ test "replaying the lines rebuilds the book" {
   expect replayed(sample_book().lines) == sample_book()
 }
 
+test "a line is replayed by the rules of the build that made it" {
+  var book = sample_book()
+  _ = book.record(Entry(:exchange("A", none, at_sea, 12), Moment.epoch(), build: each(Build.all)))
+  expect replayed(book.lines) == book
+}
+
 test "a line that's missing, repeated or altered stops the replay" {
   [tank, coastal, fresh] = sample_book().lines else panic("the sample has three lines")
   expect replayed([coastal]) is none
@@ -40,9 +45,13 @@ test "a line that's missing, repeated or altered stops the replay" {
   expect replayed([tank, Line { ..coastal, water: Mix { exchanged: 100 } }]) is none
 }
 
+fn an_hour_ago(operation: Operation) -> Entry {
+  Entry(operation, entered_at: Moment.epoch(), performed_at: Moment.epoch() - 1h)
+}
+
 fn late_book() -> Book {
   var book = sample_book()
-  late = Entry { ..entry(:uptake("A", 50, :coastal, "Hull")), performed_at: Moment.epoch() - 1h }
+  late = an_hour_ago(:uptake("A", 50, :coastal, "Hull"))
   _ = book.enter(late, may_be_late: true)
   _ = book.record(entry(:discharge("A", 70, "Hull")))
   book
@@ -76,7 +85,7 @@ test "a log with a late line whose figures are wrong isn't opened" {
 
   altered = each(
     Line { ..late, water: Mix { exchanged: 50 } },
-    Line { ..late, entry: Entry { ..late.entry, operation: :discharge("A", 50, "Hull") } },
+    Line { ..late, entry: an_hour_ago(:discharge("A", 50, "Hull")) },
     leaving(late, "A", Mix { exchanged: 150, fresh: 200 }),
     leaving(late, "A", Mix { coastal: 1001 }),
     leaving(late, "B", held),
@@ -87,17 +96,9 @@ test "a log with a late line whose figures are wrong isn't opened" {
     and (reason.contains("can't replay its record 4") or reason.contains("don't give the figures"))
 }
 
-fn striking(number: Int, operation: Operation = :strike) -> Entry {
-  Entry {
-    operation,
-    entered_at: Moment.epoch(),
-    strikes: Box.of(Strike { number, reason: "never done" }),
-  }
-}
-
 fn struck_book() -> Book {
   var book = sample_book()
-  _ = book.enter(striking(2), may_be_late: false)
+  _ = book.enter(striking_out(2), may_be_late: false)
   book
 }
 
@@ -110,13 +111,13 @@ test "a strike is replayed with its effects and its mark, from its line or a che
 test "a log with a strike that couldn't have been made isn't opened" {
   [tank, coastal, fresh, strike] = struck_book().lines else panic("the book has four lines")
   ending: List<Line> = each(
-    [Line { ..strike, entry: striking(0) }],
-    [Line { ..strike, entry: striking(3) }],
-    [Line { ..strike, entry: striking(4) }],
+    [Line { ..strike, entry: striking_out(0) }],
+    [Line { ..strike, entry: striking_out(3) }],
+    [Line { ..strike, entry: striking_out(4) }],
     [Line { ..strike, rework: none }],
     [leaving(strike, "A", Mix { exchanged: 200 })],
     [strike, Line { ..strike, number: 5 }],
-    [strike, Line { ..strike, number: 5, entry: striking(4) }],
+    [strike, Line { ..strike, number: 5, entry: striking_out(4) }],
   )
 
   expect open_lines([tank, coastal, fresh].list() + ending) fails journal.Failure.unavailable(
@@ -126,7 +127,7 @@ test "a log with a strike that couldn't have been made isn't opened" {
 
 test "a correction is only replayed with the date that it keeps" {
   var book = sample_book()
-  line = book.enter(striking(2, :uptake("A", 50, :coastal, "Hull")), may_be_late: false)
+  line = book.enter(striking_out(2, :uptake("A", 50, :coastal, "Hull")), may_be_late: false)
   expect replayed(book.lines) == book
 
   rework = line.rework else panic("a correction works the book out again")

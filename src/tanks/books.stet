@@ -50,18 +50,9 @@ pub fn Book.line(self, number: Int) -> read Line {
 
 pub fn Book.is_struck(self, number: Int) -> Bool { @struck_by.has(number) }
 
-// The line with this number, if it says the same as the entry, whenever it was entered and by
-// whichever build.
+// The line with this number, if it says the same as the entry.
 pub fn Book.find_repeat(self, number: Int, entry: Entry) -> Line? {
-  if not @has_line(number) { return none }
-  line = @line(number)
-  as_then = Entry {
-    ..entry,
-    entered_at: line.entry.entered_at,
-    heeds_depth: line.entry.heeds_depth,
-  }
-
-  if line.entry == as_then { line } else { none }
+  if @has_line(number) and @line(number).entry.says_same_as(entry) { @line(number) } else { none }
 }
 
 // Adds a new entry, unless it's refused. Replay doesn't come this way, since earlier builds took
@@ -182,14 +173,14 @@ pub fn Book.record(edit self, entry: Entry) -> Line fails Impossible {
   }
 
   claim if succeeds {
-    ships.accounts_for(old @ship, @ship, entry.operation, entry.heeds_depth, result.water)
+    ships.accounts_for(old @ship, @ship, entry.operation, entry.build(), result.water)
   }
 
   claim if succeeds and entry.operation is :discharge(tank, amount, _) {
     result.water == (old @ship).plan_discharge(tank, amount)
   }
 
-  water = @ship.apply(entry.operation, entry.heeds_depth)
+  water = @ship.apply(entry.operation, entry.build())
   soundings = sound(@ship, entry.operation.tanks())
   line = Line { number: @next_number(), entry, water, soundings }
   @lines.push(line)

@@ -4,12 +4,8 @@ import ./model {
   Step, Tanks, at_any_depth, capacity, draw_step, model_rework, model_step, names, operation_for,
   share_a_tank,
 }
-import ./operations { Operation }
+import ./samples { entry }
 import ./water { Mix }
-
-fn entry(operation: Operation) -> Entry {
-  Entry { operation, entered_at: Moment.epoch(), heeds_depth: true }
-}
 
 test "a line has its number, the water, and the soundings afterwards" {
   var book = Book.new()
@@ -67,12 +63,12 @@ test "with any dates, from any build, the tanks match the model's in the order d
     // Each date is anywhere in half an hour around the start of 1970.
     var minute = rng.below(30) - 15
     date = Moment.from_seconds(minute * 60 + rng.below(60))
-    made = Entry {
-      operation: operation_for(given),
+    made = Entry(
+      operation_for(given),
       entered_at: if dating is :by_clock { date } else { Moment.epoch() + 1h },
       performed_at: if dating is :by_clock { none } else { date },
-      heeds_depth: dating is not :by_earlier_build,
-    }
+      build: if dating is :by_earlier_build { :earlier } else { :current },
+    )
 
     if dating is not :by_officer {
       for earlier in done {

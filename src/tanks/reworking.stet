@@ -36,7 +36,7 @@ internal fn new_line(book: Book, entry: Entry) -> Line fails Refusal {
   (events, place) = timeline.around(book, entry)
   var revisions = redo(edit ship, book, events[..place])
   water = if entry.operation.moves_water() {
-    ship.apply(entry.operation, entry.heeds_depth) catch reason { fail Refusal.impossible(reason) }
+    ship.apply(entry.operation, entry.build()) catch reason { fail Refusal.impossible(reason) }
   } else {
     Mix {}
   }
@@ -68,7 +68,7 @@ fn redo(edit ship: Ship, book: Book, events: [Event]) -> List<Revision> fails Re
   for event in events {
     line = book.line(event.number)
     operation = line.entry.operation
-    water = ship.apply_again(operation, line.entry.heeds_depth) catch reason {
+    water = ship.apply_again(operation, line.entry.build()) catch reason {
       fail Refusal.makes_impossible(line.number, reason)
     }
 

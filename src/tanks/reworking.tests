@@ -1,14 +1,14 @@
-import ./entries { Strike }
-import ./operations { Operation, Position }
+import ./builds { Build }
+import ./operations { Operation }
+import ./samples { at_sea, striking_out }
 
-const at_sea = Position { latitude: 0, longitude: 0 }
-
-fn on_day(day: Int, operation: Operation) -> Entry {
-  Entry {
+fn on_day(day: Int, operation: Operation, build: Build = :current) -> Entry {
+  Entry(
     operation,
     entered_at: Moment.epoch() + 24h * 99,
     performed_at: Moment.epoch() + 24h * day,
-  }
+    build: build,
+  )
 }
 
 // Lines 5 to 8 take coastal water into B, exchange it, move some to A and discharge some of that.
@@ -95,25 +95,17 @@ test "entries that an earlier build took out of order stay so, around a late one
   var book = voyage()
 
   // This counts as done on day 30, after the exchange and line 7.
-  _ = book.record(on_day(15, :transfer("B", "D", 100)))
+  _ = book.record(on_day(15, :transfer("B", "D", 100), :earlier))
   expect revised_by(edit book, on_day(29, :uptake("B", 400, :generator, "Suez"))) == [7, 10, 8]
   expect book.ship.tank("D").contents == Mix { exchanged: 60, fresh: 40 }
 }
 
-fn strike(number: Int) -> Entry {
-  Entry {
-    operation: :strike,
-    entered_at: Moment.epoch() + 24h * 99,
-    strikes: Box.of(Strike { number, reason: "never done" }),
-  }
-}
-
 test "a strike changes the water of those after the struck entry, which stays in the book" {
   var book = voyage()
-  line = book.enter(strike(6), may_be_late: false)
+  line = book.enter(striking_out(6), may_be_late: false)
   expect line == Line {
     number: 10,
-    entry: strike(6),
+    entry: striking_out(6),
     water: Mix {},
     soundings: [],
     rework: Box.of(Rework {
@@ -136,14 +128,14 @@ test "a strike changes the water of those after the struck entry, which stays in
 test "striking out a late entry takes back the figures that it gave" {
   var book = voyage()
   expect revised_by(edit book, on_day(25, :uptake("B", 200, :coastal, "Suez"))) == [7, 8]
-  expect revised_by(edit book, strike(10)) == [7, 8]
+  expect revised_by(edit book, striking_out(10)) == [7, 8]
   expect book.ship == voyage().ship and book.reworked_lines_add_up()
 }
 
 test "a strike is refused if a standing entry couldn't then have been done" {
   var book = voyage()
-  expect book.enter(strike(7), false) fails :makes_impossible(8, :too_little_water("A", 0))
+  expect book.enter(striking_out(7), false) fails :makes_impossible(8, :too_little_water("A", 0))
   expect book == voyage()
-  expect revised_by(edit book, strike(8)) == []
-  expect revised_by(edit book, strike(7)) == []
+  expect revised_by(edit book, striking_out(8)) == []
+  expect revised_by(edit book, striking_out(7)) == []
 }

@@ -2,6 +2,7 @@
 pub module
 
 import bytes { Bytes }
+import ./builds { Build }
 import ./operations { Amount, Name, Operation, Supply }
 import ./water { Kg, Mix, is_part_of, is_share_of }
 
@@ -80,12 +81,11 @@ fn Ship.tank_with_room(self, name: Name, amount: Amount) -> Tank {
 }
 
 // Carries out the operation, and returns the water that it took up, moved or put overboard.
-// Without `heeds_depth`, an exchange counts at any depth, as it did in earlier builds.
-pub fn Ship.apply(edit self, operation: Operation, heeds_depth: Bool = true) -> Mix
-    fails Impossible {
+// It follows the rules of the build that made the entry.
+pub fn Ship.apply(edit self, operation: Operation, build: Build) -> Mix fails Impossible {
   claim if fails { identical(self, old self) }
 
-  claim if succeeds { accounts_for(old self, self, operation, heeds_depth, result) }
+  claim if succeeds { accounts_for(old self, self, operation, build, result) }
 
   // Coastal water can't go missing, or pass as exchanged, without an entry that says so.
   claim if operation is not :exchange(_, _, _, _) {
@@ -97,7 +97,7 @@ pub fn Ship.apply(edit self, operation: Operation, heeds_depth: Bool = true) -> 
   claim if operation is :exchange(name, _, _, depth) and (old @tanks).get(name) is some(before) {
     @tanks.get(name) is some(after)
       and after.contents.total() == before.contents.total()
-      and if heeds_depth and depth < 200 {
+      and if build is :current and depth < 200 {
         after.contents.coastal >= before.contents.coastal
           and after.contents.exchanged <= before.contents.exchanged
       }
@@ -116,7 +116,7 @@ pub fn Ship.apply(edit self, operation: Operation, heeds_depth: Bool = true) -> 
     :uptake(tank, amount, supply, _) => @take_up(tank, amount, supply)
     :transfer(source, destination, amount) => @transfer(source, destination, amount)
     :exchange(tank, amount, _, _) =>
-      @exchange(tank, amount, is_shallow: heeds_depth and operation.is_shallow_exchange())
+      @exchange(tank, amount, is_shallow: build is :current and operation.is_shallow_exchange())
     :discharge(tank, amount, _) => @discharge(tank, amount)
     :strike => Mix {}
   }
@@ -127,7 +127,7 @@ pub fn Ship.apply(edit self, operation: Operation, heeds_depth: Bool = true) -> 
 const max_cut = 10
 
 // Carries out an operation that's already in the book, with its amount cut to fit if need be.
-internal fn Ship.apply_again(edit self, operation: Operation, heeds_depth: Bool) -> Mix
+internal fn Ship.apply_again(edit self, operation: Operation, build: Build) -> Mix
     fails Impossible {
   claim if fails { identical(self, old self) }
 
@@ -159,9 +159,9 @@ internal fn Ship.apply_again(edit self, operation: Operation, heeds_depth: Bool)
     operation.tanks().has(name) or @tanks.get(name) == (old @tanks).get(name)
   }
 
-  @apply(operation, heeds_depth) catch _ {
+  @apply(operation, build) catch _ {
     rest = @cut_to_fit(operation) else return Mix {}
-    @apply(rest, heeds_depth)
+    @apply(rest, build)
   }
 }
 
@@ -210,7 +210,7 @@ pub spec fn accounts_for(
   was: Ship,
   now: Ship,
   operation: Operation,
-  heeds_depth: Bool,
+  build: Build,
   shown: Mix,
 ) -> Bool {
   match operation {
@@ -233,7 +233,7 @@ pub spec fn accounts_for(
           now,
           name,
           lost: shown,
-          gained: sea_water(shown.total(), heeds_depth and depth < 200),
+          gained: sea_water(shown.total(), build is :current and depth < 200),
         )
         and was.tanks.get(name) is some(tank)
         and is_share_of(shown, tank.contents, part else tank.contents.total())

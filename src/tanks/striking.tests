@@ -1,5 +1,6 @@
 // Drawn entries, strikes and corrections, with a clock that jumps, against a plain model of them.
 import random
+import ./builds { Build }
 import ./entries { Strike }
 import ./model {
   Step, Tanks, at_any_depth, capacity, draw_step, model_rework, names, operation_for, share_a_tank,
@@ -17,7 +18,7 @@ data Drawn {
   at: Int?,
   strikes: Int?,
   may_be_late: Bool,
-  is_old: Bool = false,
+  build: Build = :current,
 }
 
 // A tank that's gone has no capacity, so no step can use it.
@@ -59,7 +60,7 @@ fn standing_after(standing: [Standing], drawn: Drawn, number: Int) -> List<Stand
   if date > drawn.clock { return none }
 
   var new = Standing { number, deed: drawn.deed, date, done_at: date, rank: number }
-  if drawn.is_old and drawn.deed is :step(step) { new.deed = :step(at_any_depth(step)) }
+  if drawn.build is :earlier and drawn.deed is :step(step) { new.deed = :step(at_any_depth(step)) }
   if drawn.strikes is some(target) {
     struck = try standing.first_where(entry => entry.number == target)
     rest = standing.filter(entry => entry.number != target)
@@ -119,7 +120,7 @@ fn draw(edit rng: random.Rng, turn: Int, lines: Int) -> Drawn {
     at: if deed is not :nothing and rng.below(2) == 0 { clock + 1 - rng.below(8) } else { none },
     strikes: if deed is :nothing or rng.below(3) == 0 { number } else { none },
     may_be_late: rng.below(2) == 0,
-    is_old: turn < 40,
+    build: if turn < 40 { :earlier } else { :current },
   }
 }
 
@@ -131,13 +132,13 @@ fn entry_for(drawn: Drawn, edit rng: random.Rng) -> Entry {
   }
 
   seconds = rng.below(60)
-  Entry {
+  Entry(
     operation,
     entered_at: Moment.from_seconds(drawn.clock * 60 + rng.below(60)),
     performed_at: drawn.at.map(minute => Moment.from_seconds(minute * 60 + seconds)),
-    strikes: drawn.strikes.map(number => Box.of(Strike { number, reason: "typo" })),
-    heeds_depth: not drawn.is_old,
-  }
+    strikes: drawn.strikes.map(number => Strike { number, reason: "typo" }),
+    build: drawn.build,
+  )
 }
 
 fn check_ship(book: Book, standing: [Standing]) {

@@ -26,5 +26,5 @@ pub spec fn is_misleading(book: Book, number: Int) -> Bool {
     and (timeline.delays(book).has(number)
       or line.entry.operation is :exchange(_, _, _, depth)
         and depth < 200
-        and not line.entry.heeds_depth)
+        and line.entry.build() is :earlier)
 }
