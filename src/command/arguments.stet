@@ -53,7 +53,7 @@ fn is_invisible(c: Char) -> Bool {
 pub type EntryNumber = Int where it >= 1
 
 // The options of every command that records an operation.
-pub data Stamp {
+pub data EntryOptions {
   at: PrintableTime?,   // when it was done, as in 2027-01-07T08:00:00Z, if that isn't now
   entry: EntryNumber?,  // the number that it should get, which makes the command safe to repeat
   late: Bool,           // --at moves it past others on its tanks, so work those out again
@@ -64,36 +64,37 @@ pub data Stamp {
     corrects is none or reason is not none, "--corrects needs --reason",
     reason is none or corrects is not none, "--reason needs --corrects"
 
-pub data Uptake {
+pub data UptakeOptions {
   place: NewName,   // where the ship is
   generator: Bool,  // it's fresh water from the generator, and not coastal water
 }
 
-pub data Exchange {
+pub data ExchangeOptions {
   lat: Latitude,   // north is positive
   lon: Longitude,  // east is positive
   depth: Metres,   // the depth of the sea
   amount: Mass?,   // how much was exchanged, if not all of the tank's water
 }
 
-pub data Discharge {
+pub data DischargeOptions {
   place: NewName,  // where the water goes ashore
 }
 
-pub data Strike {
+pub data StrikeOptions {
   reason: NewName,      // why it's struck out
   entry: EntryNumber?,  // the number that the strike should get, which makes it safe to repeat
 }
 
 pub type Command =
   // add an empty tank, and start the book if it's new
-  | add_tank(tank: Name, capacity: Mass, Stamp)
-  | uptake(tank: Name, amount: Mass, Uptake, Stamp)  // record an uptake
+  | add_tank(tank: Name, capacity: Mass, EntryOptions)
+  | uptake(tank: Name, amount: Mass, UptakeOptions, EntryOptions)  // record an uptake
   // record a transfer between two tanks
-  | transfer(source: Name, destination: Name, amount: Mass, Stamp)
-  | exchange(tank: Name, Exchange, Stamp)                  // record an exchange at sea
-  | discharge(tank: Name, amount: Mass, Discharge, Stamp)  // record a discharge ashore
-  | strike(number: Int, Strike)                            // strike out a mistaken entry
+  | transfer(source: Name, destination: Name, amount: Mass, EntryOptions)
+  | exchange(tank: Name, ExchangeOptions, EntryOptions)  // record an exchange at sea
+  // record a discharge ashore
+  | discharge(tank: Name, amount: Mass, DischargeOptions, EntryOptions)
+  | strike(number: Int, StrikeOptions)  // strike out a mistaken entry
   // say whether a discharge would release coastal water that was never exchanged
   | check_discharge(tank: Name, amount: Mass)
   | soundings        // print what each tank holds
@@ -107,30 +108,30 @@ pub data Arguments { folder: cli.File, command: Command }
 
 // A correction repeats a name that's in the book, even one that a new tank couldn't have.
 fn has_good_tank_name(command: Command) -> Bool {
-  :add_tank(tank, _, stamp) = command else return true
-  stamp.corrects is not none or has_visible_ends(tank)
+  :add_tank(tank, _, options) = command else return true
+  options.corrects is not none or has_visible_ends(tank)
 }
 
 pub Arguments is cli.Cli { folder as "BOOK", command as "COMMAND" }
 
-pub Stamp is cli.Cli {
+pub EntryOptions is cli.Cli {
   at as "--at TIME",
   entry as "--entry NUMBER",
   corrects as "--corrects NUMBER",
   reason as "--reason TEXT"
 }
 
-pub Uptake is cli.Cli { place as "--place NAME" }
+pub UptakeOptions is cli.Cli { place as "--place NAME" }
 
-pub Exchange is cli.Cli {
+pub ExchangeOptions is cli.Cli {
   lat as "--lat DEGREES",
   lon as "--lon DEGREES",
   depth as "--depth METRES",
   amount as "--amount AMOUNT"
 }
 
-pub Discharge is cli.Cli { place as "--place NAME" }
-pub Strike is cli.Cli { reason as "--reason TEXT", entry as "--entry NUMBER" }
+pub DischargeOptions is cli.Cli { place as "--place NAME" }
+pub StrikeOptions is cli.Cli { reason as "--reason TEXT", entry as "--entry NUMBER" }
 
 test "an amount is whole kilograms, with a unit" {
   expect Mass.read(each("1500kg", "1.5t", "1.500t")) == Mass { kg: 1500 }

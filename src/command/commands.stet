@@ -9,7 +9,7 @@ import tanks/entries { Entry, Strike }
 import tanks/operations { Amount, Name, Operation, Position, Supply }
 import tanks/ships
 import tanks/warnings
-import ./arguments { Command, Stamp }
+import ./arguments { Command, EntryOptions, StrikeOptions }
 import ./reports
 
 // How a command ends. A wrong command line exits with 2, before it gets here.
@@ -27,11 +27,14 @@ pub fn run(folder: Path, command: Command) -> u8 {
   claim if result != 0 and result != 4 { journal.has_left_no_record() }
 
   // A question never adds an entry, and any other command only succeeds once it has one.
-  claim if command is :check_discharge(_, _) | :mix(_) | :soundings | :book {
+  claim if is_question(command) {
     journal.record never called
   } else {
     result != 0 or journal.record returned _
   }
+
+  // Nothing is confirmed before it's on disk.
+  claim before io.write_stdout(_) { is_question(command) or journal.record returned _ }
 
   // The code for a planned discharge is true of the book that was read.
   claim if command is :check_discharge(name, _) and result is 0 | 5 {
@@ -50,32 +53,26 @@ pub fn run(folder: Path, command: Command) -> u8 {
   exit.code
 }
 
+spec fn is_question(command: Command) -> Bool {
+  command is :check_discharge(_, _) | :mix(_) | :soundings | :book
+}
+
 fn carry_out(folder: Path, command: Command) -> Exit {
   match command {
-    :add_tank(tank, capacity, stamp) => enter(folder, :add_tank(tank, capacity.kg), stamp)
-    :uptake(tank, amount, options, stamp) => {
-      supply: Supply = if options.generator { :generator } else { :coastal }
-      enter(folder, :uptake(tank, amount.kg, supply, options.place), stamp)
+    :add_tank(tank, capacity, options) => enter(folder, :add_tank(tank, capacity.kg), options)
+    :uptake(tank, amount, uptake, options) => {
+      supply: Supply = if uptake.generator { :generator } else { :coastal }
+      enter(folder, :uptake(tank, amount.kg, supply, uptake.place), options)
     }
-    :transfer(source, destination, amount, stamp) =>
-      enter(folder, :transfer(source, destination, amount.kg), stamp)
-    :exchange(tank, options, stamp) => {
-      position = Position { latitude: options.lat, longitude: options.lon }
-      enter(folder, :exchange(tank, options.amount?.kg, position, options.depth), stamp)
+    :transfer(source, destination, amount, options) =>
+      enter(folder, :transfer(source, destination, amount.kg), options)
+    :exchange(tank, exchange, options) => {
+      position = Position { latitude: exchange.lat, longitude: exchange.lon }
+      enter(folder, :exchange(tank, exchange.amount?.kg, position, exchange.depth), options)
     }
-    :discharge(tank, amount, options, stamp) =>
-      enter(folder, :discharge(tank, amount.kg, options.place), stamp)
-    :strike(number, options) => {
-      stamp = Stamp {
-        at: none,
-        entry: options.entry,
-        late: false,
-        corrects: number,
-        reason: options.reason,
-      }
-
-      enter(folder, :strike, stamp)
-    }
+    :discharge(tank, amount, discharge, options) =>
+      enter(folder, :discharge(tank, amount.kg, discharge.place), options)
+    :strike(number, options) => strike_out(folder, number, options)
     :check_discharge(tank, amount) => check_discharge(journal.read(folder), tank, amount.kg)
     :mix(tank) => print(reports.origins(journal.read(folder).ship.tank(tank).contents))
     :soundings => print(reports.soundings(journal.read(folder).ship))
@@ -83,26 +80,44 @@ fn carry_out(folder: Path, command: Command) -> Exit {
   }
 }
 
-fn enter(folder: Path, operation: Operation, stamp: Stamp) -> Exit {
-  // Nothing is confirmed before it's on disk.
-  claim before io.write_stdout(_) { journal.record returned _ }
-
-  // The entry has the clock's time and the depth rule, and otherwise just what the officer gave.
+fn enter(folder: Path, operation: Operation, options: EntryOptions) -> Exit {
   claim before journal.record(_, entry, number, may_be_late) {
-    last Clock.now returned now
+    is_made_now(entry)
       and entry.operation == operation
-      and entry.entered_at == now
-      and entry.performed_at == stamp.at
-      and entry.build() is :current
-      and entry.strikes?.number == stamp.corrects
-      and entry.strikes?.reason == stamp.reason
-      and number == stamp.entry
-      and may_be_late == stamp.late
+      and entry.performed_at == options.at
+      and entry.strikes?.number == options.corrects
+      and entry.strikes?.reason == options.reason
+      and number == options.entry
+      and may_be_late == options.late
   }
 
-  strikes = stamp.corrects.map(number => Strike { number, reason: stamp.reason else never })
-  entry = Entry(operation, Clock.now(), stamp.at, strikes)
-  (number, answer) = match journal.record(folder, entry, stamp.entry, stamp.late) {
+  strikes = options.corrects.map(number => Strike { number, reason: options.reason else never })
+  confirm(folder, Entry(operation, Clock.now(), options.at, strikes), options.entry, options.late)
+}
+
+fn strike_out(folder: Path, mistaken: Int, options: StrikeOptions) -> Exit {
+  claim before journal.record(_, entry, number, may_be_late) {
+    is_made_now(entry)
+      and entry.operation is :strike
+      and entry.performed_at is none
+      and entry.strikes?.number == mistaken
+      and entry.strikes?.reason == options.reason
+      and number == options.entry
+      and not may_be_late
+  }
+
+  strike = Strike { number: mistaken, reason: options.reason }
+  confirm(folder, Entry(:strike, Clock.now(), strikes: strike), options.entry, may_be_late: false)
+}
+
+// Whether the entry has the clock's time, and comes under this build's rules.
+spec fn is_made_now(entry: Entry) -> Bool {
+  last Clock.now returned now and entry.entered_at == now and entry.build() is :current
+}
+
+// Records the entry, and tells the officer.
+fn confirm(folder: Path, entry: Entry, wanted_number: Int?, may_be_late: Bool) -> Exit {
+  (number, answer) = match journal.record(folder, entry, wanted_number, may_be_late) {
     :added(line, book) => (line.number, "Confirmed entry {reports.confirmed(line, book)}")
     :found(line, book) => (line.number, "Already confirmed entry {reports.confirmed(line, book)}")
   }
