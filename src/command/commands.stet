@@ -76,7 +76,7 @@ fn carry_out(folder: Path, command: Command) -> Exit {
     :check_discharge(tank, amount) => check_discharge(journal.read(folder), tank, amount.kg)
     :mix(tank) => print(reports.origins(journal.read(folder).ship.tank(tank).contents))
     :soundings => print(reports.soundings(journal.read(folder).ship))
-    :book => print(reports.book(journal.read(folder)))
+    :book => print(reports.record_book(journal.read(folder)))
   }
 }
 

@@ -40,8 +40,8 @@ fn degrees(angle: Degrees, positive: Str, negative: Str) -> Text {
   "{angle.abs().text().without_trailing_zeros()} {if angle < 0 { negative } else { positive }}"
 }
 
-fn description(made: Entry) -> Text {
-  match made.operation {
+fn description(entry: Entry) -> Text {
+  match entry.operation {
     :add_tank(tank, capacity) => "New tank {tank}, with a capacity of {kg(capacity)}"
     :uptake(tank, amount, :coastal, place) => "Uptake of {kg(amount)} into {tank} at {place}"
     :uptake(tank, amount, :generator, place) => {
@@ -57,7 +57,7 @@ fn description(made: Entry) -> Text {
     }
     :discharge(tank, amount, place) => "Discharge of {kg(amount)} from {tank} at {place}"
     :strike => {
-      strike = made.strikes else never
+      strike = entry.strikes else never
       "Entry {strike.number} struck out: {strike.reason}"
     }
   }
@@ -77,7 +77,23 @@ table water_verb(kind: Kind) -> Str? {
   :strike    => none
 }
 
-fn warning(kind: Kind, water: Mix) -> Str {
+fn delay_warning(delayed_to: Moment?) -> Text {
+  done_at = delayed_to else return ""
+  "    WARNING: this counts as done at {utc(done_at)} until it's corrected with --at\n"
+}
+
+fn depth_warning(entry: Entry) -> Text {
+  if entry.counts_though_shallow() {
+    "    WARNING: the depth was less than {min_depth} m, but this counts as an exchange "
+      + "until it's corrected\n"
+  } else if entry.operation.is_shallow_exchange() {
+    "    WARNING: the depth was less than {min_depth} m, so the water taken in is coastal\n"
+  } else {
+    ""
+  }
+}
+
+fn discharge_warning(kind: Kind, water: Mix) -> Str {
   if kind is :discharge and water.coastal > 0 {
     "    WARNING: this released coastal water that was never exchanged\n"
   } else {
@@ -85,14 +101,19 @@ fn warning(kind: Kind, water: Mix) -> Str {
   }
 }
 
-// One entry of the book, with the figures that an inspector needs to check it against the last.
-fn entry(line: Line, struck_by: Int?, delayed_to: Moment?) -> Text {
-  operation = line.entry.operation
-  var text = heading(line)
-  if delayed_to is some(done_at) {
-    text += "    WARNING: this counts as done at {utc(done_at)} until it's corrected with --at\n"
-  }
+// The last row of a NO, if any entries are misleading.
+pub fn misleading_warning(numbers: [Int]) -> Text {
+  claim numbers.is_empty() or result.starts_with("    WARNING: this may be wrong")
 
+  if numbers.is_empty() { return "" }
+  listed = numbers.map(number => "{number}").join(", ")
+  "    WARNING: this may be wrong until these entries are corrected: {listed}\n"
+}
+
+// One entry of the book, with the figures that an inspector needs to check it against the last.
+fn rows_of(line: Line, struck_by: Int?, delayed_to: Moment?) -> Text {
+  operation = line.entry.operation
+  var text = heading(line) + delay_warning(delayed_to)
   corrects = if operation is :strike { none } else { line.entry.strikes }
   if line.entry.performed_at is not none or corrects is not none {
     text += "    entered {utc(line.entry.entered_at)}\n"
@@ -107,14 +128,8 @@ fn entry(line: Line, struck_by: Int?, delayed_to: Moment?) -> Text {
     text += "    {sounding.tank} holds {by_origin(sounding.contents)}\n"
   }
 
-  if line.entry.counts_though_shallow() {
-    text += "    WARNING: the depth was less than {min_depth} m, but this counts as an exchange "
-      + "until it's corrected\n"
-  } else if operation.is_shallow_exchange() {
-    text += "    WARNING: the depth was less than {min_depth} m, so the water taken in is coastal\n"
-  }
-
-  text += warning(operation.kind(), line.water)
+  text += depth_warning(line.entry)
+  text += discharge_warning(operation.kind(), line.water)
   if line.rework is some(rework) { text += effects(rework.value) }
   if struck_by is some(by) { text += "    STRUCK OUT by entry {by}\n" }
   text
@@ -126,7 +141,7 @@ fn effects(rework: Rework) -> Text {
   for revision in rework.revisions {
     verb = water_verb(revision.kind) else panic("only an entry with water is revised")
     text += "    entry {revision.number} now {verb} {by_origin(revision.water)}\n"
-    text += warning(revision.kind, revision.water)
+    text += discharge_warning(revision.kind, revision.water)
   }
 
   for sounding in rework.soundings {
@@ -137,16 +152,16 @@ fn effects(rework: Rework) -> Text {
 }
 
 // What a confirmation shows of one of the book's lines. Its last row gives away a mistyped number.
-pub fn confirmed(line: Line, whole: Book) -> Text {
-  text = entry(line, whole.struck_by.get(line.number), timeline.delays(whole).get(line.number))
+pub fn confirmed(line: Line, book: Book) -> Text {
+  text = rows_of(line, book.struck_by.get(line.number), timeline.delays(book).get(line.number))
   strike = line.entry.strikes else return text
-  "{text}Struck out: {heading(whole.line(strike.number))}"
+  "{text}Struck out: {heading(book.line(strike.number))}"
 }
 
-pub fn book(whole: Book) -> Text {
-  delays = timeline.delays(whole)
-  whole.lines
-    .map(line => entry(line, whole.struck_by.get(line.number), delays.get(line.number)))
+pub fn record_book(book: Book) -> Text {
+  delays = timeline.delays(book)
+  book.lines
+    .map(line => rows_of(line, book.struck_by.get(line.number), delays.get(line.number)))
     .join("")
 }
 
@@ -171,24 +186,15 @@ pub fn origins(mix: Mix) -> Text {
   unicode.format_table(rows, [:left, :right, :right])
 }
 
-pub fn planned_discharge(tank: Str, released: Mix, whole: Book) -> Text {
+pub fn planned_discharge(tank: Str, released: Mix, book: Book) -> Text {
   figures = "    {tank} would release {by_origin(released)}\n"
   if released.coastal > 0 {
     "YES: it would release {kg(released.coastal)} of coastal water that was never exchanged\n"
       + figures
   } else {
     "NO: it would release no coastal water that was never exchanged\n{figures}"
-      + misleading_warning(warnings.misleading_numbers(whole))
+      + misleading_warning(warnings.misleading_numbers(book))
   }
-}
-
-// The last row of a NO, if any entries are misleading.
-pub fn misleading_warning(numbers: [Int]) -> Text {
-  claim numbers.is_empty() or result.starts_with("    WARNING: this may be wrong")
-
-  if numbers.is_empty() { return "" }
-  listed = numbers.map(number => "{number}").join(", ")
-  "    WARNING: this may be wrong until these entries are corrected: {listed}\n"
 }
 
 pub fn refusal(reason: Refusal) -> Text {

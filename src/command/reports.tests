@@ -22,7 +22,7 @@ fn voyage() -> Book {
 }
 
 test "the book shows each kind of operation" {
-  expect book(voyage()) == """
+  expect record_book(voyage()) == """
     1. 1970-01-01 00:00 UTC  New tank 1P, with a capacity of 9,000 kg
         1P holds 0 kg (0 coastal, 0 exchanged, 0 fresh)
     2. 1970-01-01 01:00 UTC  New tank Fore peak, with a capacity of 2,000 kg
