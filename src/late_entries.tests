@@ -1,7 +1,7 @@
 // With --at, an entry can be written up after others that were really done later.
 import random
 import server/scenarios { CommandResult }
-import tanks/model { Step, Tanks, capacity, draw_step, model_rework, names }
+import tanks/model { Standing, Step, capacity, dated, draw_step, names, work_out }
 import ./scenes { ballast, check_tanks, command_for, enter_all, refusal, set_clock, with_no_book }
 
 const at_sea = "--lat 10 --lon -30 --depth 4200"
@@ -119,7 +119,7 @@ test "a numbered entry can be given again after a later one, or once the clock h
   })
 }
 
-const tanks: List<Text> = ["A", "B", "C", "D"]
+const four_tanks: List<Text> = ["A", "B", "C", "D"]
 
 // Returns a command, and does it to a model that only knows which tanks have coastal water. The
 // amounts are so large that no tank runs dry, and no trace is rounded away.
@@ -128,16 +128,16 @@ fn draw_command(edit rng: random.Rng, edit has_coastal: [Bool; 4]) -> Text {
   match rng.below(3) {
     0 => {
       has_coastal[tank] = true
-      "uptake {tanks[tank]} 1000000000t --place Hull"
+      "uptake {four_tanks[tank]} 1000000000t --place Hull"
     }
     1 => {
       other = (tank + 1 + rng.below(3)) % 4
       has_coastal[other] = has_coastal[other] or has_coastal[tank]
-      "transfer {tanks[tank]} {tanks[other]} 100000000t"
+      "transfer {four_tanks[tank]} {four_tanks[other]} 100000000t"
     }
     else => {
       has_coastal[tank] = false
-      "exchange {tanks[tank]} {at_sea}"
+      "exchange {four_tanks[tank]} {at_sea}"
     }
   }
 }
@@ -147,7 +147,7 @@ test "whichever entries are late, each tank's answer is right" with scenarios {
   var rng = random.new(each(1..=150)), has_coastal = [false; 4], late = List<Text>()
   with_no_book(() => {
     set_clock("2027-01-01T00:00:00Z")
-    for tank in tanks {
+    for tank in four_tanks {
       expect ballast("add-tank {tank} 100000000000t").exit_code == 0
       expect ballast("uptake {tank} 1000000000t --place Hull --generator").exit_code == 0
     }
@@ -166,7 +166,7 @@ test "whichever entries are late, each tank's answer is right" with scenarios {
 
     set_clock("2027-01-10T00:00:00Z")
     for command in late { expect ballast(command).exit_code == 0 }
-    for index, tank in tanks {
+    for index, tank in four_tanks {
       expect ballast("check-discharge {tank} 1t").exit_code
         == if has_coastal[index] { 5 } else { 0 }
     }
@@ -253,23 +253,11 @@ test "a forgotten exchange clears only the water that was there at its time" wit
   })
 }
 
-data Dated { day: Int, step: Step }
-
-// What the steps give when they're done day by day, unless one is impossible. The last is new.
-fn in_date_order(steps: [Dated]) -> Tanks? {
-  var contents: Tanks = [[0; 3]; 3]
-  for at in List.filled_by(steps.size, at => at).sorted_by(at => steps[at].day) {
-    if not model_rework(edit contents, steps[at].step, is_new: at == steps.size - 1) { return none }
-  }
-
-  contents
-}
-
-// The tanks start with mixed water, so that most steps are accepted.
-const loading: List<Dated> = [
-  Dated { day: 1, step: :take_coastal(0, 37) },
-  Dated { day: 1, step: :take_fresh(0, 23) },
-  Dated { day: 1, step: :take_coastal(1, 50) },
+// The tanks start with mixed water on the first day, so that most steps are accepted.
+const loading: List<(Int, Step)> = [
+  (1, :take_coastal(0, 37)),
+  (1, :take_fresh(0, 23)),
+  (1, :take_coastal(1, 50)),
 ]
 
 test "in whatever order entries are made, the tanks are worked out in the order done"
@@ -278,26 +266,31 @@ test "in whatever order entries are made, the tanks are worked out in the order 
   var rng = random.new(each(1..=40))
 
   // There are few days, so that steps often tie.
-  diary = List.filled_by(20, _ => Dated { day: 1 + rng.below(9), step: draw_step(edit rng) })
+  diary = List.filled_by(20, _ => (1 + rng.below(9), draw_step(edit rng)))
   with_no_book(() => {
     set_clock("2027-01-10T00:00:30Z")
     for name in names {
       expect ballast("add-tank {name} {capacity}kg").exit_code == 0
     }
 
-    var recorded = List<Dated>()
-    for dated in loading + diary {
+    var standing = List<Standing>(), tanks = [[0; 3]; 3]
+    for number, (day, step) in loading + diary {
       flag = if rng.below(4) == 0 { "" } else { " --late" }
-      told = ballast("{command_for(dated.step, "Hull")} --at 2027-01-0{dated.day}T00:00:00Z{flag}")
-      is_possible = in_date_order(recorded + [dated]) is not none
-      if flag != "" or recorded.all(earlier => earlier.day <= dated.day) {
-        expect told.exit_code == if is_possible { 0 } else { 1 }
+      told = ballast("{command_for(step, "Hull")} --at 2027-01-0{day}T00:00:00Z{flag}")
+      new = dated(number, step, day)
+      worked = work_out(standing + [new], new.number)
+      if flag != "" or standing.all(earlier => earlier.date <= day) {
+        expect told.exit_code == if worked is none { 1 } else { 0 }
       }
 
-      if told.exit_code == 0 { recorded.push(dated) } else { expect told.exit_code == 1 }
-      check_tanks(
-        in_date_order(recorded) else panic("the book has a step that can't have been done")
-      )
+      if told.exit_code == 0 {
+        tanks = worked?.tanks else panic("the book has a step that can't have been done")
+        standing.push(new)
+      } else {
+        expect told.exit_code == 1
+      }
+
+      check_tanks(tanks)
     }
   })
 }

@@ -2,7 +2,10 @@
 // each turn, the printed book has to be the one that the plain model gives, word for word.
 import random
 import server/scenarios
-import tanks/model { Step, Tanks, capacity, draw_step, model_rework, names, share_a_tank, tanks_of }
+import tanks/model {
+  Standing, Step, Tanks, capacity, draw_step, earliest_turn, in_order_done, names, share_a_tank,
+  tanks_of, work_out,
+}
 import ./scenes {
   ballast, check_tanks, command_for, cut_power, lines_in_checkpoint, set_clock, with_no_book,
 }
@@ -76,64 +79,65 @@ fn heading(step: Step, place: Str) -> Text {
   }
 }
 
-// An entry that the model has accepted, with the row that the book last gave its water. It counts
-// as done at `minute`.
-data Done { number: Int, date: Int, minute: Int, rank: Int, step: Step, water: Text = "" }
+// What would follow from a new entry: the row that the book would last have given each entry's
+// water, by its number, and the rows of figures that the new line should have.
+data Outcome { standing: List<Standing>, tanks: Tanks, water: Map<Int, Text>, rows: Text }
 
-// What would follow from a new entry, and the rows of figures that its line should have.
-data Outcome { done: List<Done>, tanks: Tanks, rows: Text }
-
-// Does all the standing entries from the start, in the order done. Returns none if any is refused.
-fn work_out(earlier: [Done], new: Done?, struck: Done?) -> Outcome? {
-  var done = earlier.filter(entry => entry.number != struck?.number), named = List<Int>()
-  if new is some(entry) { done.push(entry) }
+// Returns none if the new entry, or one that stands, would be impossible.
+fn Voyage.outcome(self, new: Standing?, struck: Standing?) -> Outcome? {
+  var standing = @standing.filter(entry => entry.number != struck?.number), named = List<Int>()
+  if new is some(entry) { standing.push(entry) }
   for changed in [new, struck] {
     if changed is some(entry) { named += tanks_of(entry.step) }
   }
 
-  done.sort_by(entry => (entry.minute, entry.rank))
-  var tanks: Tanks = [[0; 3]; 3], rows = "", revised = ""
-  for edit entry in done {
-    was = tanks
-    if not model_rework(edit tanks, entry.step, is_new: entry.number == new?.number) { return none }
-    water = water_row(entry.step, was, tanks)
-    if entry.number == new?.number {
-      rows += "    {water}\n"
-      for tank in tanks_of(entry.step) {
-        rows += "    {names[tank]} holds {in_words(tanks[tank])}\n"
-      }
-
-      if entry.step is :exchange(_, _, depth) and depth < 200 {
-        rows += "    WARNING: the depth was less than 200 m, so the water taken in is coastal\n"
-      }
-
-      rows += warning_row(entry.step, was)
-    } else if water != entry.water {
-      revised += "    entry {entry.number} now {water}\n{warning_row(entry.step, was)}"
-      named += tanks_of(entry.step)
+  worked = try work_out(standing, new?.number)
+  var water = Map<Int, Text>(), rows = "", revised = ""
+  for redone in worked.entries {
+    Standing { number, step, .. } = redone.entry
+    row = water_row(step, redone.was, redone.now)
+    if number == new?.number {
+      rows = own_rows(step, redone.was, redone.now)
+    } else if row != @water.get(number) {
+      revised += "    entry {number} now {row}\n{warning_row(step, redone.was)}"
+      named += tanks_of(step)
     }
 
-    entry.water = water
+    water[number] = row
   }
 
   rows += revised
-  is_late = new is some(made)
-    and earlier.any(entry => entry.minute > made.minute and share_a_tank(entry.step, made.step))
+  is_late =
+    new is some(entry) and earliest_turn(@standing, entry.step, entry.done_at) > entry.done_at
   if is_late or struck is not none {
     for tank, name in names {
-      if named.has(tank) { rows += "    {name} now holds {in_words(tanks[tank])}\n" }
+      if named.has(tank) {
+        rows += "    {name} now holds {in_words(worked.tanks[tank])}\n"
+      }
     }
   }
 
-  Outcome { done, tanks, rows }
+  Outcome { standing, tanks: worked.tanks, water, rows }
+}
+
+// The figures and warnings that a step has on its own line.
+fn own_rows(step: Step, was: Tanks, now: Tanks) -> Text {
+  var rows = "    {water_row(step, was, now)}\n"
+  for tank in tanks_of(step) { rows += "    {names[tank]} holds {in_words(now[tank])}\n" }
+  if step is :exchange(_, _, depth) and depth < 200 {
+    rows += "    WARNING: the depth was less than 200 m, so the water taken in is coastal\n"
+  }
+
+  rows + warning_row(step, was)
 }
 
 // The first entry on its tanks that the new one would move past, from where the struck one was or
-// else from the end of the book. `done` is in the order done.
-fn first_passed(done: [Done], new: Done, struck: Done?) -> Done? {
-  from = done.find_where(entry => entry.number == struck?.number) else done.size
-  others = done.filter(entry => entry.number != struck?.number)
-  to = others.count(entry => (entry.minute, entry.rank) < (new.minute, new.rank))
+// else from the end of the book.
+fn first_passed(standing: [Standing], new: Standing, struck: Standing?) -> Standing? {
+  before = in_order_done(standing)
+  others = before.filter(entry => entry.number != struck?.number)
+  from = before.find_where(entry => entry.number == struck?.number) else before.size
+  to = in_order_done(others + [new]).find(new) else panic("it was just added")
   others[min(from, to)..max(from, to)].first_where(entry => share_a_tank(entry.step, new.step))
 }
 
@@ -188,7 +192,8 @@ fn try_entry(command: Str, mishap: Mishap) -> Told {
 // The book as the model has it, and how often the voyage has met each of the hard cases.
 type Voyage {
   tanks: Tanks = [[0; 3]; 3],
-  done: List<Done> = [],
+  standing: List<Standing> = [],
+  water: Map<Int, Text> = Map(),
   lines: List<Text> = [],
   kept_unseen: Int = 0,
   lost_unseen: Int = 0,
@@ -207,14 +212,14 @@ fn Voyage.struck_row(self, target: Int?) -> Text {
 }
 
 // A turn's command, the rows that its line starts with, and the entry that it adds to the model.
-data Plan { command: Text, top: Text, new: Done? }
+data Plan { command: Text, top: Text, new: Standing? }
 
-fn plan_step(turn: Turn, number: Int, now: Int, target: Int?, done: [Done]) -> Plan {
+fn plan_step(turn: Turn, number: Int, now: Int, target: Int?, standing: [Standing]) -> Plan {
   place = if turn.is_wordy { "x".repeat(9000) } else { "Hull" }
-  struck = done.first_where(entry => entry.number == target)
+  struck = standing.first_where(entry => entry.number == target)
   date = if turn.ago is some(ago) { now - ago } else { struck?.date else now }
-  latest = done.last_where(entry => share_a_tank(entry.step, turn.step))?.minute else date
-  minute = if turn.ago is none { struck?.minute else max(date, latest) } else { date }
+  earliest = earliest_turn(standing, turn.step, date)
+  minute = if turn.ago is none { struck?.done_at else earliest } else { date }
   var command = command_for(turn.step, place)
   var top = "{number}. 2027-04-01 {clock_at(date)} UTC  {heading(turn.step, place)}\n"
   if minute > date {
@@ -236,7 +241,13 @@ fn plan_step(turn: Turn, number: Int, now: Int, target: Int?, done: [Done]) -> P
   Plan {
     command,
     top,
-    new: Done { number, date, minute, rank: struck?.rank else number, step: turn.step },
+    new: Standing {
+      number,
+      date,
+      done_at: minute,
+      rank: struck?.rank else number,
+      step: turn.step,
+    },
   }
 }
 
@@ -259,18 +270,21 @@ fn Voyage.take_turn(edit self, turn: Turn, turns_taken: Int) {
     :strike(back) | :correct(back) => max(@lines.size - back, names.size + 1)
   })
 
-  struck: Done? = @done.filter(entry => entry.number == target).first()
+  struck: Standing? = @standing.filter(entry => entry.number == target).first()
   plan = if turn.mend is some(:strike(_)) and target is some(mistaken) {
     plan_strike(number, now, mistaken)
   } else {
-    plan_step(turn, number, now, target, @done)
+    plan_step(turn, number, now, target, @standing)
   }
 
   command = "{plan.command} --entry {number}"
-  var outcome: Outcome? = none, passed: Done? = none
+  var outcome: Outcome? = none, passed: Standing? = none
   if struck?.number == target {
-    if plan.new is some(new) and not turn.says_late { passed = first_passed(@done, new, struck) }
-    if passed is none { outcome = work_out(@done, plan.new, struck) }
+    if plan.new is some(new) and not turn.says_late {
+      passed = first_passed(@standing, new, struck)
+    }
+
+    if passed is none { outcome = @outcome(plan.new, struck) }
   }
 
   is_allowed = outcome is not none
@@ -284,7 +298,7 @@ fn Voyage.take_turn(edit self, turn: Turn, turns_taken: Int) {
     expect result.stderr.contains("--late") == (passed is not none)
     if passed is some(entry) {
       expect result.stderr.contains("refused: entry {entry.number} is on the same tank")
-      expect result.stderr.contains("{clock_at(entry.minute)} UTC") == (entry.minute > entry.date)
+      expect result.stderr.contains("{clock_at(entry.done_at)} UTC") == (entry.done_at > entry.date)
       @refused_as_late += 1
     }
 
@@ -309,7 +323,8 @@ fn Voyage.take_turn(edit self, turn: Turn, turns_taken: Int) {
   if is_kept {
     kept = outcome else panic("the book has an entry that the model refuses")
     @tanks = kept.tanks
-    @done = kept.done
+    @standing = kept.standing
+    @water = kept.water
     @lines.push(line)
     if target is some(mistaken) { @lines[mistaken - 1] += "    STRUCK OUT by entry {number}\n" }
   }

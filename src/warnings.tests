@@ -4,7 +4,7 @@ import log/journal
 import server/scenarios { CommandResult }
 import tanks/builds { Build }
 import tanks/entries { Entry, Strike }
-import tanks/model { Step, Tanks, capacity, draw_step, model_rework, names, operation_for }
+import tanks/model { Standing, Step, capacity, dated, draw_step, names, operation_for, work_out }
 import ./scenes { ballast, enter_all, refusal, set_clock, with_no_book }
 
 const exchange = "exchange A --lat -10.5 --lon -30 --depth 4200"
@@ -74,16 +74,14 @@ test "the warning follows the heading wherever it's printed, and outlasts a stri
   })
 }
 
-// A standing entry as an inspector reads it, with its printed date in minutes.
-data Read { number: Int, date: Int, rank: Int, step: Step }
-
 // Enters a step by a clock that shows `date`, or corrects an entry to it with --at and --late.
+// `standing` has each entry as an inspector reads it, so it counts as done at its printed date.
 fn try_step(
-  edit standing: List<Read>,
+  edit standing: List<Standing>,
   step: Step,
   date: Int,
   build: Build,
-  corrects: Read? = none,
+  corrects: Standing? = none,
 ) {
   moment = Moment.from_seconds(date * 60 + 30)
   entry = Entry(
@@ -101,7 +99,7 @@ fn try_step(
 
   number = accepted else return
   standing.retain(other => other.number != corrects?.number)
-  standing.push(Read { number, date, rank: corrects?.rank else number, step })
+  standing.push(Standing { ..dated(number, step, date), rank: corrects?.rank else number })
 }
 
 // The standing entries that have a warning in the printed book until they're corrected.
@@ -119,22 +117,12 @@ fn warned_in(book: Str) -> List<Int> {
   warned
 }
 
-// What the tanks would hold, going by the dates and depths that the book prints.
-fn as_printed(standing: [Read]) -> Tanks {
-  var tanks: Tanks = [[0; 3]; 3]
-  for entry in standing.sorted_by(entry => (entry.date, entry.rank)) {
-    expect model_rework(edit tanks, entry.step, is_new: false)
-  }
-
-  tanks
-}
-
 // Nothing here knows when an entry counts as done, or that a shallow exchange can count. The
 // officer only goes by the warnings.
 test "a NO lists the entries that have a warning, or else is true of the book as it reads"
     with scenarios {
   set_time_limit(120s)
-  var rng = random.new(each(1..=40)), standing = List<Read>(), warned = List<Int>()
+  var rng = random.new(each(1..=40)), standing = List<Standing>(), warned = List<Int>()
   old_minutes = each(0, 20)  // An earlier build makes the entries until then.
   with_no_book(() => {
     enter_all(names.map(name => "add-tank {name} {capacity}kg"))
@@ -142,7 +130,8 @@ test "a NO lists the entries that have a warning, or else is true of the book as
       build: Build = if minute < old_minutes { :earlier } else { :current }
       if not warned.is_empty() and rng.below(2) == 0 {
         chosen = warned[rng.below(warned.size)]
-        entry: Read = standing.first_where(entry => entry.number == chosen) else panic("it stands")
+        entry: Standing =
+          standing.first_where(entry => entry.number == chosen) else panic("it stands")
         try_step(edit standing, entry.step, entry.date, build, corrects: entry)
       } else {
         slip = if rng.below(6) == 0 { rng.below(21) - 10 } else { 0 }
@@ -156,7 +145,9 @@ test "a NO lists the entries that have a warning, or else is true of the book as
           expect told.stdout.ends_with(" corrected: {warned.map(n => "{n}").join(", ")}\n")
         } else {
           expect not told.stdout.contains("WARNING")
-          if told.exit_code == 0 { expect as_printed(standing)[index][0] == 0 }
+          if told.exit_code == 0 {
+            expect work_out(standing) is some(as_printed) and as_printed.tanks[index][0] == 0
+          }
         }
       }
     }

@@ -1,8 +1,8 @@
 import random
 import ./lines { Sounding }
 import ./model {
-  Step, Tanks, at_any_depth, capacity, draw_step, model_rework, model_step, names, operation_for,
-  share_a_tank,
+  Standing, Step, Tanks, at_any_depth, capacity, dated, draw_step, earliest_turn, model_step, names,
+  operation_for, work_out,
 }
 import ./samples { entry }
 import ./water { Mix }
@@ -24,6 +24,13 @@ test "a line has its number, the water, and the soundings afterwards" {
   }
 }
 
+fn check_tanks(book: Book, tanks: Tanks) {
+  for index, name in names {
+    contents = book.ship.tank(name).contents
+    expect tanks[index] == [contents.coastal, contents.exchanged, contents.fresh]
+  }
+}
+
 test "the tanks match a plain model" (steps: List<Step>) {
   var book = Book.new(), tanks = [[0; 3]; 3], accepted = 0
   for name in names { _ = book.record(entry(:add_tank(name, capacity))) }
@@ -39,20 +46,15 @@ test "the tanks match a plain model" (steps: List<Step>) {
     expect is_accepted == model_step(edit tanks, step)
     if is_accepted { accepted += 1 }
     expect book.lines.size == names.size + accepted
-    for index, name in names {
-      contents = book.ship.tank(name).contents
-      expect tanks[index] == [contents.coastal, contents.exchanged, contents.fresh]
-    }
+    check_tanks(book, tanks)
   }
 }
 
 // How an entry gets its date. An earlier build just called `record`, and ignored the depth.
 type Dating = by_clock | by_officer | by_earlier_build
 
-data Done { minute: Int, step: Step, is_new: Bool = false }
-
 test "with any dates, from any build, the tanks match the model's in the order done" {
-  var rng = random.new(each(1..=200)), book = Book.new(), done = List<Done>()
+  var rng = random.new(each(1..=200)), book = Book.new(), standing = List<Standing>()
   for name in names { _ = book.record(entry(:add_tank(name, capacity))) }
 
   for _ in 0..60 {
@@ -61,7 +63,7 @@ test "with any dates, from any build, the tanks match the model's in the order d
     step = if dating is :by_earlier_build { at_any_depth(given) } else { given }
 
     // Each date is anywhere in half an hour around the start of 1970.
-    var minute = rng.below(30) - 15
+    minute = rng.below(30) - 15
     date = Moment.from_seconds(minute * 60 + rng.below(60))
     made = Entry(
       operation_for(given),
@@ -70,11 +72,8 @@ test "with any dates, from any build, the tanks match the model's in the order d
       build: if dating is :by_earlier_build { :earlier } else { :current },
     )
 
-    if dating is not :by_officer {
-      for earlier in done {
-        if share_a_tank(earlier.step, step) { minute = max(minute, earlier.minute) }
-      }
-    }
+    var new = dated(book.next_number(), step, minute)
+    if dating is not :by_officer { new.done_at = earliest_turn(standing, step, minute) }
 
     is_accepted = {
       _ = if dating is :by_earlier_build { book.record(made) } else { book.enter(made, true) }
@@ -83,17 +82,10 @@ test "with any dates, from any build, the tanks match the model's in the order d
       false
     }
 
-    var tanks: Tanks = [[0; 3]; 3], is_possible = true
-    for next in (done + [Done { minute, step, is_new: true }]).sorted_by(next => next.minute) {
-      is_possible = is_possible and model_rework(edit tanks, next.step, next.is_new)
-    }
-
-    expect is_accepted == is_possible
-    if not is_accepted { continue }
-    done.push(Done { minute, step })
-    for index, name in names {
-      contents = book.ship.tank(name).contents
-      expect tanks[index] == [contents.coastal, contents.exchanged, contents.fresh]
-    }
+    worked = work_out(standing + [new], new.number)
+    expect is_accepted == (worked is not none)
+    tanks = worked?.tanks else continue
+    standing.push(new)
+    check_tanks(book, tanks)
   }
 }

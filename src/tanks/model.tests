@@ -1,4 +1,5 @@
-// A plain model of three tanks, for other tests to compare the program with.
+// A plain model of three tanks and their book, for other tests to compare the program with. It
+// shares no code with the program, so that one slip can't change both.
 pub module
 
 import random
@@ -131,12 +132,7 @@ fn cut_by(step: Step, cut: Int) -> Step? {
 
 // A step as the book is worked out. Unless it's the new one, it's cut by the least that lets it be
 // done, up to 10 kg. A tank with no capacity is gone.
-pub fn model_rework(
-  edit tanks: Tanks,
-  step: Step,
-  is_new: Bool,
-  capacities: [Int; 3] = [capacity; 3],
-) -> Bool {
+fn redo_step(edit tanks: Tanks, step: Step, is_new: Bool, capacities: [Int; 3]) -> Bool {
   if tanks_of(step).any(tank => capacities[tank] == 0) { return false }
   for cut in 0..=(if is_new { 0 } else { 10 }) {
     rest = cut_by(step, cut) else return true
@@ -144,4 +140,49 @@ pub fn model_rework(
   }
 
   false
+}
+
+// A step that stands in the book. Its times are in whatever unit the test likes. Ties go by rank,
+// which is its number, or for a correction, the rank of the entry that it strikes out.
+pub data Standing { number: Int, step: Step, date: Int, done_at: Int, rank: Int }
+
+// An entry that counts as done at its date, and corrects nothing.
+pub fn dated(number: Int, step: Step, date: Int) -> Standing {
+  Standing { number, step, date, done_at: date, rank: number }
+}
+
+// The earliest time from `date` on at which a step would follow all that stand on its tanks.
+pub fn earliest_turn(standing: [Standing], step: Step, date: Int) -> Int {
+  var earliest = date
+  for entry in standing {
+    if share_a_tank(entry.step, step) { earliest = max(earliest, entry.done_at) }
+  }
+
+  earliest
+}
+
+pub fn in_order_done(standing: [Standing]) -> List<Standing> {
+  standing.sorted_by(entry => (entry.done_at, entry.rank))
+}
+
+// What the tanks held on either side of an entry.
+pub data Redone { entry: Standing, was: Tanks, now: Tanks }
+
+pub data WorkedOut { tanks: Tanks, entries: List<Redone> }
+
+// Does the standing entries again from empty tanks, in the order done, unless one is impossible.
+// `new` is the number of the one that's being entered.
+pub fn work_out(
+  standing: [Standing],
+  new: Int? = none,
+  capacities: [Int; 3] = [capacity; 3],
+) -> WorkedOut? {
+  var tanks: Tanks = [[0; 3]; 3], entries = List<Redone>()
+  for entry in in_order_done(standing) {
+    was = tanks
+    if not redo_step(edit tanks, entry.step, entry.number == new, capacities) { return none }
+    entries.push(Redone { entry, was, now: tanks })
+  }
+
+  WorkedOut { tanks, entries }
 }

@@ -3,14 +3,12 @@ import random
 import ./builds { Build }
 import ./entries { Strike }
 import ./model {
-  Step, Tanks, at_any_depth, capacity, draw_step, model_rework, names, operation_for, share_a_tank,
+  Standing, Step, Tanks, at_any_depth, capacity, dated, draw_step, earliest_turn, in_order_done,
+  names, operation_for, share_a_tank, work_out,
 }
 import ./operations { Amount, Operation }
 
 type Deed = step(Step) | tank(index: Int, capacity: Amount) | nothing
-
-// The model settles an entry's times once, as it's entered, and forgets one that's struck out.
-data Standing { number: Int, deed: Deed, date: Int, done_at: Int, rank: Int }
 
 data Drawn {
   deed: Deed,
@@ -21,86 +19,73 @@ data Drawn {
   build: Build = :current,
 }
 
-// A tank that's gone has no capacity, so no step can use it.
-fn capacities_of(standing: [Standing]) -> [Int; 3] {
-  var capacities = [0; 3]
-  for entry in standing {
-    if entry.deed is :tank(index, size) { capacities[index] = size }
-  }
+data AddedTank { number: Int, index: Int, capacity: Int, date: Int, rank: Int }
 
-  capacities
+// The model settles an entry's times once, as it's entered, and forgets one that's struck out.
+data Model { added: List<AddedTank> = [], steps: List<Standing> = [] }
+
+// A tank that's gone has no capacity, so no step can use it.
+fn Model.tanks(self, new: Int?) -> Tanks? {
+  var capacities = [0; 3]
+  for tank in @added { capacities[tank.index] = tank.capacity }
+  work_out(@steps, new, capacities)?.tanks
 }
 
-fn tanks_from(standing: [Standing], new: Int?) -> Tanks? {
-  var tanks: Tanks = [[0; 3]; 3]
-  for entry in standing.sorted_by(entry => (entry.done_at, entry.rank)) {
-    :step(step) = entry.deed else continue
-    if not model_rework(edit tanks, step, entry.number == new, capacities_of(standing)) {
-      return none
-    }
+// The model with a new entry, unless that's refused before any water is worked out.
+fn Model.after(self, drawn: Drawn, number: Int) -> Model? {
+  if drawn.at is some(at) and at > drawn.clock { return none }
+  var next = Model {
+    added: @added.filter(tank => tank.number != drawn.strikes),
+    steps: @steps.filter(entry => entry.number != drawn.strikes),
   }
 
-  tanks
+  match drawn.deed {
+    :step(step) => next.steps.push(try @new_step(drawn, number, step))
+    :tank(index, size) => next.added.push(try @new_tank(drawn, number, index, size))
+    :nothing => if next == self { return none }
+  }
+
+  next
+}
+
+fn Model.new_tank(self, drawn: Drawn, number: Int, index: Int, size: Int) -> AddedTank? {
+  // A correction has to strike out the tank of its name, and any other needs the name to be free.
+  namesake = @added.first_where(tank => tank.index == index)
+  if namesake?.number != drawn.strikes { return none }
+  date = drawn.at else namesake?.date else drawn.clock
+  AddedTank { number, index, capacity: size, date, rank: namesake?.rank else number }
+}
+
+fn Model.new_step(self, drawn: Drawn, number: Int, given: Step) -> Standing? {
+  step = if drawn.build is :earlier { at_any_depth(given) } else { given }
+  var new = dated(number, step, drawn.at else drawn.clock)
+  target = drawn.strikes else {
+    earliest = earliest_turn(@steps, step, new.date)
+    if drawn.at is none { return Standing { ..new, done_at: earliest } }
+    return if earliest == new.date or drawn.may_be_late { new } else { none }
+  }
+
+  struck = try @steps.first_where(entry => entry.number == target)
+  new.rank = struck.rank
+  if drawn.at is none {
+    new = Standing { ..new, date: struck.date, done_at: struck.done_at }
+  }
+
+  // Without --late, a correction follows just the entries that the struck one did.
+  rest = @steps.filter(entry => entry.number != target)
+  keeps_place = done_before(rest + [new], number, step) == done_before(@steps, target, step)
+  if keeps_place or drawn.may_be_late { new } else { none }
 }
 
 // The numbers of the entries on the step's tanks that are done before the one with this number.
 fn done_before(standing: [Standing], number: Int, step: Step) -> List<Int> {
   var numbers = List<Int>()
-  for entry in standing.sorted_by(entry => (entry.done_at, entry.rank)) {
+  for entry in in_order_done(standing) {
     if entry.number == number { break }
-    if entry.deed is :step(other) and share_a_tank(other, step) { numbers.push(entry.number) }
+    if share_a_tank(entry.step, step) { numbers.push(entry.number) }
   }
 
   numbers
-}
-
-// The entries that stand after a new one, unless it's refused before any water is worked out.
-fn standing_after(standing: [Standing], drawn: Drawn, number: Int) -> List<Standing>? {
-  date = drawn.at else drawn.clock
-  if date > drawn.clock { return none }
-
-  var new = Standing { number, deed: drawn.deed, date, done_at: date, rank: number }
-  if drawn.build is :earlier and drawn.deed is :step(step) { new.deed = :step(at_any_depth(step)) }
-  if drawn.strikes is some(target) {
-    struck = try standing.first_where(entry => entry.number == target)
-    rest = standing.filter(entry => entry.number != target)
-    match (struck.deed, drawn.deed) {
-      (_, :nothing) => return rest
-      (:step(_), :step(_)) => {}
-      (:tank(was, _), :tank(now, _)) if was == now => {}
-      else => return none
-    }
-
-    new.rank = struck.rank
-    if drawn.at is none {
-      new = Standing { ..new, date: struck.date, done_at: struck.done_at }
-    }
-
-    // Without --late, a correction follows just the entries that the struck one did.
-    if drawn.deed is :step(step)
-        and not drawn.may_be_late
-        and done_before(rest + [new], number, step) != done_before(standing, target, step) {
-      return none
-    }
-
-    return rest + [new]
-  }
-
-  for other in standing {
-    match (other.deed, drawn.deed) {
-      (:tank(was, _), :tank(now, _)) if was == now => return none
-      (:step(a), :step(b)) if share_a_tank(a, b) and other.done_at > new.done_at => {
-        if drawn.at is none {
-          new.done_at = other.done_at
-        } else if not drawn.may_be_late {
-          return none
-        }
-      }
-      else => {}
-    }
-  }
-
-  standing + [new]
 }
 
 // The clock drifts forward, so that an entry which is far ahead is often the one to be struck out.
@@ -141,12 +126,19 @@ fn entry_for(drawn: Drawn, edit rng: random.Rng) -> Entry {
   )
 }
 
-fn check_ship(book: Book, standing: [Standing]) {
-  tanks = tanks_from(standing, new: none) else panic("the model accepted these")
-  var expected = List<(Text, Int, [Int; 3])>()
-  for entry in standing.sorted_by(entry => entry.rank) {
-    if entry.deed is :tank(index, size) { expected.push((names[index], size, tanks[index])) }
+fn check_dates(book: Book, model: Model) {
+  dates = model.added.map(tank => (tank.number, tank.date))
+    + model.steps.map(entry => (entry.number, entry.date))
+  for (number, date) in dates {
+    expect book.line(number).printed_date().seconds().floor_div(60) == date
   }
+}
+
+fn check_ship(book: Book, model: Model) {
+  tanks = model.tanks(new: none) else panic("the model accepted these")
+  expected = model.added
+    .sorted_by(tank => tank.rank)
+    .map(tank => (Text(names[tank.index]), tank.capacity, tanks[tank.index]))
 
   expect expected == book.ship.tanks.map((name, tank) => {
     held: [Int; 3] = [tank.contents.coastal, tank.contents.exchanged, tank.contents.fresh]
@@ -156,7 +148,7 @@ fn check_ship(book: Book, standing: [Standing]) {
 
 test "whatever is struck out or corrected, the tanks match the model's standing entries" {
   set_time_limit(120s)
-  var rng = random.new(each(1..=300)), book = Book.new(), standing = List<Standing>()
+  var rng = random.new(each(1..=300)), book = Book.new(), model = Model {}
   var marks = Map<Int, Int>()
   for turn in 0..120 {
     drawn = if turn < names.size {
@@ -166,7 +158,7 @@ test "whatever is struck out or corrected, the tanks match the model's standing 
     }
 
     number = book.next_number()
-    next = standing_after(standing, drawn, number)
+    next = model.after(drawn, number)
     is_accepted = {
       _ = book.enter(entry_for(drawn, edit rng), drawn.may_be_late)
       true
@@ -174,16 +166,14 @@ test "whatever is struck out or corrected, the tanks match the model's standing 
       false
     }
 
-    expect is_accepted == (next is some(entries) and tanks_from(entries, new: number) is not none)
+    expect is_accepted == (next is some(entered) and entered.tanks(new: number) is not none)
     if not is_accepted { continue }
-    standing = next else panic("the model accepted it")
+    model = next else panic("the model accepted it")
     if drawn.strikes is some(target) { marks[target] = number }
 
-    check_ship(book, standing)
+    check_ship(book, model)
+    check_dates(book, model)
     expect book.struck_by == marks and book.reworked_lines_add_up()
-    for entry in standing {
-      expect book.lines[entry.number - 1].printed_date().seconds().floor_div(60) == entry.date
-    }
   }
 
   expect marks.size >= 3
