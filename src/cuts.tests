@@ -1,29 +1,21 @@
 // When the book is worked out again, an entry that lacks a few kilograms is cut to fit.
-import server/scenarios
-import ./scenes { ballast, enter_all, refusal, set_clock, with_no_book }
-
-const at_sea = "--lat -10.5 --lon -30"
+import server/scenarios { CommandResult }
+import ./scenes { ballast, enter_all, exchange, refusal, with_entries }
 
 // Tanks A and B, of 500 t, are entries 1 and 2.
-fn with_two_tanks(scene: fn()) {
-  with_no_book(() => {
-    set_clock("2027-01-07T14:23:30Z")
-    enter_all(["add-tank A 500t", "add-tank B 500t"])
-    scene()
-  })
-}
+fn with_two_tanks(scene: fn()) { with_entries(["add-tank A 500t", "add-tank B 500t"], scene) }
 
 test "a kilogram of rounding doesn't block the correction of a depth" with scenarios {
   with_two_tanks(() => {
     enter_all([
       "uptake A 300t --place Santos",
-      "exchange A {at_sea} --depth 4200",
-      "exchange A {at_sea} --depth 1200 --amount 100t",
+      exchange("A"),
+      "{exchange("A", depth: 1200)} --amount 100t",
       "transfer A B 100t",
       "discharge B 100t --place Hull",
     ])
 
-    told = ballast("exchange A {at_sea} --depth 12 --amount 100t --corrects 5 --reason depth")
+    told = ballast("{exchange("A", depth: 12)} --amount 100t --corrects 5 --reason depth")
     expect told.stderr == ""
     expect told.stdout.contains("""
           entry 6 now moved 99,999 kg (33,333 coastal, 66,666 exchanged, 0 fresh)
@@ -42,7 +34,7 @@ test "an entry that lacks 10 kg is cut, and one that lacks 11 kg is impossible" 
   (command, verb) = each(
     ("discharge A 100kg --place Hull", "released"),
     ("transfer A B 100kg", "moved"),
-    ("exchange A {at_sea} --depth 4200 --amount 100kg", "replaced"),
+    ("{exchange("A")} --amount 100kg", "replaced"),
   )
 
   with_two_tanks(() => {
@@ -87,10 +79,44 @@ test "a transfer that could be cut for its water is refused for its room" with s
 
 test "the new entry is never cut, and nor is an exchange of all of an empty tank" with scenarios {
   with_two_tanks(() => {
-    enter_all(["uptake A 5kg --place Santos", "exchange A {at_sea} --depth 4200"])
+    enter_all(["uptake A 5kg --place Santos", exchange("A")])
     expect ballast("discharge A 6kg --place Hull --corrects 4 --reason typo")
       == refusal("A holds only 5 kg")
     expect ballast("strike 3 --reason 'never done'")
       == refusal("entry 4 would then be impossible: A is empty")
+  })
+}
+
+test "an uptake that's cut to fit a corrected tank can then be exchanged" with scenarios {
+  commands: List<Text> = [
+    "add-tank 1P 500t",
+    "uptake 1P 500t --place Santos --generator --at 2026-12-01T08:00:00Z",
+    "add-tank 1P 499990kg --corrects 1 --reason 'wrong plan'",
+    "{exchange("1P")} --amount 100t --at 2026-12-03T08:00:00Z --entry 4",
+  ]
+
+  with_entries(commands, () => {
+    expect ballast("soundings").stdout == """
+      Tank       Holds    Capacity    Full
+      1P    499,990 kg  499,990 kg  100.0%
+
+      """
+
+    expect ballast("mix 1P").stdout == """
+      Origin          Holds  Share
+      coastal          0 kg   0.0%
+      exchanged  100,000 kg  20.0%
+      fresh      399,990 kg  79.9%
+      total      499,990 kg
+
+      """
+
+    expect ballast("check-discharge 1P 5t") == CommandResult {
+      stdout: """
+        NO: it would release no coastal water that was never exchanged
+            1P would release 5,000 kg (0 coastal, 1,001 exchanged, 3,999 fresh)
+
+        """,
+    }
   })
 }

@@ -2,37 +2,28 @@
 import random
 import server/scenarios { CommandResult }
 import tanks/model { Standing, Step, capacity, dated, draw_step, names, work_out }
-import ./scenes { ballast, check_tanks, command_for, enter_all, refusal, set_clock, with_no_book }
-
-const at_sea = "--lat 10 --lon -30 --depth 4200"
+import ./scenes {
+  ballast, check_tanks, command_for, enter_all, exchange, refusal, refused_as_before,
+  refused_as_before_delayed, set_clock, today, with_entries, with_no_book,
+}
 
 // Tank A took up coastal water on 1 January in entry 3, and on 5 January in entry 4. B is empty.
 fn with_two_uptakes(scene: fn()) {
   with_no_book(() => {
     set_clock("2027-01-01T12:00:30Z")
-    for command in ["add-tank A 500t", "add-tank B 500t", "uptake A 100t --place Santos"] {
-      expect ballast(command).exit_code == 0
-    }
-
+    enter_all(["add-tank A 500t", "add-tank B 500t", "uptake A 100t --place Santos"])
     set_clock("2027-01-05T12:00:30Z")
-    expect ballast("uptake A 50t --place Hull").exit_code == 0
+    enter_all(["uptake A 50t --place Hull"])
     set_clock("2027-01-07T12:00:30Z")
     scene()
   })
-}
-
-fn refused_as_late(first_after: Int) -> CommandResult {
-  refusal(
-    "entry {first_after} is on the same tank, and counts as done after this one. Check the date, "
-      + "and if it's right, add --late"
-  )
 }
 
 test "an exchange that's written up late doesn't clear water that came aboard after it"
     with scenarios {
   with_two_uptakes(() => {
     part = each("", " --amount 10t")
-    expect ballast("exchange A {at_sea} --at 2027-01-03T12:00:00Z{part}") == refused_as_late(4)
+    expect ballast("{exchange("A")} --at 2027-01-03T12:00:00Z{part}") == refused_as_before(4)
     expect ballast("check-discharge A 10t").exit_code == 5
   })
 }
@@ -42,14 +33,14 @@ test "an entry of any kind is late if one on either of its tanks was done after 
     "uptake A 1t --place Hull",
     "transfer A B 10t",
     "transfer B A 10t",
-    "exchange A {at_sea}",
+    exchange("A"),
     "discharge A 10t --place Hull",
   )
 
   with_two_uptakes(() => {
     before = ballast("book")
-    expect ballast("{command} --at 2027-01-05T11:59:59Z") == refused_as_late(4)
-    expect ballast("{command} --at 2026-12-31T12:00:00Z") == refused_as_late(3)
+    expect ballast("{command} --at 2027-01-05T11:59:59Z") == refused_as_before(4)
+    expect ballast("{command} --at 2026-12-31T12:00:00Z") == refused_as_before(3)
     expect ballast("book") == before
   })
 }
@@ -57,7 +48,7 @@ test "an entry of any kind is late if one on either of its tanks was done after 
 test "the refusal names the entry that was done first, whichever was entered first" with scenarios {
   with_two_uptakes(() => {
     expect ballast("uptake B 1t --place Hull --at 2027-01-04T12:00:00Z").exit_code == 0
-    expect ballast("transfer A B 10t --at 2027-01-03T12:00:00Z") == refused_as_late(5)
+    expect ballast("transfer A B 10t --at 2027-01-03T12:00:00Z") == refused_as_before(5)
   })
 }
 
@@ -80,13 +71,10 @@ test "an entry by a clock that has gone back counts as done no earlier than thos
   with_two_uptakes(() => {
     set_clock("2000-01-01T00:00:30Z")
     expect ballast("transfer A B 10t").exit_code == 0
-    expect ballast("exchange B {at_sea}").exit_code == 0
+    expect ballast(exchange("B")).exit_code == 0
     set_clock("2027-01-07T12:00:30Z")
-    expect ballast("uptake B 1t --place Hull --at 2027-01-05T11:59:00Z") == refusal(
-      "entry 5 is on the same tank, and counts as done after this one. It counts as done at "
-        + "2027-01-05 12:00 UTC, which is later than its date, so correct entry 5 with --at instead "
-        + "of adding --late"
-    )
+    expect ballast("uptake B 1t --place Hull --at 2027-01-05T11:59:00Z")
+      == refused_as_before_delayed(5, "2027-01-05 12:00")
 
     expect ballast("uptake B 1t --place Hull --at 2027-01-05T12:00:00Z").exit_code == 0
   })
@@ -112,7 +100,7 @@ test "a numbered entry can be given again after a later one, or once the clock h
   command = "transfer A B 10t --at 2027-01-06T12:00:00Z --entry 5"
   with_two_uptakes(() => {
     line = Text(ballast(command).stdout.trim_prefix("Confirmed "))
-    expect ballast("exchange A {at_sea}").exit_code == 0
+    expect ballast(exchange("A")).exit_code == 0
     set_clock(each("2027-01-08T00:00:30Z", "2000-01-01T00:00:30Z"))
     expect ballast(command + each("", " --late"))
       == CommandResult { stdout: "Already confirmed {line}" }
@@ -137,7 +125,7 @@ fn draw_command(edit rng: random.Rng, edit has_coastal: [Bool; 4]) -> Text {
     }
     else => {
       has_coastal[tank] = false
-      "exchange {four_tanks[tank]} {at_sea}"
+      exchange(four_tanks[tank])
     }
   }
 }
@@ -165,7 +153,7 @@ test "whichever entries are late, each tank's answer is right" with scenarios {
     }
 
     set_clock("2027-01-10T00:00:00Z")
-    for command in late { expect ballast(command).exit_code == 0 }
+    enter_all(late)
     for index, tank in four_tanks {
       expect ballast("check-discharge {tank} 1t").exit_code
         == if has_coastal[index] { 5 } else { 0 }
@@ -175,26 +163,21 @@ test "whichever entries are late, each tank's answer is right" with scenarios {
 
 // 1P took up coastal water on 1 December in entry 3, and was exchanged on the 3rd in entry 4.
 fn with_exchanged_tank(scene: fn()) {
-  with_no_book(() => {
-    set_clock("2027-01-07T14:23:30Z")
-    for command in [
-      "add-tank 1P 500t",
-      "add-tank 1S 500t",
-      "uptake 1P 200t --place Santos --at 2026-12-01T08:00:00Z",
-      "exchange 1P --lat -10.5 --lon -30 --depth 4200 --at 2026-12-03T08:00:00Z",
-    ] {
-      expect ballast(command).exit_code == 0
-    }
+  commands: List<Text> = [
+    "add-tank 1P 500t",
+    "add-tank 1S 500t",
+    "uptake 1P 200t --place Santos --at 2026-12-01T08:00:00Z",
+    "{exchange("1P")} --at 2026-12-03T08:00:00Z",
+  ]
 
-    scene()
-  })
+  with_entries(commands, scene)
 }
 
 const forgotten_transfer = "transfer 1P 1S 50t --at 2026-12-02T08:00:00Z"
 
 test "a forgotten transfer doesn't make coastal water pass as clean" with scenarios {
   with_exchanged_tank(() => {
-    expect ballast(forgotten_transfer) == refused_as_late(4)
+    expect ballast(forgotten_transfer) == refused_as_before(4)
     before = ballast("book").stdout
     line = """
       5. 2026-12-02 08:00 UTC  Transfer of 50,000 kg from 1P to 1S
@@ -214,7 +197,7 @@ test "a forgotten transfer doesn't make coastal water pass as clean" with scenar
       == refusal("entry 5 would then be impossible: 1P holds only 20,000 kg")
     expect ballast("discharge 1S 1t --place Santos --at 2026-12-01T12:00:00Z --late")
       == refusal("1S holds only 0 kg")
-    expect ballast("uptake 1S 10t --place Santos --at 2026-12-01T12:00:00Z") == refused_as_late(5)
+    expect ballast("uptake 1S 10t --place Santos --at 2026-12-01T12:00:00Z") == refused_as_before(5)
     expect ballast("{forgotten_transfer} --entry 5{each("", " --late")}")
       == CommandResult { stdout: "Already confirmed entry {line}" }
     expect ballast("book").stdout == before + line
@@ -247,7 +230,7 @@ test "a discharge that turns out to have released coastal water gets its warning
 
 test "a forgotten exchange clears only the water that was there at its time" with scenarios {
   with_two_uptakes(() => {
-    expect ballast("exchange A {at_sea} --at 2027-01-03T12:00:00Z --late").stdout
+    expect ballast("{exchange("A")} --at 2027-01-03T12:00:00Z --late").stdout
       .ends_with("    A now holds 150,000 kg (50,000 coastal, 100,000 exchanged, 0 fresh)\n")
     expect ballast("check-discharge A 10t").exit_code == 5
   })
@@ -269,10 +252,7 @@ test "in whatever order entries are made, the tanks are worked out in the order 
   diary = List.filled_by(20, _ => (1 + rng.below(9), draw_step(edit rng)))
   with_no_book(() => {
     set_clock("2027-01-10T00:00:30Z")
-    for name in names {
-      expect ballast("add-tank {name} {capacity}kg").exit_code == 0
-    }
-
+    enter_all(names.map(name => "add-tank {name} {capacity}kg"))
     var standing = List<Standing>(), tanks = [[0; 3]; 3]
     for number, (day, step) in loading + diary {
       flag = if rng.below(4) == 0 { "" } else { " --late" }
@@ -299,23 +279,22 @@ test "a mistyped year in a correction doesn't wash out an uptake" with scenarios
   with_exchanged_tank(() => {
     enter_all(["uptake 1P 50t --place Hull --at 2027-01-05T08:00:00Z"])
     correction = "uptake 1P 55t --place Hull --corrects 5 --reason gauge"
-    expect ballast("{correction} --at 2026-01-05T08:00:00Z") == refused_as_late(3)
+    expect ballast("{correction} --at 2026-01-05T08:00:00Z") == refused_as_before(3)
     expect ballast("check-discharge 1P 1t").exit_code == 5
   })
 }
 
 test "a correction that moves on past an entry needs --late too" with scenarios {
-  correction =
-    "exchange A {at_sea} --amount 100t --at 2026-12-05T08:00:00Z --corrects 6 --reason day"
+  correction = "{exchange("A")} --amount 100t --at 2026-12-05T08:00:00Z --corrects 6 --reason day"
   with_no_book(() => {
-    set_clock("2027-01-07T14:23:30Z")
+    set_clock(today)
     enter_all([
       "add-tank A 500t",
       "add-tank B 500t",
       "uptake A 300t --place Santos --at 2026-12-01T08:00:00Z",
       "transfer A B 100t --at 2026-12-03T08:00:00Z",
       "discharge B 100t --place Hull --at 2026-12-04T08:00:00Z",
-      "exchange A {at_sea} --amount 100t --at 2026-12-02T08:00:00Z --late",
+      "{exchange("A")} --amount 100t --at 2026-12-02T08:00:00Z --late",
     ])
 
     expect ballast(correction) == refusal(

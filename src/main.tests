@@ -1,6 +1,8 @@
 // These tests run the real main on a simulated machine.
 import server/scenarios { CommandResult, check_all_or_nothing, check_concurrent }
-import ./scenes { ballast, lines_in_checkpoint, refusal, set_clock, with_no_book, with_ship }
+import ./scenes {
+  ballast, lines_in_checkpoint, refusal, set_clock, with_entries, with_no_book, with_ship,
+}
 
 test "an uptake is confirmed, and shows in the book and the soundings" with scenarios {
   with_ship(() => {
@@ -257,20 +259,15 @@ test "whatever fails, an entry is whole or absent, and kept once confirmed" with
 const late_discharge = "book discharge 1P 150t --place Hull --at 2027-01-02T00:00:00Z --late"
 
 fn with_dated_ship(scene: fn()) {
-  with_no_book(() => {
-    set_clock("2027-01-07T00:00:30Z")
-    for command in [
-      "add-tank 1P 500t",
-      "add-tank 1S 200t",
-      "uptake 1P 200t --place Santos --at 2027-01-01T00:00:00Z",
-      "uptake 1P 100t --place Santos --generator --at 2027-01-03T00:00:00Z",
-      "transfer 1P 1S 90t",
-    ] {
-      expect ballast(command).exit_code == 0
-    }
+  commands: List<Text> = [
+    "add-tank 1P 500t",
+    "add-tank 1S 200t",
+    "uptake 1P 200t --place Santos --at 2027-01-01T00:00:00Z",
+    "uptake 1P 100t --place Santos --generator --at 2027-01-03T00:00:00Z",
+    "transfer 1P 1S 90t",
+  ]
 
-    scene()
-  })
+  with_entries(commands, scene)
 }
 
 test "whatever fails, a late entry has all its effects or none" with scenarios {

@@ -3,6 +3,7 @@ import time
 import server/scenarios { CommandResult, run_command }
 import server/wal
 import tanks/model { Step, Tanks, names }
+import tanks/samples { at_sea }
 import ./main
 
 pub fn ballast(command: Str) -> CommandResult { run_command("book {command}") }
@@ -15,6 +16,28 @@ pub fn refusal(message: Str) -> CommandResult {
   CommandResult { exit_code: 1, stderr: "ballast: refused: {message}\n" }
 }
 
+// The refusal of an entry whose --at is before the one with this number.
+pub fn refused_as_before(number: Int) -> CommandResult {
+  refusal(
+    "entry {number} is on the same tank, and counts as done after this one. Check the date, and if "
+      + "it's right, add --late"
+  )
+}
+
+// The same, if that one counts as done later than its date.
+pub fn refused_as_before_delayed(number: Int, done_at: Str) -> CommandResult {
+  refusal(
+    "entry {number} is on the same tank, and counts as done after this one. It counts as done at "
+      + "{done_at} UTC, which is later than its date, so correct entry {number} with --at instead of "
+      + "adding --late"
+  )
+}
+
+// The command that exchanges a tank at 10.5 S 30 W.
+pub fn exchange(tank: Str, depth: Int = 4200) -> Text {
+  "exchange {tank} --lat {at_sea.latitude} --lon {at_sea.longitude} --depth {depth}"
+}
+
 // The ship's clock stands still unless a test moves it. Otherwise a command that's run again after
 // a fault would rightly give its entry a later date than a run with no fault does.
 pub fn with_no_book(scene: fn()) {
@@ -24,20 +47,27 @@ pub fn with_no_book(scene: fn()) {
   })
 }
 
-// Tank 1P holds 200 t of coastal water and 100 t of fresh, and 1S is empty. That's four entries.
-pub fn with_ship(scene: fn()) {
-  with_no_book(() => {
-    for command in [
-      "add-tank 1P 500t",
-      "add-tank 1S 200t",
-      "uptake 1P 200t --place Santos",
-      "uptake 1P 100t --place Santos --generator",
-    ] {
-      expect ballast(command).exit_code == 0
-    }
+pub const today = "2027-01-07T14:23:30Z"
 
+// A book that has these entries, with the clock at `today`.
+pub fn with_entries(commands: [Text], scene: fn()) {
+  with_no_book(() => {
+    set_clock(today)
+    enter_all(commands)
     scene()
   })
+}
+
+// Tank 1P holds 200 t of coastal water and 100 t of fresh, and 1S is empty. That's four entries.
+pub fn with_ship(scene: fn()) {
+  commands: List<Text> = [
+    "add-tank 1P 500t",
+    "add-tank 1S 200t",
+    "uptake 1P 200t --place Santos",
+    "uptake 1P 100t --place Santos --generator",
+  ]
+
+  with_entries(commands, scene)
 }
 
 // The simulated clock only moves by whole milliseconds, so it can end up one short.

@@ -1,20 +1,17 @@
 // An exchange in less than 200 m is recorded, but the water that it takes in is coastal.
 import server/scenarios { CommandResult }
-import ./scenes { ballast, enter_all, set_clock, with_no_book }
+import ./scenes { ballast, enter_all, with_entries }
 
 const off_santos = "exchange 1P --lat -24 --lon -46.3"
 
 // Entry 2 put 300 t from the generator into 1P on 1 December.
 fn with_clean_tank(scene: fn()) {
-  with_no_book(() => {
-    set_clock("2027-01-07T14:23:30Z")
-    enter_all([
-      "add-tank 1P 500t",
-      "uptake 1P 300t --place Santos --generator --at 2026-12-01T08:00:00Z",
-    ])
+  commands: List<Text> = [
+    "add-tank 1P 500t",
+    "uptake 1P 300t --place Santos --generator --at 2026-12-01T08:00:00Z",
+  ]
 
-    scene()
-  })
+  with_entries(commands, scene)
 }
 
 test "shallow exchanges take in coastal water, also when late, until corrected" with scenarios {

@@ -1,24 +1,22 @@
 // A mistaken entry can be struck out or corrected, and stays legible.
 import server/scenarios { CommandResult }
-import ./scenes { ballast, enter_all, refusal, set_clock, with_no_book }
-
-const at_sea = "--lat -10.5 --lon -30 --depth 4200"
+import ./scenes {
+  ballast, enter_all, exchange, refusal, refused_as_before, refused_as_before_delayed, set_clock,
+  today, with_entries, with_no_book,
+}
 
 // Both tanks took up coastal water on 1 December, in entries 3 and 4. Entry 5 says that 1S was
 // exchanged on the 3rd, but it was really 1P.
 fn with_wrong_tank(scene: fn()) {
-  with_no_book(() => {
-    set_clock("2027-01-07T14:23:30Z")
-    enter_all([
-      "add-tank 1P 500t",
-      "add-tank 1S 500t",
-      "uptake 1P 200t --place Santos --at 2026-12-01T08:00:00Z",
-      "uptake 1S 500t --place Santos --at 2026-12-01T08:00:00Z",
-      "exchange 1S {at_sea} --at 2026-12-03T08:00:00Z",
-    ])
+  commands: List<Text> = [
+    "add-tank 1P 500t",
+    "add-tank 1S 500t",
+    "uptake 1P 200t --place Santos --at 2026-12-01T08:00:00Z",
+    "uptake 1S 500t --place Santos --at 2026-12-01T08:00:00Z",
+    "{exchange("1S")} --at 2026-12-03T08:00:00Z",
+  ]
 
-    scene()
-  })
+  with_entries(commands, scene)
 }
 
 test "a struck exchange no longer passes its tank as clean, and stays in the book" with scenarios {
@@ -86,18 +84,11 @@ test "a numbered strike can be given again, with the same number and reason" wit
 test "a struck entry that's given again shows its mark, and stays struck out" with scenarios {
   with_wrong_tank(() => {
     enter_all(["strike 5 --reason 'wrong tank'"])
-    told = ballast("exchange 1S {at_sea} --at 2026-12-03T08:00:00Z --entry 5").stdout
+    told = ballast("{exchange("1S")} --at 2026-12-03T08:00:00Z --entry 5").stdout
     expect told.starts_with("Already confirmed entry 5. ")
     expect told.ends_with(" 0 fresh)\n    STRUCK OUT by entry 6\n")
     expect ballast("check-discharge 1S 1t").exit_code == 5
   })
-}
-
-// The entry that makes a new one on the tank late, if it's given this time.
-fn first_after(tank: Str, time: Str) -> Int? {
-  message = ballast("uptake {tank} 1kg --place Suez --at {time}").stderr
-  if not message.contains("--late") { return none }
-  message.words().get(3)?.to_int()
 }
 
 test "a struck entry doesn't delay a new one, or make it late" with scenarios {
@@ -105,8 +96,8 @@ test "a struck entry doesn't delay a new one, or make it late" with scenarios {
     enter_all(["strike 5 --reason 'wrong tank'"])
     set_clock("2026-12-02T08:00:30Z")
     enter_all(["discharge 1S 1t --place Hull"])
-    set_clock("2027-01-07T14:23:30Z")
-    expect first_after("1S", "2026-12-02T07:59:00Z") == 7
+    set_clock(today)
+    expect ballast("uptake 1S 1kg --place Suez --at 2026-12-02T07:59:00Z") == refused_as_before(7)
     expect ballast("discharge 1S 1t --place Hull --at 2026-12-02T08:00:00Z").exit_code == 0
   })
 }
@@ -115,8 +106,9 @@ test "an entry that a struck one delayed still counts as done when it did" with 
   with_wrong_tank(() => {
     set_clock("2026-12-02T08:00:30Z")
     enter_all(["discharge 1S 1t --place Hull", "strike 5 --reason 'wrong tank'"])
-    set_clock("2027-01-07T14:23:30Z")
-    expect first_after("1S", "2026-12-03T07:59:00Z") == 6
+    set_clock(today)
+    expect ballast("uptake 1S 1kg --place Suez --at 2026-12-03T07:59:00Z")
+      == refused_as_before_delayed(6, "2026-12-03 08:00")
   })
 }
 
@@ -165,14 +157,15 @@ test "a book whose only tank is struck out is still a book" with scenarios {
   })
 }
 
-test "the ticket's slips are put right, and every row stays in the book" with scenarios {
+test "a correction and a strike put two mistakes right, and every row stays in the book"
+    with scenarios {
   with_no_book(() => {
-    set_clock("2027-01-07T14:23:30Z")
+    set_clock(today)
     enter_all([
       "add-tank 1P 500t",
       "uptake 1P 400t --place Santos --at 2026-12-01T08:00:00Z",
       "discharge 1P 100t --place Santos --at 2026-12-01T08:00:30Z",
-      "exchange 1P {at_sea} --at 2026-12-03T08:00:00Z",
+      "{exchange("1P")} --at 2026-12-03T08:00:00Z",
     ])
 
     before = ballast("book").stdout
@@ -207,7 +200,7 @@ test "the ticket's slips are put right, and every row stays in the book" with sc
   })
 }
 
-const right_tank = "exchange 1P {at_sea} --corrects 5 --reason 'wrong tank'"
+const right_tank = "{exchange("1P")} --corrects 5 --reason 'wrong tank'"
 
 test "a correction shows what its own tanks and the struck entry's now hold" with scenarios {
   with_wrong_tank(() => {
@@ -268,9 +261,9 @@ test "a numbered correction can be given again, if it says just the same" with s
     line = Text(ballast("{right_tank} --entry 6").stdout.trim_prefix("Confirmed "))
     expect ballast("{right_tank} --entry 6") == CommandResult { stdout: "Already confirmed {line}" }
     for other in [
-      "exchange 1P {at_sea}",
-      "exchange 1P {at_sea} --corrects 4 --reason 'wrong tank'",
-      "exchange 1P {at_sea} --corrects 5 --reason typo",
+      exchange("1P"),
+      "{exchange("1P")} --corrects 4 --reason 'wrong tank'",
+      "{exchange("1P")} --corrects 5 --reason typo",
       "{right_tank} --at 2026-12-03T08:00:00Z",
       "strike 5 --reason 'wrong tank'",
     ] {
@@ -295,19 +288,20 @@ test "a far-off date is corrected with --at, and so is each entry that it delaye
   with_wrong_tank(() => {
     set_clock("2099-01-01T00:00:30Z")
     enter_all(["uptake 1P 1t --place Hull"])
-    set_clock("2027-01-07T14:23:30Z")
-    enter_all(["exchange 1P {at_sea}"])
+    set_clock(today)
+    enter_all([exchange("1P")])
 
     // Without --at, each keeps its date and the time that it counts as done.
     expect ballast("uptake 1P 2t --place Hull --corrects 6 --reason typo").stdout
       .starts_with("Confirmed entry 8. 2099-01-01 00:00 UTC  ")
-    expect ballast("exchange 1P {at_sea} --corrects 7 --reason typo").stdout
+    expect ballast("{exchange("1P")} --corrects 7 --reason typo").stdout
       .starts_with("Confirmed entry 9. 2027-01-07 14:23 UTC  ")
     expect ballast("check-discharge 1P 1t").exit_code == 0
 
     enter_all(["uptake 1P 2t --place Hull --corrects 8 --reason clock --at 2027-01-06T00:00:00Z"])
-    expect first_after("1P", "2027-01-07T14:23:00Z") == 9
-    enter_all(["exchange 1P {at_sea} --corrects 9 --reason clock --at 2027-01-07T14:23:00Z"])
+    expect ballast("uptake 1P 1kg --place Suez --at 2027-01-07T14:23:00Z")
+      == refused_as_before_delayed(9, "2099-01-01 00:00")
+    enter_all(["{exchange("1P")} --corrects 9 --reason clock --at 2027-01-07T14:23:00Z"])
     enter_all(["discharge 1P 1t --place Hull --at 2027-01-07T14:23:00Z"])
   })
 }
@@ -376,7 +370,7 @@ test "a correction with a mistyped number shows the entry that it struck out" wi
       "uptake B 50t --place Hull",
     ])
 
-    set_clock("2027-01-07T14:23:30Z")
+    set_clock(today)
     expect ballast(correction).stdout.ends_with(" fresh){struck}")
     expect not ballast("book").stdout.contains("Struck out:")
 

@@ -5,9 +5,9 @@ import server/scenarios { CommandResult }
 import tanks/builds { Build }
 import tanks/entries { Entry, Strike }
 import tanks/model { Standing, Step, capacity, dated, draw_step, names, operation_for, work_out }
-import ./scenes { ballast, enter_all, refusal, set_clock, with_no_book }
-
-const exchange = "exchange A --lat -10.5 --lon -30 --depth 4200"
+import ./scenes {
+  ballast, enter_all, exchange, refused_as_before_delayed, set_clock, today, with_no_book,
+}
 
 const in_2099 =
   "    WARNING: this counts as done at 2099-01-01 08:00 UTC until it's corrected with --at\n"
@@ -20,11 +20,11 @@ fn with_delayed_exchange(scene: fn()) {
     enter_all(["add-tank A 500t", "uptake A 100t --place Santos"])
     set_clock("2027-01-03T08:00:30Z")
     enter_all([
-      exchange,
+      exchange("A"),
       "uptake A 100t --place Santos --corrects 2 --reason clock --at 2027-01-01T08:00:00Z",
     ])
 
-    set_clock("2027-01-07T14:23:30Z")
+    set_clock(today)
     scene()
   })
 }
@@ -35,11 +35,7 @@ test "an exchange that counts as done in 2099 says so, and is named as the one t
     with scenarios {
   with_delayed_exchange(() => {
     expect ballast("book").stdout.contains("depth 4,200 m\n{in_2099}    replaced ")
-    expect ballast(uptake_at_hull) == refusal(
-      "entry 3 is on the same tank, and counts as done after this one. It counts as done at "
-        + "2099-01-01 08:00 UTC, which is later than its date, so correct entry 3 with --at instead "
-        + "of adding --late"
-    )
+    expect ballast(uptake_at_hull) == refused_as_before_delayed(3, "2099-01-01 08:00")
 
     enter_all(["{uptake_at_hull} --late"])
     expect ballast("check-discharge A 1t") == CommandResult {
@@ -51,13 +47,13 @@ test "an exchange that counts as done in 2099 says so, and is named as the one t
         """,
     }
 
-    enter_all(["{exchange} --corrects 3 --reason clock --at 2027-01-03T08:00:00Z --late"])
+    enter_all(["{exchange("A")} --corrects 3 --reason clock --at 2027-01-03T08:00:00Z --late"])
     expect ballast("check-discharge A 1t").exit_code == 5
   })
 }
 
 test "the warning follows the heading wherever it's printed, and outlasts a strike" with scenarios {
-  correction = "{exchange} --corrects 3 --reason typo --entry 5"
+  correction = "{exchange("A")} --corrects 3 --reason typo --entry 5"
   with_delayed_exchange(() => {
     // Without --at, the correction counts as done in 2099 too.
     for start in ["Confirmed", "Already confirmed"] {
