@@ -1,9 +1,24 @@
 // A log can be damaged after its entries were confirmed, by a bad disk or an unfinished copy.
 import server/scenarios
-import ./scenes { ballast, with_ship }
+import ./scenes { ballast, confirmed, with_ship }
 
 fn read_log(file: Str) -> List<u8> {
   scenarios.read_file_bytes("book/{file}") else panic("a book has both of the log's files")
+}
+
+test "a damaged log is reported, and isn't read as a shorter book" with scenarios {
+  with_ship(() => {
+    // The name's length leaves room for the log's mark that the entry was synced. A test below has
+    // the entries that get none.
+    _ = confirmed("discharge 1P 1t --place 'Kingston upon Hull'")
+    var saved = scenarios.read_file_bytes("book/ballast.0") else panic("the log is there")
+    at = saved.find_bytes(each("Santos", "Hull")) else panic("the log has each place")
+    saved[at] = 'X'
+    scenarios.write_file("book/ballast.0", saved)
+    result = ballast(each("book", "add-tank 2P 1t"))
+    expect result.exit_code == 3 and result.stdout == "" and result.stderr.contains("damaged")
+    expect scenarios.read_file_bytes("book/ballast.0") == saved
+  })
 }
 
 test "a log that has lost its last uptake doesn't pass the tank as clean" with scenarios {

@@ -1,6 +1,25 @@
-// A disk that fails as an entry is written may go on failing as the entry is taken back.
+// A disk can be full, or fail as an entry is written and go on failing as it's taken back.
 import server/scenarios { CommandResult }
 import ./scenes { ballast, cut_power, with_ship }
+
+test "an entry that the disk refused isn't confirmed, and isn't in the book" with scenarios {
+  with_ship(() => {
+    before = ballast("book")
+    scenarios.set_disk_fault(each(:full, :error))
+    told = ballast("transfer 1P 1S 100t")
+    expect told.exit_code == 3 and told.stdout == ""
+    scenarios.set_disk_fault(:ok)
+    expect ballast("book") == before
+  })
+}
+
+test "a book that needs no recovery can be read while the disk is full" with scenarios {
+  with_ship(() => {
+    before = ballast("book")
+    scenarios.set_disk_fault(:full, optional: true)
+    expect ballast("book") == before
+  })
+}
 
 const transfer = "transfer 1P 1S 100t --entry 5"
 

@@ -1,8 +1,7 @@
-// These tests run the real main on a simulated machine.
-import server/scenarios { CommandResult, check_all_or_nothing, check_concurrent }
-import ./scenes {
-  ballast, lines_in_checkpoint, refusal, set_clock, with_entries, with_no_book, with_ship,
-}
+// Ordinary use of the command. Like the other tests in this folder, these run the real main on a
+// simulated machine.
+import server/scenarios { CommandResult }
+import ./scenes { ballast, confirmed, refusal, set_clock, with_no_book, with_ship }
 
 test "an uptake is confirmed, and shows in the book and the soundings" with scenarios {
   with_ship(() => {
@@ -41,14 +40,6 @@ test "an entry is dated by the ship's clock, even one that has gone back" with s
       "    WARNING: this counts as done at 2028-02-28 23:15 UTC until it's corrected with --at",
     ]
   })
-}
-
-// The lines of a confirmation, without the entry's number and date.
-fn confirmed(command: Str) -> List<Text> {
-  result = ballast(command)
-  expect result.exit_code == 0 and result.stdout.starts_with("Confirmed entry ")
-  (_, some(rest)) = result.stdout.cut_text(" UTC  ") else panic("an entry has a date")
-  rest.lines().map(line => Text(line.trim()))
 }
 
 test "a voyage with a transfer, two exchanges and a discharge" with scenarios {
@@ -235,135 +226,6 @@ test "a mistyped folder isn't taken for an empty book" with scenarios {
   })
 }
 
-const reads: List<Text> = ["book book", "book soundings"]
-
-table Change | command: Str {
-  add_tank   | "add-tank 2P 100t"
-  uptake     | "uptake 1S 10t --place Santos"
-  transfer   | "transfer 1P 1S 100t"
-  exchange   | "exchange 1P --lat 10 --lon -30 --depth 4200"
-  discharge  | "discharge 1P 100t --place Hull"
-  strike     | "strike 3 --reason twice"
-  correction | "uptake 1S 100t --place Santos --corrects 3 --reason typo"
-  resize     | "add-tank 1P 300t --corrects 1 --reason typo"
-  removal    | "strike 2 --reason typo"
-}
-
-test "whatever fails, an entry is whole or absent, and kept once confirmed" with scenarios {
-  set_time_limit(120s)
-  change = each(Change.all)
-  with_ship(() => check_all_or_nothing("book {change.command} --entry 5", reads: reads))
-}
-
-// This is before the uptake of fresh water, and changes what the transfer moved.
-const late_discharge = "book discharge 1P 150t --place Hull --at 2027-01-02T00:00:00Z --late"
-
-fn with_dated_ship(scene: fn()) {
-  commands: List<Text> = [
-    "add-tank 1P 500t",
-    "add-tank 1S 200t",
-    "uptake 1P 200t --place Santos --at 2027-01-01T00:00:00Z",
-    "uptake 1P 100t --place Santos --generator --at 2027-01-03T00:00:00Z",
-    "transfer 1P 1S 90t",
-  ]
-
-  with_entries(commands, scene)
-}
-
-test "whatever fails, a late entry has all its effects or none" with scenarios {
-  set_time_limit(120s)
-  with_dated_ship(() => {
-    check_all_or_nothing("{late_discharge} --entry 6", reads: reads + ["book mix 1S"])
-  })
-}
-
-test "whatever fails, a strike or a correction has all its effects or none" with scenarios {
-  set_time_limit(120s)
-  command = each("strike 4", "uptake 1S 10t --place Santos --corrects 4")
-  with_dated_ship(() => {
-    check_all_or_nothing("book {command} --reason typo --entry 6", reads: reads + ["book mix 1S"])
-  })
-}
-
-test "whatever fails, the first entry is whole or absent" with scenarios {
-  set_time_limit(120s)
-  with_no_book(() => check_all_or_nothing("book add-tank 1P 500t --entry 1", reads: reads))
-}
-
-fn make_checkpoint_due() { _ = confirmed("uptake 1S 1t --place {"x".repeat(17_000)}") }
-
-test "a checkpoint leaves the printed book as it was" with scenarios {
-  with_ship(() => {
-    make_checkpoint_due()
-    before = ballast("book").stdout
-    expect lines_in_checkpoint(5) is none
-    told = ballast("transfer 1P 1S 100t").stdout
-    expect lines_in_checkpoint(6) == 5
-    expect ballast("book").stdout == before + told.trim_prefix("Confirmed entry ")
-  })
-}
-
-test "whatever fails during a checkpoint, no entry is lost" with scenarios {
-  set_time_limit(120s)
-  with_ship(() => {
-    make_checkpoint_due()
-    check_all_or_nothing("book transfer 1P 1S 100t --entry 6", reads: reads)
-  })
-}
-
-test "a damaged log is reported, and isn't read as a shorter book" with scenarios {
-  with_ship(() => {
-    // The name's length leaves room for the log's mark that the entry was synced. damage.tests has
-    // the entries that get none.
-    _ = confirmed("discharge 1P 1t --place 'Kingston upon Hull'")
-    var saved = scenarios.read_file_bytes("book/ballast.0") else panic("the log is there")
-    at = saved.find_bytes(each("Santos", "Hull")) else panic("the log has each place")
-    saved[at] = 'X'
-    scenarios.write_file("book/ballast.0", saved)
-    result = ballast(each("book", "add-tank 2P 1t"))
-    expect result.exit_code == 3 and result.stdout == "" and result.stderr.contains("damaged")
-    expect scenarios.read_file_bytes("book/ballast.0") == saved
-  })
-}
-
-test "whatever fails, the book agrees with what the officer was told" with scenarios {
-  set_time_limit(120s)
-  with_ship(() => {
-    before = ballast("book").stdout
-    (told, seen) = simulate(() => (ballast("transfer 1P 1S 100t"), ballast("book")))
-    scenarios.power_loss()
-    after = ballast("book")
-    expect after.exit_code == 0 and after.stdout.starts_with(before)
-    if told.stdout.strip_prefix("Confirmed entry ") is some(line) {
-      expect after.stdout == before + line
-    }
-
-    if told.exit_code is 1 | 3 { expect after.stdout == before }
-
-    // An inspector never sees a line that the next power cut takes back.
-    if seen.exit_code == 0 { expect after.stdout == seen.stdout }
-  })
-}
-
-test "an entry that the disk refused isn't confirmed, and isn't in the book" with scenarios {
-  with_ship(() => {
-    before = ballast("book")
-    scenarios.set_disk_fault(each(:full, :error))
-    told = ballast("transfer 1P 1S 100t")
-    expect told.exit_code == 3 and told.stdout == ""
-    scenarios.set_disk_fault(:ok)
-    expect ballast("book") == before
-  })
-}
-
-test "a book that needs no recovery can be read while the disk is full" with scenarios {
-  with_ship(() => {
-    before = ballast("book")
-    scenarios.set_disk_fault(:full, optional: true)
-    expect ballast("book") == before
-  })
-}
-
 test "an entry whose confirmation can't be printed is reported" with scenarios {
   with_ship(() => {
     process = scenarios.start_command("book transfer 1P 1S 100t")
@@ -372,40 +234,4 @@ test "an entry whose confirmation can't be printed is reported" with scenarios {
     expect process.stderr().contains("entry 5 is in the book")
     expect ballast("book").stdout.contains("Transfer of 100,000 kg")
   })
-}
-
-// 1S has room for only one of the first two.
-table Rival | command: Str {
-  transfer  | "book transfer 1P 1S 150t"
-  uptake    | "book uptake 1S 150t --place Santos"
-  soundings | "book soundings"
-}
-
-test "two commands at once act as if one ran after the other" with scenarios {
-  set_time_limit(120s)
-  first = each(Rival.all)
-  second = each(Rival.all)
-  with_ship(() => check_concurrent(first.command, second.command, reads: reads))
-}
-
-// 1P has too little water for the late discharge and either of these.
-test "a late entry takes turns with another on its tank" with scenarios {
-  set_time_limit(120s)
-  rival = each(late_discharge, "book transfer 1P 1S 100t")
-  with_dated_ship(() => check_concurrent(late_discharge, rival, reads: reads))
-}
-
-test "two officers can't both strike out an entry, or use a tank as it's struck out"
-    with scenarios {
-  set_time_limit(120s)
-  (first, second) = each(
-    ("book strike 3 --reason twice", "book uptake 1P 1t --place Hull --corrects 3 --reason typo"),
-    ("book strike 2 --reason twice", "book transfer 1P 1S 1t"),
-  )
-
-  with_ship(() => check_concurrent(first, second, reads: reads))
-}
-
-test "two commands can start the book at once" with scenarios {
-  with_no_book(() => check_concurrent("book add-tank 1P 1t", "book add-tank 1S 1t", reads: reads))
 }

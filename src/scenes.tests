@@ -12,6 +12,14 @@ pub fn enter_all(commands: [Text]) {
   for command in commands { expect ballast(command).exit_code == 0 }
 }
 
+// The lines of a confirmation, without the entry's number and date.
+pub fn confirmed(command: Str) -> List<Text> {
+  result = ballast(command)
+  expect result.exit_code == 0 and result.stdout.starts_with("Confirmed entry ")
+  (_, some(rest)) = result.stdout.cut_text(" UTC  ") else panic("an entry has a date")
+  rest.lines().map(line => Text(line.trim()))
+}
+
 pub fn refusal(message: Str) -> CommandResult {
   CommandResult { exit_code: 1, stderr: "ballast: refused: {message}\n" }
 }
@@ -69,6 +77,25 @@ pub fn with_ship(scene: fn()) {
 
   with_entries(commands, scene)
 }
+
+// The same uptakes were made on 1 and 3 January, and entry 5 then moved 90 t to 1S.
+pub fn with_dated_ship(scene: fn()) {
+  commands: List<Text> = [
+    "add-tank 1P 500t",
+    "add-tank 1S 200t",
+    "uptake 1P 200t --place Santos --at 2027-01-01T00:00:00Z",
+    "uptake 1P 100t --place Santos --generator --at 2027-01-03T00:00:00Z",
+    "transfer 1P 1S 90t",
+  ]
+
+  with_entries(commands, scene)
+}
+
+// On the dated ship, this is before the uptake of fresh water, and changes what the transfer moved.
+pub const late_discharge = "book discharge 1P 150t --place Hull --at 2027-01-02T00:00:00Z --late"
+
+// The commands that show what a book has, for a check to compare.
+pub const reads: List<Text> = ["book book", "book soundings"]
 
 // The simulated clock only moves by whole milliseconds, so it can end up one short.
 pub fn set_clock(date: Str) {
