@@ -115,6 +115,18 @@ test "a book that has lost entries says so, and opens once its count is removed"
   })
 }
 
+test "a zeroed spare file keeps the book shut, until it's emptied" with scenarios {
+  with_ship(() => {
+    whole = ballast("book")
+    expect read_log("ballast.1").size == 64
+    scenarios.write_file("book/ballast.1", List.filled(each(65, 4096), u8(0)))
+    expect ballast("book").exit_code == 3
+
+    scenarios.write_file("book/ballast.1", "")
+    expect ballast("book") == whole
+  })
+}
+
 test "a damaged count isn't taken for a smaller one" with scenarios {
   with_ship(() => {
     scenarios.write_file("book/ballast.count", each("", "4", "-4\n", "four\n"))
