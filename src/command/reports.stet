@@ -77,19 +77,16 @@ table water_verb(kind: Kind) -> Str? {
   :strike    => none
 }
 
-fn delay_warning(delayed_to: Moment?) -> Text {
-  done_at = delayed_to else return ""
+fn delay_warning(done_at: Moment) -> Text {
   "    WARNING: this counts as done at {utc(done_at)} until it's corrected with --at\n"
 }
 
-fn depth_warning(entry: Entry) -> Text {
+fn shallow_warning(entry: Entry) -> Text {
   if entry.counts_though_shallow() {
     "    WARNING: the depth was less than {min_depth} m, but this counts as an exchange "
       + "until it's corrected\n"
-  } else if entry.operation.is_shallow_exchange() {
-    "    WARNING: the depth was less than {min_depth} m, so the water taken in is coastal\n"
   } else {
-    ""
+    "    WARNING: the depth was less than {min_depth} m, so the water taken in is coastal\n"
   }
 }
 
@@ -113,7 +110,9 @@ pub fn misleading_warning(numbers: [Int]) -> Text {
 // One entry of the book, with the figures that an inspector needs to check it against the last.
 fn rows_of(line: Line, struck_by: Int?, delayed_to: Moment?) -> Text {
   operation = line.entry.operation
-  var text = heading(line) + delay_warning(delayed_to)
+  var text = heading(line)
+  if delayed_to is some(done_at) { text += delay_warning(done_at) }
+
   corrects = if operation is :strike { none } else { line.entry.strikes }
   if line.entry.performed_at is not none or corrects is not none {
     text += "    entered {utc(line.entry.entered_at)}\n"
@@ -128,7 +127,7 @@ fn rows_of(line: Line, struck_by: Int?, delayed_to: Moment?) -> Text {
     text += "    {sounding.tank} holds {by_origin(sounding.contents)}\n"
   }
 
-  text += depth_warning(line.entry)
+  if operation.is_shallow_exchange() { text += shallow_warning(line.entry) }
   text += discharge_warning(operation.kind(), line.water)
   if line.rework is some(rework) { text += effects(rework.value) }
   if struck_by is some(by) { text += "    STRUCK OUT by entry {by}\n" }
