@@ -42,7 +42,11 @@ pub fn Book.next_number(self) -> Int { @lines.size + 1 }
 
 pub fn Book.has_line(self, number: Int) -> Bool { 1 <= number <= @lines.size }
 
-pub fn Book.line(self, number: Int) -> read Line { @lines[number - 1] }
+pub fn Book.line(self, number: Int) -> read Line {
+  require @has_line(number)
+
+  @lines[number - 1]
+}
 
 pub fn Book.is_struck(self, number: Int) -> Bool { @struck_by.has(number) }
 
