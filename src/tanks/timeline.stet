@@ -8,6 +8,7 @@ import ./books { Book }
 import ./entries { Entry }
 import ./latest_times { LatestTimes }
 import ./lines { Line }
+import ./striking
 
 // The book shows times to the minute, so nothing finer may decide their order.
 internal fn minute(moment: Moment) -> Moment { moment.round_down(1m) }
@@ -178,6 +179,10 @@ pub type Direction = to_earlier | to_later
 
 // The first standing line on its tanks that a new entry's --at would move it past.
 internal fn first_passed(book: Book, entry: Entry) -> Passed? {
+  claim if result is none and striking.obstacle(book, entry) is none {
+    jumps_nothing(book, delays(book), entry)
+  }
+
   if not entry.operation.moves_water() or entry.performed_at is none { return none }
   events = in_order(book)
   move = move_of(entry, book.next_number(), events)
